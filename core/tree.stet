@@ -1,0 +1,44 @@
+// One node's place in a tree of unpaid acknowledgments (Dijkstra and Scholten, 1980).
+//
+// Every work message is acknowledged, and most are acknowledged at once. But the one that brings a
+// node into the tree stays unpaid until that node is idle and all of its own work has been paid
+// for. So while any work remains, a chain of debts leads from it to the root.
+import ./messages { NodeId }
+
+// Names one work message, by the node at its other end and its serial.
+pub data Debt { peer: NodeId, serial: Int }
+
+// A child holds the debt that it owes to its parent.
+pub type Place = root | child(Debt) | outside
+
+pub type Tree { pub readonly place: Place, pub readonly unpaid: Set<Debt> }
+
+pub fn Tree.new(is_root: Bool) -> Tree {
+  Tree { place: if is_root { :root } else { :outside }, unpaid: Set() }
+}
+
+pub fn Tree.send_work(edit self, debt: Debt) { @unpaid.add(debt) }
+
+// Returns whether the debt is to be paid at once.
+pub fn Tree.receive_work(edit self, debt: Debt) -> Bool {
+  if @place is not :outside { return true }
+  @place = :child(debt)
+  false
+}
+
+pub fn Tree.receive_ack(edit self, debt: Debt) { @unpaid.swap_remove(debt) }
+
+pub type Move = wait | pay(Debt) | finish
+
+// Decides what the node does when it's idle.
+pub fn Tree.settle(edit self) -> Move {
+  if not @unpaid.is_empty() { return :wait }
+  match @place {
+    :root => :finish
+    :outside => :wait
+    :child(debt) => {
+      @place = :outside
+      :pay(debt)
+    }
+  }
+}
