@@ -9,12 +9,14 @@ pub module
 import ./core/messages
 import ./core/tracker { Tracker }
 
-must only panic explicitly
+pub type Token = messages.Token
 
 pub type Signal = messages.Signal
 
 pub type NodeId = messages.NodeId
+pub type NodeCount = messages.NodeCount
 pub type Job = messages.Job
+pub type Origin = messages.Origin
 pub type Stamp = messages.Stamp
 pub type Control = messages.Control
 pub type Action = messages.Action
@@ -25,7 +27,8 @@ pub type Node { pub readonly id: NodeId, trackers: Map<Job, Tracker> }
 
 pub fn Node.new(id: NodeId) -> Node { Node { id, trackers: Map() } }
 
-// Reports that the job begins here. The node is then active in it.
+// Reports that the job begins here. The node is then active in it. A job that starts everywhere
+// can't finish until each of its nodes has started it, even one that has nothing to do.
 pub fn Node.start(edit self, job: Job) fails Refusal {
   @track(job, (edit tracker) => tracker.start())
 }

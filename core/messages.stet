@@ -1,12 +1,36 @@
 // The values that pass between a node, its user and the other nodes.
 
 pub type NodeId = Int where it >= 0
+pub type NodeCount = Int where it >= 1
 
 // A job is identified by all of its fields, so two origins may use the same name.
-pub data Job { name: Text, origin: NodeId }
+pub data Job { name: Text, origin: Origin }
+
+pub type Origin = node(NodeId) | everywhere(NodeCount)
 
 // A job that begins at one node, and spreads to whichever nodes are sent its work.
-pub fn Job.from_node(name: Str, origin: NodeId) -> Job { Job { name, origin } }
+pub fn Job.from_node(name: Str, origin: NodeId) -> Job { Job { name, origin: :node(origin) } }
+
+// A job that begins at each of the nodes 0 to node_count - 1, and stays among them.
+pub fn Job.everywhere(name: Str, node_count: NodeCount) -> Job {
+  Job { name, origin: :everywhere(node_count) }
+}
+
+// Whether this node has to start the job.
+pub fn Job.starts_at(self, node: NodeId) -> Bool {
+  match @origin {
+    :node(origin) => node == origin
+    :everywhere(node_count) => node < node_count
+  }
+}
+
+// Whether this node may take part in the job.
+pub fn Job.includes(self, node: NodeId) -> Bool {
+  match @origin {
+    :node(_) => true
+    :everywhere(node_count) => node < node_count
+  }
+}
 
 // Travels with one work message. The serial counts the job's earlier work from `from` to `to`.
 pub data Stamp { job: Job, from: NodeId, to: NodeId, serial: Int }
@@ -15,22 +39,34 @@ pub data Stamp { job: Job, from: NodeId, to: NodeId, serial: Int }
 pub data Control { job: Job, from: NodeId, to: NodeId, signal: Signal }
 
 // An acknowledgment has the serial of the work that it pays for.
-pub type Signal = ack(Int)
+pub type Signal = ack(Int) | token(Token)
+
+// What the nodes that the token has left in this round have to say. Rounds count from 1.
+pub data Token { round: Int, balance: Int, is_quiet: Bool }
 
 // What the user has to do after a report.
 pub type Action = send(Control) | announce(Job)
 
 // Why a report was refused. A report that's refused changes nothing.
-pub type Refusal = not_the_origin | already_started | not_started | not_active | wrong_node
+pub type Refusal =
+  | not_an_origin
+  | already_started
+  | not_started
+  | not_active
+  | not_a_member
+  | wrong_node
+  | impossible_message
 
 Refusal is Shown {
   fn text(self) -> Text {
     match self {
-      :not_the_origin => "only the job's origin can start it"
+      :not_an_origin => "the job doesn't start at this node"
       :already_started => "this node has already started the job"
       :not_started => "work came for a job that its origin hasn't started"
       :not_active => "a node can't send work for a job while it's idle in that job"
+      :not_a_member => "the job doesn't include that node"
       :wrong_node => "the message is addressed to another node"
+      :impossible_message => "no node of this job could have sent the message"
     }
   }
 }

@@ -1,8 +1,9 @@
 // All that one node knows about one job. Trackers share nothing, which keeps jobs apart.
 import ./messages { Action, Control, Job, NodeId, Refusal, Signal, Stamp }
+import ./ring { Ring }
 import ./tree { Debt, Tree }
 
-pub type Detector = tree(Tree) | finished
+pub type Detector = tree(Tree) | ring(Ring) | finished
 
 pub type Tracker {
   pub readonly job: Job,
@@ -14,32 +15,53 @@ pub type Tracker {
 }
 
 pub fn Tracker.new(job: Job, node: NodeId) -> Tracker {
-  Tracker { job, node, detector: :tree(Tree.new(job.origin == node)) }
+  detector: Detector = match job.origin {
+    :node(origin) => :tree(Tree.new(node == origin))
+    :everywhere(node_count) => :ring(Ring.new(node == node_count - 1))
+  }
+
+  Tracker { job, node, detector }
 }
 
 // Whether nothing has happened that's worth remembering.
 pub fn Tracker.is_blank(self) -> Bool { self == Tracker.new(@job, @node) }
 
+// Whether the node still has to start the job, and so may have work that nobody knows about.
+pub fn Tracker.awaits_start(self) -> Bool { @job.starts_at(@node) and not @has_started }
+
 pub fn Tracker.start(edit self) fails Refusal {
-  if @job.origin != @node { fail :not_the_origin }
+  if not @job.starts_at(@node) { fail :not_an_origin }
   if @has_started { fail :already_started }
   @has_started = true
   @is_active = true
 }
 
 pub fn Tracker.send_work(edit self, to: NodeId) -> Stamp fails Refusal {
+  if not @job.includes(to) { fail :not_a_member }
   if not @is_active { fail :not_active }
   serial = @sent.get(to) else 0
   @sent[to] = serial + 1
-  if edit @detector is :tree(tree) { tree.send_work(Debt { peer: to, serial }) }
+  match edit @detector {
+    :tree(tree) => tree.send_work(Debt { peer: to, serial })
+    :ring(ring) => ring.send_work()
+    :finished => panic("a node is active in a finished job")
+  }
+
   Stamp { job: @job, from: @node, to, serial }
 }
 
 pub fn Tracker.receive_work(edit self, stamp: Stamp) -> List<Action> fails Refusal {
-  if stamp.to != @node { fail :wrong_node }
-  if @job.origin == @node and not @has_started { fail :not_started }
-  :tree(tree) = edit @detector else return []
-  pays_now = tree.receive_work(Debt { peer: stamp.from, serial: stamp.serial })
+  @check_address(stamp.from, stamp.to)
+
+  // In a ring, work from a node that started early may well come before this node's own start.
+  if @detector is :tree(_) and @awaits_start() { fail :not_started }
+  var pays_now = false
+  match edit @detector {
+    :tree(tree) => pays_now = tree.receive_work(Debt { peer: stamp.from, serial: stamp.serial })
+    :ring(ring) => ring.receive_work()
+    :finished => return []
+  }
+
   @is_active = true
   if pays_now { [@send(stamp.from, :ack(stamp.serial))] } else { [] }
 }
@@ -50,24 +72,54 @@ pub fn Tracker.go_idle(edit self) -> List<Action> {
 }
 
 pub fn Tracker.receive_control(edit self, control: Control) -> List<Action> fails Refusal {
-  if control.to != @node { fail :wrong_node }
-  :ack(serial) = control.signal
-  if edit @detector is :tree(tree) { tree.receive_ack(Debt { peer: control.from, serial }) }
+  @check_address(control.from, control.to)
+  match edit @detector {
+    :tree(tree) => {
+      :ack(serial) = control.signal else fail :impossible_message
+      tree.receive_ack(Debt { peer: control.from, serial })
+    }
+    :ring(ring) => {
+      :token(token) = control.signal else fail :impossible_message
+      if not ring.could_receive(token) { fail :impossible_message }
+      ring.receive_token(token)
+    }
+    :finished => {}
+  }
+
   @settle()
+}
+
+fn Tracker.check_address(self, from: NodeId, to: NodeId) fails Refusal {
+  if to != @node { fail :wrong_node }
+  if not @job.includes(from) or not @job.includes(to) { fail :not_a_member }
 }
 
 // Lets the detector move on, if the node has nothing left to do.
 fn Tracker.settle(edit self) -> List<Action> {
-  if @is_active or (@job.origin == @node and not @has_started) { return [] }
-  :tree(tree) = edit @detector else return []
-  match tree.settle() {
-    :wait => []
-    :pay(debt) => [@send(debt.peer, :ack(debt.serial))]
-    :finish => {
-      @detector = :finished
-      [:announce(@job)]
+  if @is_active or @awaits_start() { return [] }
+  match edit @detector {
+    :tree(tree) => match tree.settle() {
+      :wait => []
+      :pay(debt) => [@send(debt.peer, :ack(debt.serial))]
+      :finish => @finish()
     }
+    :ring(ring) => match ring.settle(@node == 0) {
+      :wait => []
+      :pass(token) => [@send(@next_in_ring(), :token(token))]
+      :finish => @finish()
+    }
+    :finished => []
   }
+}
+
+fn Tracker.finish(edit self) -> List<Action> {
+  @detector = :finished
+  [:announce(@job)]
+}
+
+fn Tracker.next_in_ring(self) -> NodeId {
+  :everywhere(node_count) = @job.origin else panic("a job with one origin has no ring")
+  if @node == 0 { node_count - 1 } else { @node - 1 }
 }
 
 fn Tracker.send(self, to: NodeId, signal: Signal) -> Action {

@@ -7,3 +7,19 @@ pub fn only_control(actions: [Action]) -> Control {
   [:send(control)] = actions else panic("expected one control message, and got {actions}")
   control
 }
+
+// Delivers control messages, and those that they lead to, until none is left or `limit` have been
+// delivered. Returns the actions that remain, which include any announcement.
+pub fn deliver(
+  edit nodes: List<Node>,
+  take actions: List<Action>,
+  limit: Int = 100,
+) -> List<Action> {
+  for _ in 0..limit {
+    at = actions.find_where(action => action is :send(_)) else break
+    control = only_control([actions.remove(at)])
+    actions.append(nodes[control.to].receive_control(control))
+  }
+
+  actions
+}

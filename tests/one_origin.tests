@@ -77,7 +77,7 @@ test "two origins may use the same name" {
 
 test "reports that can't be true are refused" {
   var nodes = cluster(3)
-  expect nodes[1].start(crawl) fails :not_the_origin
+  expect nodes[1].start(crawl) fails :not_an_origin
   expect nodes[0].send_work(crawl, 1) fails :not_active
   nodes[0].start(crawl)
   expect nodes[0].start(crawl) fails :already_started

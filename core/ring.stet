@@ -1,0 +1,63 @@
+// One node's place in a ring that a counting token goes round (Safra, 1987).
+//
+// In each round the token goes from the highest node down to node 0, and leaves a node only when
+// that node is idle. It adds up the work that each has sent, less the work that it has received. A
+// total of 0 isn't enough, since the nodes are counted at different times, and a receipt may be
+// counted without its send. So the round also has to be quiet: no node may have received work since
+// the token last left it.
+import ./messages { Token }
+
+// No job lives to send this much work, and it leaves room to add a node's own balance.
+pub const max_balance = 1 << 62
+
+pub type Ring {
+  // The work that this node has sent, less the work that it has received.
+  pub readonly balance: Int = 0,
+  // Whether the node has received no work since the token last left.
+  pub readonly is_quiet: Bool = true,
+  // The number of times that the token has left.
+  pub readonly rounds: Int = 0,
+  pub readonly token: Token?,
+}
+
+pub fn Ring.new(is_first: Bool) -> Ring {
+  Ring { token: if is_first { Token { round: 1, balance: 0, is_quiet: true } } else { none } }
+}
+
+pub fn Ring.send_work(edit self) { @balance += 1 }
+
+pub fn Ring.receive_work(edit self) {
+  @balance -= 1
+  @is_quiet = false
+}
+
+// Whether a real run could have sent this token here. Every round visits every node, so none can
+// be skipped.
+pub fn Ring.could_receive(self, token: Token) -> Bool {
+  (token.round <= @rounds or token.round - 1 == @rounds)
+    and -max_balance <= token.balance <= max_balance
+}
+
+// A token that has been here before is a repeat, and is dropped.
+pub fn Ring.receive_token(edit self, token: Token) {
+  if token.round > @rounds and @token is none { @token = token }
+}
+
+pub type Move = wait | pass(Token) | finish
+
+// Decides what the node does when it's idle.
+pub fn Ring.settle(edit self, is_last: Bool) -> Move {
+  held = @token else return :wait
+  counted = Token {
+    round: held.round,
+    balance: held.balance.checked_add(@balance) else panic("a node has sent 2^62 messages"),
+    is_quiet: held.is_quiet and @is_quiet,
+  }
+
+  @token = none
+  @is_quiet = true
+  @rounds += 1
+  if not is_last { return :pass(counted) }
+  if counted.is_quiet and counted.balance == 0 { return :finish }
+  :pass(Token { round: @rounds + 1, balance: 0, is_quiet: true })
+}
