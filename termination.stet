@@ -15,11 +15,13 @@ pub type Signal = messages.Signal
 
 pub type NodeId = messages.NodeId
 pub type NodeCount = messages.NodeCount
+pub type Serial = messages.Serial
 pub type Job = messages.Job
 pub type Origin = messages.Origin
 pub type Stamp = messages.Stamp
 pub type Control = messages.Control
 pub type Action = messages.Action
+pub type Arrival = messages.Arrival
 pub type Refusal = messages.Refusal
 
 // One node's detector, for any number of jobs.
@@ -39,8 +41,8 @@ pub fn Node.send_work(edit self, job: Job, to: NodeId) -> Stamp fails Refusal {
   @track(job, (edit tracker) => tracker.send_work(to))
 }
 
-// Reports that work has arrived. The node is then active in its job.
-pub fn Node.receive_work(edit self, stamp: Stamp) -> List<Action> fails Refusal {
+// Reports that work has arrived. Unless it's a repeat, the node is then active in its job.
+pub fn Node.receive_work(edit self, stamp: Stamp) -> Arrival fails Refusal {
   @track(stamp.job, (edit tracker) => tracker.receive_work(stamp))
 }
 

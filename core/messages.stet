@@ -1,6 +1,7 @@
 // The values that pass between a node, its user and the other nodes.
 
 pub type NodeId = Int where it >= 0
+pub type Serial = Int where it >= 0
 pub type NodeCount = Int where it >= 1
 
 // A job is identified by all of its fields, so two origins may use the same name.
@@ -33,19 +34,22 @@ pub fn Job.includes(self, node: NodeId) -> Bool {
 }
 
 // Travels with one work message. The serial counts the job's earlier work from `from` to `to`.
-pub data Stamp { job: Job, from: NodeId, to: NodeId, serial: Int }
+pub data Stamp { job: Job, from: NodeId, to: NodeId, serial: Serial }
 
 // A message between the nodes' detectors. The user only has to carry it to node `to`.
 pub data Control { job: Job, from: NodeId, to: NodeId, signal: Signal }
 
 // An acknowledgment has the serial of the work that it pays for.
-pub type Signal = ack(Int) | token(Token)
+pub type Signal = ack(Serial) | token(Token)
 
 // What the nodes that the token has left in this round have to say. Rounds count from 1.
 pub data Token { round: Int, balance: Int, is_quiet: Bool }
 
 // What the user has to do after a report.
 pub type Action = send(Control) | announce(Job)
+
+// Work that's accepted is to be done. A repeat has been accepted before, and is to be dropped.
+pub type Arrival = accepted(List<Action>) | repeat
 
 // Why a report was refused. A report that's refused changes nothing.
 pub type Refusal =

@@ -1,5 +1,6 @@
 // All that one node knows about one job. Trackers share nothing, which keeps jobs apart.
-import ./messages { Action, Control, Job, NodeId, Refusal, Signal, Stamp }
+import ./ledger { Ledger }
+import ./messages { Action, Arrival, Control, Job, NodeId, Refusal, Signal, Stamp }
 import ./ring { Ring }
 import ./tree { Debt, Tree }
 
@@ -10,7 +11,7 @@ pub type Tracker {
   pub readonly node: NodeId,
   pub readonly has_started: Bool = false,
   pub readonly is_active: Bool = false,
-  pub readonly sent: Map<NodeId, Int> = Map(),
+  pub readonly ledger: Ledger = Ledger.new(),
   pub readonly detector: Detector,
 }
 
@@ -39,8 +40,7 @@ pub fn Tracker.start(edit self) fails Refusal {
 pub fn Tracker.send_work(edit self, to: NodeId) -> Stamp fails Refusal {
   if not @job.includes(to) { fail :not_a_member }
   if not @is_active { fail :not_active }
-  serial = @sent.get(to) else 0
-  @sent[to] = serial + 1
+  serial = @ledger.send(to)
   match edit @detector {
     :tree(tree) => tree.send_work(Debt { peer: to, serial })
     :ring(ring) => ring.send_work()
@@ -50,20 +50,23 @@ pub fn Tracker.send_work(edit self, to: NodeId) -> Stamp fails Refusal {
   Stamp { job: @job, from: @node, to, serial }
 }
 
-pub fn Tracker.receive_work(edit self, stamp: Stamp) -> List<Action> fails Refusal {
+pub fn Tracker.receive_work(edit self, stamp: Stamp) -> Arrival fails Refusal {
   @check_address(stamp.from, stamp.to)
 
   // In a ring, work from a node that started early may well come before this node's own start.
   if @detector is :tree(_) and @awaits_start() { fail :not_started }
+  if @ledger.has_received(stamp.from, stamp.serial) { return :repeat }
+
   var pays_now = false
   match edit @detector {
     :tree(tree) => pays_now = tree.receive_work(Debt { peer: stamp.from, serial: stamp.serial })
     :ring(ring) => ring.receive_work()
-    :finished => return []
+    :finished => return :repeat  // A job only finishes once all of its work has arrived.
   }
 
+  @ledger.receive(stamp.from, stamp.serial)
   @is_active = true
-  if pays_now { [@send(stamp.from, :ack(stamp.serial))] } else { [] }
+  :accepted(if pays_now { [@send(stamp.from, :ack(stamp.serial))] } else { [] })
 }
 
 pub fn Tracker.go_idle(edit self) -> List<Action> {

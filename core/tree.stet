@@ -3,10 +3,10 @@
 // Every work message is acknowledged, and most are acknowledged at once. But the one that brings a
 // node into the tree stays unpaid until that node is idle and all of its own work has been paid
 // for. So while any work remains, a chain of debts leads from it to the root.
-import ./messages { NodeId }
+import ./messages { NodeId, Serial }
 
 // Names one work message, by the node at its other end and its serial.
-pub data Debt { peer: NodeId, serial: Int }
+pub data Debt { peer: NodeId, serial: Serial }
 
 // A child holds the debt that it owes to its parent.
 pub type Place = root | child(Debt) | outside

@@ -85,6 +85,17 @@ test "a repeated token doesn't become a second token" {
   expect deliver(edit nodes, [:send(passed), :send(passed)]) == [:announce(search)]
 }
 
+test "repeated work doesn't stand in for work that's still in transit" {
+  var nodes = started()
+  arrives_twice = nodes[0].send_work(search, 1)
+  _ = nodes[0].send_work(search, 1)
+  expect nodes[1].receive_work(arrives_twice) == :accepted([])
+  expect nodes[1].receive_work(arrives_twice) == :repeat
+
+  idle = nodes[0].go_idle(search) + nodes[1].go_idle(search) + nodes[2].go_idle(search)
+  expect not deliver(edit nodes, idle).has(:announce(search))
+}
+
 test "nodes that disagree about the ring's size never announce" {
   var nodes = cluster(3)
   smaller = Job.everywhere("search", 2)

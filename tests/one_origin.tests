@@ -19,7 +19,7 @@ test "work in transit holds the announcement back, though every node is idle" {
   expect nodes[0].go_idle(crawl) == []
   expect nodes[1].go_idle(crawl) == []
 
-  expect nodes[1].receive_work(work) == []
+  expect nodes[1].receive_work(work) == :accepted([])
   ack = only_control(nodes[1].go_idle(crawl))
   expect nodes[0].receive_control(ack) == [:announce(crawl)]
 }
@@ -42,8 +42,8 @@ test "work that comes back to the origin is paid at once, and keeps the origin b
   nodes[0].start(crawl)
   _ = nodes[1].receive_work(nodes[0].send_work(crawl, 1))
   _ = nodes[0].go_idle(crawl)
-  ack = only_control(nodes[0].receive_work(nodes[1].send_work(crawl, 0)))
-  expect nodes[1].receive_control(ack) == []
+  :accepted(actions) = nodes[0].receive_work(nodes[1].send_work(crawl, 0)) else panic("a repeat")
+  expect nodes[1].receive_control(only_control(actions)) == []
   expect nodes[0].receive_control(only_control(nodes[1].go_idle(crawl))) == []
   expect nodes[0].go_idle(crawl) == [:announce(crawl)]
 }
@@ -59,10 +59,24 @@ test "a node that has left the tree is woken again, and its old acknowledgment d
   expect nodes[0].receive_control(ack) == []
   expect nodes[0].receive_control(ack) == []
 
-  expect nodes[1].receive_work(late) == []
+  expect nodes[1].receive_work(late) == :accepted([])
   last_ack = only_control(nodes[1].go_idle(crawl))
   expect nodes[0].receive_control(last_ack) == [:announce(crawl)]
   expect nodes[0].receive_control(last_ack) == []
+}
+
+test "repeated work is neither acknowledged nor done again" {
+  var nodes = cluster(2)
+  nodes[0].start(crawl)
+  work = nodes[0].send_work(crawl, 1)
+  _ = nodes[0].go_idle(crawl)
+  expect nodes[1].receive_work(work) == :accepted([])
+  expect nodes[1].receive_work(work) == :repeat
+
+  ack = only_control(nodes[1].go_idle(crawl))
+  expect nodes[1].receive_work(work) == :repeat
+  expect nodes[1].send_work(crawl, 0) fails :not_active
+  expect nodes[0].receive_control(ack) == [:announce(crawl)]
 }
 
 test "two origins may use the same name" {

@@ -1,0 +1,35 @@
+// The work messages that one node has sent and received in one job. The messages from one node to
+// another are numbered from 0, so that the receiver can tell a repeat from new work.
+import ./messages { NodeId, Serial }
+
+// The serials that have come from one peer: all those under `below`, and those in `ahead`. So it
+// only takes memory for messages that have overtaken one that's still on its way.
+type Serials { below: Serial = 0, ahead: Set<Serial> = Set() }
+
+fn Serials.has(self, serial: Serial) -> Bool { serial < @below or @ahead.has(serial) }
+
+fn Serials.add(edit self, serial: Serial) {
+  @ahead.add(serial)
+  while @ahead.swap_remove(@below) { @below += 1 }
+}
+
+pub type Ledger { sent: Map<NodeId, Serial> = Map(), received: Map<NodeId, Serials> = Map() }
+
+pub fn Ledger.new() -> Ledger { Ledger {} }
+
+pub fn Ledger.sent_to(self, peer: NodeId) -> Serial { @sent.get(peer) else 0 }
+
+// Returns the new message's serial.
+pub fn Ledger.send(edit self, to: NodeId) -> Serial {
+  serial = @sent_to(to)
+  @sent.get_or_insert(to, 0) += 1
+  serial
+}
+
+pub fn Ledger.has_received(self, from: NodeId, serial: Serial) -> Bool {
+  @received.get(from) is some(serials) and serials.has(serial)
+}
+
+pub fn Ledger.receive(edit self, from: NodeId, serial: Serial) {
+  @received.get_or_insert(from, Serials {}).add(serial)
+}
