@@ -57,6 +57,18 @@ pub fn Node.receive_control(edit self, control: Control) -> List<Action> fails R
   @track(control.job, (edit tracker) => tracker.receive_control(control))
 }
 
+// Whether this node has announced the job, or has heard that it was announced.
+pub fn Node.is_finished(self, job: Job) -> Bool {
+  @trackers.get(job) is some(tracker) and tracker.is_finished()
+}
+
+// A node keeps a small record of each finished job, by which it knows late repeats of the job's
+// messages. This drops that record, so call it only when no repeat can still arrive.
+pub fn Node.forget(edit self, job: Job) fails Refusal {
+  if @trackers.has(job) and not @is_finished(job) { fail :not_finished }
+  @trackers.swap_remove(job)
+}
+
 // Makes a report to the job's tracker. A stray report leaves no tracker behind.
 fn Node.track<R, E>(edit self, job: Job, report: fn(edit Tracker) -> R fails E) -> R fails E {
   if edit @trackers.get(job) is some(known) { return report(edit known) }

@@ -19,6 +19,8 @@ pub fn Ledger.new() -> Ledger { Ledger {} }
 
 pub fn Ledger.sent_to(self, peer: NodeId) -> Serial { @sent.get(peer) else 0 }
 
+pub fn Ledger.recipients(self) -> List<NodeId> { @sent.keys() }
+
 // Returns the new message's serial.
 pub fn Ledger.send(edit self, to: NodeId) -> Serial {
   serial = @sent_to(to)

@@ -25,6 +25,14 @@ pub fn Job.starts_at(self, node: NodeId) -> Bool {
   }
 }
 
+// The one node that announces the job.
+pub fn Job.announcer(self) -> NodeId {
+  match @origin {
+    :node(origin) => origin
+    :everywhere(_) => 0
+  }
+}
+
 // Whether this node may take part in the job.
 pub fn Job.includes(self, node: NodeId) -> Bool {
   match @origin {
@@ -39,8 +47,9 @@ pub data Stamp { job: Job, from: NodeId, to: NodeId, serial: Serial }
 // A message between the nodes' detectors. The user only has to carry it to node `to`.
 pub data Control { job: Job, from: NodeId, to: NodeId, signal: Signal }
 
-// An acknowledgment has the serial of the work that it pays for.
-pub type Signal = ack(Serial) | token(Token)
+// An acknowledgment has the serial of the work that it pays for. `finished` follows the
+// announcement, and lets the other nodes drop their counts.
+pub type Signal = ack(Serial) | token(Token) | finished
 
 // What the nodes that the token has left in this round have to say. Rounds count from 1.
 pub data Token { round: Int, balance: Int, is_quiet: Bool }
@@ -57,6 +66,7 @@ pub type Refusal =
   | already_started
   | not_started
   | not_active
+  | not_finished
   | not_a_member
   | wrong_node
   | impossible_message
@@ -68,6 +78,7 @@ Refusal is Shown {
       :already_started => "this node has already started the job"
       :not_started => "work came for a job that its origin hasn't started"
       :not_active => "a node can't send work for a job while it's idle in that job"
+      :not_finished => "this node hasn't heard that the job has finished"
       :not_a_member => "the job doesn't include that node"
       :wrong_node => "the message is addressed to another node"
       :impossible_message => "no node of this job could have sent the message"

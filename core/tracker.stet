@@ -27,6 +27,8 @@ pub fn Tracker.new(job: Job, node: NodeId) -> Tracker {
 // Whether nothing has happened that's worth remembering.
 pub fn Tracker.is_blank(self) -> Bool { self == Tracker.new(@job, @node) }
 
+pub fn Tracker.is_finished(self) -> Bool { @detector is :finished }
+
 // Whether the node still has to start the job, and so may have work that nobody knows about.
 pub fn Tracker.awaits_start(self) -> Bool { @job.starts_at(@node) and not @has_started }
 
@@ -76,6 +78,7 @@ pub fn Tracker.go_idle(edit self) -> List<Action> {
 
 pub fn Tracker.receive_control(edit self, control: Control) -> List<Action> fails Refusal {
   @check_address(control.from, control.to)
+  if control.signal is :finished { return @receive_notice() }
   match edit @detector {
     :tree(tree) => {
       :ack(serial) = control.signal else fail :impossible_message
@@ -92,6 +95,13 @@ pub fn Tracker.receive_control(edit self, control: Control) -> List<Action> fail
   @settle()
 }
 
+fn Tracker.receive_notice(edit self) -> List<Action> fails Refusal {
+  // Several peers may bring the news, and the job may have been forgotten since the first did.
+  if @is_finished() or @is_blank() { return [] }
+  if @is_active or @awaits_start() or @node == @job.announcer() { fail :impossible_message }
+  @close()
+}
+
 fn Tracker.check_address(self, from: NodeId, to: NodeId) fails Refusal {
   if to != @node { fail :wrong_node }
   if not @job.includes(from) or not @job.includes(to) { fail :not_a_member }
@@ -104,20 +114,28 @@ fn Tracker.settle(edit self) -> List<Action> {
     :tree(tree) => match tree.settle() {
       :wait => []
       :pay(debt) => [@send(debt.peer, :ack(debt.serial))]
-      :finish => @finish()
+      :finish => @announce()
     }
     :ring(ring) => match ring.settle(@node == 0) {
       :wait => []
       :pass(token) => [@send(@next_in_ring(), :token(token))]
-      :finish => @finish()
+      :finish => @announce()
     }
     :finished => []
   }
 }
 
-fn Tracker.finish(edit self) -> List<Action> {
+fn Tracker.announce(edit self) -> List<Action> { [Action.announce(@job)] + @close() }
+
+// Drops the counts of a finished job, and passes the news on. A tree has no list of its nodes, but
+// each was sent work by another, so the news reaches them all by following the work.
+fn Tracker.close(edit self) -> List<Action> {
+  peers: List<NodeId> = if @detector is :ring(_) { [@next_in_ring()] } else { @ledger.recipients() }
   @detector = :finished
-  [:announce(@job)]
+  @ledger = Ledger.new()
+  peers
+    .filter(peer => peer != @node and peer != @job.announcer())
+    .map(peer => @send(peer, :finished))
 }
 
 fn Tracker.next_in_ring(self) -> NodeId {

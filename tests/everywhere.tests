@@ -15,7 +15,8 @@ test "a job that sends no work ends after one round" {
   expect nodes[0].go_idle(search) == []
   expect nodes[1].go_idle(search) == []
   token = nodes[2].go_idle(search)
-  expect deliver(edit nodes, token, limit: 2) == [:announce(search)]
+  notice = Control { job: search, from: 0, to: 2, signal: :finished }
+  expect deliver(edit nodes, token, limit: 2) == [:announce(search), :send(notice)]
 }
 
 test "a ring may have just one node, which may send itself work" {

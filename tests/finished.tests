@@ -1,0 +1,61 @@
+import termination { Control, Job, Node }
+
+import ./helpers { cluster, deliver }
+
+const crawl = Job.from_node("crawl", 0)
+const search = Job.everywhere("search", 3)
+
+// Work goes round three nodes, and then the job ends.
+fn after_running(job: Job) -> List<Node> {
+  var nodes = cluster(3)
+  for edit node in nodes {
+    if job.starts_at(node.id) { node.start(job) }
+  }
+
+  for from in 0..3 {
+    to = (from + 1) % 3
+    :accepted(actions) =
+      nodes[to].receive_work(nodes[from].send_work(job, to)) else panic("a repeat")
+    _ = deliver(edit nodes, actions)
+  }
+
+  idle = nodes[0].go_idle(job) + nodes[1].go_idle(job) + nodes[2].go_idle(job)
+  expect deliver(edit nodes, idle) == [:announce(job)]
+  nodes
+}
+
+test "every node that took part hears that the job has finished" {
+  job = each(crawl, search)
+  expect after_running(job).all(node => node.is_finished(job))
+}
+
+test "a finished job can't be started again, or woken by late repeats" {
+  job = each(crawl, search)
+  var nodes = after_running(job)
+  expect nodes[0].start(job) fails :already_started
+  expect nodes[1].receive_work(termination.Stamp { job, from: 0, to: 1, serial: 0 }) == :repeat
+  expect nodes[1].receive_control(Control { job, from: 0, to: 1, signal: :finished }) == []
+}
+
+test "only a finished job can be forgotten" {
+  job = each(crawl, search)
+  var busy = Node.new(0)
+  busy.start(job)
+  expect busy.forget(job) fails :not_finished
+
+  var nodes = after_running(job)
+  nodes[1].forget(job)
+  expect not nodes[1].is_finished(job)
+  expect nodes[1].receive_control(Control { job, from: 2, to: 1, signal: :finished }) == []
+  expect nodes[1].forget(job) succeeds
+}
+
+test "a node doesn't believe that a job has finished while it knows better" {
+  var nodes = cluster(2)
+  nodes[0].start(crawl)
+  _ = nodes[1].receive_work(nodes[0].send_work(crawl, 1))
+  _ = nodes[0].go_idle(crawl)
+  to = each(0, 1)
+  notice = Control { job: crawl, from: 1 - to, to, signal: :finished }
+  expect nodes[to].receive_control(notice) fails :impossible_message
+}
