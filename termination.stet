@@ -7,6 +7,7 @@
 pub module
 
 import ./core/messages
+import ./core/outstanding
 import ./core/tracker { Tracker }
 
 pub type Token = messages.Token
@@ -23,6 +24,10 @@ pub type Control = messages.Control
 pub type Action = messages.Action
 pub type Arrival = messages.Arrival
 pub type Refusal = messages.Refusal
+pub type Outstanding = outstanding.Outstanding
+pub type Counts = outstanding.Counts
+pub type TreeCounts = outstanding.TreeCounts
+pub type RingCounts = outstanding.RingCounts
 
 // One node's detector, for any number of jobs.
 pub type Node { pub readonly id: NodeId, trackers: Map<Job, Tracker> }
@@ -55,6 +60,11 @@ pub fn Node.go_idle(edit self, job: Job) -> List<Action> {
 // Reports that a control message has arrived.
 pub fn Node.receive_control(edit self, control: Control) -> List<Action> fails Refusal {
   @track(control.job, (edit tracker) => tracker.receive_control(control))
+}
+
+// What's outstanding here, for each job that this node has met and doesn't know to have finished.
+pub fn Node.outstanding(self) -> List<Outstanding> {
+  @trackers.filter_map((_, tracker) => outstanding.of(tracker))
 }
 
 // Whether this node has announced the job, or has heard that it was announced.
