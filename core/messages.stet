@@ -1,4 +1,6 @@
 // The values that pass between a node, its user and the other nodes.
+import bytes { Bytes }
+import json { Json }
 
 pub type NodeId = Int where it >= 0
 pub type Serial = Int where it >= 0
@@ -6,6 +8,7 @@ pub type NodeCount = Int where it >= 1
 
 // A job is identified by all of its fields, so two origins may use the same name.
 pub data Job { name: Text, origin: Origin }
+pub Job is Json, Bytes
 
 pub type Origin = node(NodeId) | everywhere(NodeCount)
 
@@ -43,9 +46,11 @@ pub fn Job.includes(self, node: NodeId) -> Bool {
 
 // Travels with one work message. The serial counts the job's earlier work from `from` to `to`.
 pub data Stamp { job: Job, from: NodeId, to: NodeId, serial: Serial }
+pub Stamp is Json, Bytes
 
 // A message between the nodes' detectors. The user only has to carry it to node `to`.
 pub data Control { job: Job, from: NodeId, to: NodeId, signal: Signal }
+pub Control is Json, Bytes
 
 // An acknowledgment has the serial of the work that it pays for. `finished` follows the
 // announcement, and lets the other nodes drop their counts.

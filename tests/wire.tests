@@ -1,0 +1,56 @@
+import bytes
+import json
+import termination { Control, Job, Node, Stamp, Token }
+
+test "messages read back as they were written" (stamp: Stamp, control: Control) {
+  expect json.try_decode<Stamp>(json.encode(stamp)) == stamp
+  expect json.try_decode<Control>(json.encode(control)) == control
+  expect bytes.try_decode<Stamp>(bytes.encode(stamp)) == stamp
+  expect bytes.try_decode<Control>(bytes.encode(control)) == control
+}
+
+// Nodes that run different versions have to understand each other.
+test "the JSON form stays as it is" {
+  stamp = Stamp { job: Job.from_node("crawl", 4), from: 1, to: 2, serial: 3 }
+  expect json.encode(stamp)
+    == `{"job":{"name":"crawl","origin":{"node":4}},"from":1,"to":2,"serial":3}`
+
+  token = Token { round: 2, balance: -1, is_quiet: false }
+  control = Control { job: Job.everywhere("search", 3), from: 2, to: 1, signal: :token(token) }
+  expect json.encode(control)
+    == `{"job":{"name":"search","origin":{"everywhere":3}},"from":2,"to":1,`
+      + `"signal":{"token":{"round":2,"balance":-1,"is_quiet":false}}}`
+}
+
+test "a number that's out of range isn't read" {
+  text = each(
+    `{"job":{"name":"a","origin":{"everywhere":0}},"from":0,"to":0,"serial":0}`,
+    `{"job":{"name":"a","origin":{"node":0}},"from":-1,"to":0,"serial":0}`,
+    `{"job":{"name":"a","origin":{"node":0}},"from":0,"to":0,"serial":-1}`,
+  )
+
+  expect json.try_decode<Stamp>(text) is none
+}
+
+type Message = work(Stamp) | control(Control) | idle
+
+test "no message panics a node, and one that's refused changes nothing" (
+  is_ring: Bool,
+  messages: List<Message>,
+) {
+  job = if is_ring { Job.everywhere("a", 3) } else { Job.from_node("a", 1) }
+  var node = Node.new(1)
+  node.start(job)
+  for message in messages {
+    before = node.outstanding()
+    {
+      match message {
+        :work(stamp) => _ = node.receive_work(Stamp { ..stamp, job, to: 1 })
+        :control(control) => _ = node.receive_control(Control { ..control, job, to: 1 })
+        :idle => _ = node.go_idle(job)
+      }
+    } catch _ {
+      expect node.outstanding() == before
+    }
+  }
+}
