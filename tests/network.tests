@@ -1,0 +1,165 @@
+// Runs several jobs at once over a network that delays, reorders and repeats messages, and holds
+// the nodes to what an observer who sees everything knows.
+import random
+import termination { Action, Control, Job, Node, Stamp }
+
+import ./helpers { cluster }
+
+// What's really going on in one job. `alone` is a second cluster that only hears of this job.
+type Run {
+  job: Job,
+  alone: List<Node>,
+  to_start: Set<Int>,
+  active: Set<Int> = Set(),
+  work: List<Stamp> = [],
+  in_transit: Set<Stamp> = Set(),
+  controls: List<Control> = [],
+  undelivered: List<Control> = [],
+  announcements: Int = 0,
+}
+
+fn Run.new(job: Job, size: Size) -> Run {
+  starters: List<Int> = match job.origin {
+    :node(origin) => [origin]
+    :everywhere(node_count) => List.filled_by(node_count, id => id)
+  }
+
+  Run { job, alone: cluster(size), to_start: Set.of(starters) }
+}
+
+fn Run.has_ended(self) -> Bool {
+  @to_start.is_empty() and @active.is_empty() and @in_transit.is_empty()
+}
+
+fn Run.start(edit self, edit nodes: List<Node>, id: Int) {
+  if not @to_start.swap_remove(id) { return }
+  nodes[id].start(@job)
+  @alone[id].start(@job)
+  @active.add(id)
+}
+
+fn Run.send(edit self, edit nodes: List<Node>, from: Int, to: Int) {
+  if not @active.has(from) {
+    expect nodes[from].send_work(@job, to) fails :not_active
+    return
+  }
+
+  stamp = nodes[from].send_work(@job, to)
+  expect stamp == @alone[from].send_work(@job, to)
+  expect stamp.from == from and stamp.to == to and not @work.has(stamp)
+  @work.push(stamp)
+  @in_transit.add(stamp)
+}
+
+fn Run.receive(edit self, edit nodes: List<Node>, stamp: Stamp) {
+  arrival = nodes[stamp.to].receive_work(stamp)
+  expect arrival == @alone[stamp.to].receive_work(stamp)
+  expect (arrival is :accepted(_)) == @in_transit.swap_remove(stamp)
+  if arrival is :accepted(actions) {
+    @active.add(stamp.to)
+    @perform(actions)
+  }
+}
+
+fn Run.go_idle(edit self, edit nodes: List<Node>, id: Int) {
+  @active.swap_remove(id)
+  actions = nodes[id].go_idle(@job)
+  expect actions == @alone[id].go_idle(@job)
+  @perform(actions)
+}
+
+fn Run.deliver(edit self, edit nodes: List<Node>, control: Control) {
+  actions = nodes[control.to].receive_control(control)
+  expect actions == @alone[control.to].receive_control(control)
+  @perform(actions)
+}
+
+fn Run.perform(edit self, actions: [Action]) {
+  for action in actions {
+    match action {
+      :send(control) => {
+        @controls.push(control)
+        @undelivered.push(control)
+      }
+      :announce(job) => {
+        expect job == @job and @has_ended()
+        @announcements += 1
+        expect @announcements == 1
+      }
+    }
+  }
+}
+
+fn Run.step(edit self, edit nodes: List<Node>, edit rng: random.Rng) {
+  id = rng.below(nodes.size)
+  match rng.below(12) {
+    0 | 1 => @start(edit nodes, id)
+    2 | 3 | 4 => @send(edit nodes, id, rng.below(nodes.size))
+    5 => if rng.choice(@in_transit.keys()) is some(stamp) { @receive(edit nodes, stamp) }
+    6 => if rng.choice(@work) is some(stamp) { @receive(edit nodes, stamp) }
+    7 | 8 => @go_idle(edit nodes, id)
+    9 => if rng.choice(@controls) is some(control) { @deliver(edit nodes, control) }
+    else => if not @undelivered.is_empty() {
+      @deliver(edit nodes, @undelivered.swap_remove(rng.below(@undelivered.size)))
+    }
+  }
+}
+
+fn Run.check_view(self, nodes: [Node]) {
+  var balance = 0
+  for node in nodes {
+    view = node.outstanding().first_where(each_view => each_view.job == @job)
+    expect (view?.is_active else false) == @active.has(node.id)
+    if view?.counts is some(:ring(ring)) { balance += ring.balance }
+  }
+
+  if @job.origin is :everywhere(_) and @announcements == 0 { expect balance == @in_transit.size }
+}
+
+// Lets the work end, and then delivers each control message once.
+fn Run.wind_down(edit self, edit nodes: List<Node>, edit rng: random.Rng) {
+  for id in 0..nodes.size { @start(edit nodes, id) }
+  for stamp in @in_transit.keys() { @receive(edit nodes, stamp) }
+  for id in @active.keys() { @go_idle(edit nodes, id) }
+
+  // That's an acknowledgment and a notice for each work message, or four laps of the ring.
+  var allowance = 2 * @work.size + 4 * nodes.size
+  while not @undelivered.is_empty() {
+    expect allowance > 0
+    allowance -= 1
+    @deliver(edit nodes, @undelivered.swap_remove(rng.below(@undelivered.size)))
+  }
+
+  expect @announcements == 1
+  expect nodes.all(node => node.outstanding().all(view => view.job != @job))
+}
+
+type ClusterSize = Size where 1 <= it <= 5
+
+test "concurrent jobs are each announced once, after their work has ended" (
+  seed: u64,
+  size: ClusterSize,
+) {
+  var rng = random.new(seed), nodes = cluster(size)
+  var runs: List<Run> = [
+    Run(Job.from_node("a", 0), size),
+    Run(Job.from_node(if size > 1 { "a" } else { "b" }, size - 1), size),
+    Run(Job.everywhere("a", size), size),
+    Run(Job.everywhere("b", size), size),
+  ]
+
+  for _ in 0..rng.below(800) {
+    edit run = runs[rng.below(runs.size)]
+    run.step(edit nodes, edit rng)
+    run.check_view(nodes)
+  }
+
+  for edit run in runs { run.wind_down(edit nodes, edit rng) }
+
+  // Every message may come once more, long after.
+  for edit run in runs {
+    for stamp in copy run.work { run.receive(edit nodes, stamp) }
+    for control in copy run.controls { run.deliver(edit nodes, control) }
+    expect run.undelivered.is_empty()
+  }
+}
