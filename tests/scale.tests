@@ -1,0 +1,27 @@
+import termination { Action, Job, Node, Stamp }
+
+import ./helpers { cluster, deliver }
+
+const size = 10_000
+
+test "work that passes along ten thousand nodes is announced once" {
+  job = each(Job.from_node("crawl", 0), Job.everywhere("search", size))
+  var nodes = cluster(size), actions = List<Action>()
+  for edit node in nodes {
+    if job.starts_at(node.id) { node.start(job) }
+  }
+
+  for id in 1..size { _ = nodes[id].receive_work(nodes[id - 1].send_work(job, id)) }
+  for edit node in nodes { actions.append(node.go_idle(job)) }
+  expect deliver(edit nodes, actions, limit: 3 * size) == [:announce(job)]
+  expect nodes.all(node => node.is_finished(job))
+}
+
+test "one node keeps ten thousand jobs apart" {
+  var node = Node.new(0)
+  jobs = List.filled_by(size, number => Job.from_node("job {number}", 0))
+  for job in jobs { node.start(job) }
+  expect node.outstanding().size == size
+  for job in jobs { expect node.go_idle(job) == [:announce(job)] }
+  expect node.outstanding() == []
+}
