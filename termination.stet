@@ -6,6 +6,8 @@
 
 pub module
 
+must only panic explicitly
+
 import ./core/messages
 import ./core/outstanding
 import ./core/tracker { Tracker }
@@ -37,28 +39,42 @@ pub fn Node.new(id: NodeId) -> Node { Node { id, trackers: Map() } }
 // Reports that the job begins here. The node is then active in it. A job that starts everywhere
 // can't finish until each of its nodes has started it, even one that has nothing to do.
 pub fn Node.start(edit self, job: Job) fails Refusal {
+  claim changes_only(job, old self, self)
+  claim if fails { identical(self, old self) }
+
   @track(job, (edit tracker) => tracker.start())
 }
 
 // Reports that the node is about to send work, and returns the stamp to send with it. The node has
 // to be active in the job.
 pub fn Node.send_work(edit self, job: Job, to: NodeId) -> Stamp fails Refusal {
+  claim changes_only(job, old self, self)
+  claim if fails { identical(self, old self) }
+
   @track(job, (edit tracker) => tracker.send_work(to))
 }
 
 // Reports that work has arrived. Unless it's a repeat, the node is then active in its job.
 pub fn Node.receive_work(edit self, stamp: Stamp) -> Arrival fails Refusal {
+  claim changes_only(stamp.job, old self, self)
+  claim if fails { identical(self, old self) }
+
   @track(stamp.job, (edit tracker) => tracker.receive_work(stamp))
 }
 
 // Reports that the node has done all the work that it has received for the job. It does no harm if
 // the node is idle already.
 pub fn Node.go_idle(edit self, job: Job) -> List<Action> {
+  claim changes_only(job, old self, self)
+
   @track(job, (edit tracker) => tracker.go_idle())
 }
 
 // Reports that a control message has arrived.
 pub fn Node.receive_control(edit self, control: Control) -> List<Action> fails Refusal {
+  claim changes_only(control.job, old self, self)
+  claim if fails { identical(self, old self) }
+
   @track(control.job, (edit tracker) => tracker.receive_control(control))
 }
 
@@ -75,6 +91,9 @@ pub fn Node.is_finished(self, job: Job) -> Bool {
 // A node keeps a small record of each finished job, by which it knows late repeats of the job's
 // messages. This drops that record, so call it only when no repeat can still arrive.
 pub fn Node.forget(edit self, job: Job) fails Refusal {
+  claim changes_only(job, old self, self)
+  claim if fails { identical(self, old self) }
+
   if @trackers.has(job) and not @is_finished(job) { fail :not_finished }
   @trackers.swap_remove(job)
 }
@@ -86,4 +105,11 @@ fn Node.track<R, E>(edit self, job: Job, report: fn(edit Tracker) -> R fails E) 
   answer = report(edit fresh)
   if not fresh.is_blank() { @trackers[job] = fresh }
   answer
+}
+
+// Every other job's tracker is just as it was.
+spec fn changes_only(job: Job, before: Node, after: Node) -> Bool {
+  after.id == before.id and every other: Job {
+    other == job or identical(after.trackers.get(other), before.trackers.get(other))
+  }
 }

@@ -9,8 +9,16 @@ type Serials { below: Serial = 0, ahead: Set<Serial> = Set() }
 fn Serials.has(self, serial: Serial) -> Bool { serial < @below or @ahead.has(serial) }
 
 fn Serials.add(edit self, serial: Serial) {
+  claim every other: Serial { @has(other) == (other == serial or (old self).has(other)) }
+
   @ahead.add(serial)
-  while @ahead.swap_remove(@below) { @below += 1 }
+  while @ahead.has(@below) {
+    invariant every other: Serial { @has(other) == (other == serial or (old self).has(other)) }
+    decreases @ahead.size
+
+    @ahead.swap_remove(@below)
+    @below += 1
+  }
 }
 
 pub type Ledger { sent: Map<NodeId, Serial> = Map(), received: Map<NodeId, Serials> = Map() }
@@ -23,6 +31,10 @@ pub fn Ledger.recipients(self) -> List<NodeId> { @sent.keys() }
 
 // Returns the new message's serial.
 pub fn Ledger.send(edit self, to: NodeId) -> Serial {
+  claim result == (old self).sent_to(to)
+  claim every peer: NodeId { @sent_to(peer) == (old self).sent_to(peer) + Int(peer == to) }
+  claim identical(@received, old @received)
+
   serial = @sent_to(to)
   @sent.get_or_insert(to, 0) += 1
   serial
@@ -33,5 +45,15 @@ pub fn Ledger.has_received(self, from: NodeId, serial: Serial) -> Bool {
 }
 
 pub fn Ledger.receive(edit self, from: NodeId, serial: Serial) {
+  // The ledger knows this message from now on, and mistakes no other for it.
+  claim every peer: NodeId {
+    every other: Serial {
+      @has_received(peer, other)
+        == ((peer == from and other == serial) or (old self).has_received(peer, other))
+    }
+  }
+
+  claim identical(@sent, old @sent)
+
   @received.get_or_insert(from, Serials {}).add(serial)
 }

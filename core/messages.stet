@@ -3,7 +3,7 @@ import bytes { Bytes }
 import json { Json }
 
 pub type NodeId = Int where it >= 0
-pub type Serial = Int where it >= 0
+pub type Serial = Size
 pub type NodeCount = Int where it >= 1
 
 // A job is identified by all of its fields, so two origins may use the same name.

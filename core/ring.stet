@@ -16,7 +16,7 @@ pub type Ring {
   // Whether the node has received no work since the token last left.
   pub readonly is_quiet: Bool = true,
   // The number of times that the token has left.
-  pub readonly rounds: Int = 0,
+  pub readonly rounds: Size = 0,
   pub readonly token: Token?,
 }
 
