@@ -1,0 +1,2 @@
+// This file is only here for its proofs. Users can't import it.
+import ./laws/cluster
