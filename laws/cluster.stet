@@ -2,12 +2,20 @@
 //
 // The network may deliver any message that was ever sent, at any time and any number of times. The
 // observer notes what's really going on from the events alone, whatever the trackers believe.
-part books
+part books, tree_debts, ring_token
 
-import ../core/messages { Action, Control, Job, NodeId, Refusal, Stamp }
+import ../core/messages { Action, Control, Job, NodeId, Refusal, Stamp, Token }
+import ../core/ring { Ring, max_balance }
 import ../core/tracker { Tracker }
+import ../core/tree { Debt, Place }
 
-pub data Member { tracker: Tracker, must_start: Bool, is_busy: Bool = false }
+pub data Member {
+  tracker: Tracker,
+  must_start: Bool,
+  is_busy: Bool = false,
+  // In a tree, the cluster's count of arrivals when this node last joined it.
+  joined_at: Int = 0,
+}
 
 pub data Cluster {
   job: Job,
@@ -19,6 +27,10 @@ pub data Cluster {
   // The control messages that have been sent, and have never arrived.
   undelivered: Set<Control> = Set(),
   announcements: Int = 0,
+  arrivals: Int = 0,
+  // In a ring, the newest token, and the node that holds it or will get it next.
+  token: Token = Token { round: 1, balance: 0, is_quiet: true },
+  token_at: NodeId,
 }
 
 // Every node that has to start has started, none is busy, and no work is in transit.
@@ -38,7 +50,7 @@ pub fn fits(job: Job, size: Int) -> Bool {
 pub fn Cluster.new(job: Job, size: Size) -> Cluster {
   require fits(job, size)
   claim result.job == job and result.members.size == size and result.announcements == 0
-  claim result.is_wired(), result.books_agree()
+  claim result.is_running()
 
   var members = List<Member>()
   for id in 0..size {
@@ -49,18 +61,27 @@ pub fn Cluster.new(job: Job, size: Size) -> Cluster {
     members.push(Member { tracker: Tracker.new(job, id), must_start })
   }
 
-  Cluster { job, members }
+  Cluster { job, members, token_at: size - 1 }
 }
 
 spec fn is_new(member: Member, job: Job, id: NodeId) -> Bool {
   identical(member.tracker, Tracker.new(job, id))
     and not member.is_busy
+    and member.joined_at == 0
     and member.must_start == job.starts_at(id)
 }
 
+// All that's known of a job that hasn't been announced.
+spec fn Cluster.is_running(self) -> Bool {
+  @announcements == 0
+    and @is_wired()
+    and @books_agree()
+    and if @job.origin is :node(_) { @is_a_tree() } else { @is_a_ring() }
+}
+
 fn Cluster.start(edit self, id: NodeId) fails Refusal {
-  proved require @is_wired() and @books_agree() and id < @members.size and @members[id].must_start
-  claim succeeds, @is_wired(), @books_agree()
+  proved require @is_running() and id < @members.size and @members[id].must_start
+  claim succeeds, @is_running()
 
   edit member = @members[id]
   member.tracker.start()
@@ -69,12 +90,11 @@ fn Cluster.start(edit self, id: NodeId) fails Refusal {
 }
 
 fn Cluster.send_work(edit self, from: NodeId, to: NodeId) fails Refusal {
-  proved require @is_wired()
-    and @books_agree()
+  proved require @is_running()
     and from < @members.size
     and to < @members.size
     and @members[from].is_busy
-  claim succeeds, @is_wired(), @books_agree()
+  claim succeeds, @is_running()
 
   stamp = @members[from].tracker.send_work(to)
   @sent.add(stamp)
@@ -82,36 +102,51 @@ fn Cluster.send_work(edit self, from: NodeId, to: NodeId) fails Refusal {
 }
 
 fn Cluster.deliver_work(edit self, stamp: Stamp) fails Refusal {
-  proved require @is_wired() and @books_agree() and @sent.has(stamp)
-  claim if succeeds { @is_wired() }
-  claim if succeeds { @books_agree() }
+  proved require @is_running() and @sent.has(stamp)
+  claim if succeeds { @is_running() }
 
+  was_outside = @members[stamp.to].tracker.detector is :tree(tree) and tree.place is :outside
   arrival = @members[stamp.to].tracker.receive_work(stamp)
-  if @in_transit.swap_remove(stamp) { @members[stamp.to].is_busy = true }
+  if @in_transit.swap_remove(stamp) {
+    @arrivals += 1
+    @members[stamp.to].is_busy = true
+    if was_outside { @members[stamp.to].joined_at = @arrivals }
+  }
+
   if arrival is :accepted(actions) { @perform(actions) }
 }
 
 fn Cluster.go_idle(edit self, id: NodeId) {
-  proved require @is_wired() and @books_agree() and id < @members.size
-  claim @is_wired()
-  claim @announcements > old @announcements or @books_agree()
+  proved require @is_running() and id < @members.size
+  claim if @announcements == 0 { @is_running() } else { @has_ended() }
 
+  proof if @job.origin is :node(_) { only_the_root_is_left(self) }
   @members[id].is_busy = false
   actions = @members[id].tracker.go_idle()
   @perform(actions)
+  @follow_token(actions)
 }
 
 fn Cluster.deliver_control(edit self, control: Control) fails Refusal {
-  proved require @is_wired()
-    and @books_agree()
-    and control.to < @members.size
-    and control.signal is not :finished
-  claim @is_wired()
-  claim @announcements > old @announcements or @books_agree()
+  proved require @is_running() and @controls.has(control)
+  claim succeeds
+  claim if @announcements == 0 { @is_running() } else { @has_ended() }
 
+  proof if @job.origin is :node(_) { only_the_root_is_left(self) }
   actions = @members[control.to].tracker.receive_control(control)
   @undelivered.swap_remove(control)
   @perform(actions)
+  @follow_token(actions)
+
+  prove @is_wired()
+  prove if @announcements == 0 { @books_agree() }
+  prove if @job.origin is :node(_) and @announcements == 0 { @is_a_tree() }
+  prove if @job.origin is :node(_) and @announcements != 0 { @has_ended() }
+  prove if @job.origin is :everywhere(_) and @announcements == 0 { @has_one_token() }
+  prove if @job.origin is :everywhere(_) and @announcements == 0 { @other_tokens_are_stale() }
+  prove if @job.origin is :everywhere(_) and @announcements == 0 { @balances_add_up() }
+  prove if @job.origin is :everywhere(_) and @announcements == 0 { @token_is_not_fooled() }
+  prove if @job.origin is :everywhere(_) and @announcements != 0 { @has_ended() }
 }
 
 fn Cluster.perform(edit self, actions: [Action]) {
@@ -139,5 +174,12 @@ fn Cluster.perform(edit self, actions: [Action]) {
       }
       :announce(_) => @announcements += 1
     }
+  }
+}
+
+fn Cluster.follow_token(edit self, actions: [Action]) {
+  if actions is [:send(control)] and control.signal is :token(token) {
+    @token = token
+    @token_at = control.to
   }
 }

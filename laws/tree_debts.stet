@@ -1,0 +1,91 @@
+// Why a tree of unpaid acknowledgments is announced neither too early nor too late.
+part of cluster
+
+spec fn place_of(member: Member) -> Place {
+  if member.tracker.detector is :tree(tree) { tree.place } else { :outside }
+}
+
+spec fn is_owed(member: Member, debt: Debt) -> Bool {
+  member.tracker.detector is :tree(tree) and tree.unpaid.has(debt)
+}
+
+spec fn is_owed_any(member: Member) -> Bool {
+  member.tracker.detector is :tree(tree) and not tree.unpaid.is_empty()
+}
+
+// The origin is the root, and a node that's outside the tree has nothing to do with the job.
+spec fn Cluster.has_one_root(self) -> Bool {
+  every id, member in @members {
+    member.tracker.detector is :tree(_)
+      and (place_of(member) is :root) == (id == @job.announcer())
+      and (if place_of(member) is :outside { not member.is_busy and not is_owed_any(member) })
+      and (if member.must_start { not member.is_busy and not is_owed_any(member) })
+  }
+}
+
+spec fn Cluster.transit_is_unpaid(self) -> Bool {
+  every stamp: Stamp {
+    if @in_transit.has(stamp) {
+      stamp.from < @members.size
+        and is_owed(@members[stamp.from], Debt { peer: stamp.to, serial: stamp.serial })
+    }
+  }
+}
+
+// A child's parent is still owed its debt, and joined the tree before it did.
+spec fn Cluster.children_are_unpaid(self) -> Bool {
+  every id, member in @members {
+    0 <= member.joined_at <= @arrivals
+      and if place_of(member) is :child(debt) {
+        debt.peer < @members.size
+          and is_owed(@members[debt.peer], Debt { peer: id, serial: debt.serial })
+          and member.tracker.ledger.has_received(debt.peer, debt.serial)
+          and @members[debt.peer].joined_at < member.joined_at
+      }
+  }
+}
+
+// An acknowledgment only exists for work that has arrived, and that holds no node in the tree.
+spec fn Cluster.acks_are_earned(self) -> Bool {
+  every control: Control {
+    if @controls.has(control) {
+      control.job == @job
+        and control.from < @members.size
+        and control.to < @members.size
+        and control.signal is :ack(serial)
+        and @members[control.from].tracker.ledger.has_received(control.to, serial)
+        and place_of(@members[control.from]) != :child(Debt { peer: control.to, serial })
+    }
+  }
+}
+
+spec fn Cluster.is_a_tree(self) -> Bool {
+  @has_one_root() and @transit_is_unpaid() and @children_are_unpaid() and @acks_are_earned()
+}
+
+// Following a child's parents leads to a child of the root.
+proof fn reaches_the_root(cluster: Cluster, id: Int) {
+  require cluster.has_one_root(), cluster.children_are_unpaid()
+  require 0 <= id < cluster.members.size, place_of(cluster.members[id]) is :child(_)
+  claim any member in cluster.members {
+    place_of(member) is :child(debt) and debt.peer == cluster.job.announcer()
+  }
+
+  decreases cluster.members[id].joined_at
+
+  if place_of(cluster.members[id]) is :child(debt) and debt.peer != cluster.job.announcer() {
+    reaches_the_root(cluster, debt.peer)
+  }
+}
+
+// If no child of the root is left, then all the work that remains is the root's own.
+proof fn only_the_root_is_left(cluster: Cluster) {
+  require cluster.has_one_root(), cluster.children_are_unpaid()
+  claim (any member in cluster.members {
+    place_of(member) is :child(debt) and debt.peer == cluster.job.announcer()
+  }) or every member in cluster.members { place_of(member) is not :child(_) }
+
+  if cluster.members.find_where(member => place_of(member) is :child(_)) is some(id) {
+    reaches_the_root(cluster, id)
+  }
+}
