@@ -1,2 +1,24 @@
-// This file is only here for its proofs. Users can't import it.
-import ./laws/cluster
+// The package's main rules, proved of a whole cluster. Users can't import this file.
+import ./core/messages { Job }
+import ./laws/cluster { Cluster, Event, fits }
+
+// The cluster after any events whatever. Since every beginning of a run is a run too, these claims
+// hold at each moment.
+pub fn run(job: Job, size: Size, events: [Event]) -> Cluster {
+  require fits(job, size)
+
+  // The job is never announced while a node is busy or has yet to start, or work is in transit.
+  claim if result.announcements > 0 { result.has_ended() }
+
+  // It's never announced twice.
+  claim result.announcements <= 1
+
+  var cluster = Cluster.new(job, size)
+  for event in events {
+    invariant cluster.is_sound()
+
+    cluster.step(event) catch _ {}
+  }
+
+  cluster
+}

@@ -14,6 +14,12 @@ pub type Tracker {
   pub readonly ledger: Ledger = Ledger.new(),
   pub readonly detector: Detector,
 }
+  // The detector is of the job's kind, and a tree's root is the job's origin.
+  claim match @detector {
+    :tree(tree) => @job.origin is :node(origin) and (tree.place is :root) == (@node == origin)
+    :ring(_) => @job.origin is :everywhere(_)
+    :finished => true
+  }
 
 pub fn Tracker.new(job: Job, node: NodeId) -> Tracker {
   detector: Detector = match job.origin {
@@ -72,11 +78,16 @@ pub fn Tracker.receive_work(edit self, stamp: Stamp) -> Arrival fails Refusal {
 }
 
 pub fn Tracker.go_idle(edit self) -> List<Action> {
+  claim only_winds_down(old self, self, result), not @is_active
+
   @is_active = false
   @settle()
 }
 
 pub fn Tracker.receive_control(edit self, control: Control) -> List<Action> fails Refusal {
+  claim if succeeds { only_winds_down(old self, self, result) } else { identical(self, old self) }
+  claim @is_active == old @is_active
+
   @check_address(control.from, control.to)
   if control.signal is :finished { return @receive_notice() }
   match edit @detector {
@@ -145,4 +156,17 @@ fn Tracker.next_in_ring(self) -> NodeId {
 
 fn Tracker.send(self, to: NodeId, signal: Signal) -> Action {
   :send(Control { job: @job, from: @node, to, signal })
+}
+
+// The books stay as they were until the job finishes. It then stays finished, and is announced at
+// that moment if this is its announcer, and at no other.
+spec fn only_winds_down(before: Tracker, after: Tracker, actions: [Action]) -> Bool {
+  has_just_finished = after.is_finished() and not before.is_finished()
+  after.job == before.job
+    and after.node == before.node
+    and after.has_started == before.has_started
+    and (after.is_finished()
+      or (not before.is_finished() and identical(after.ledger, before.ledger)))
+    and actions.count(action => action is :announce(_))
+      == Int(has_just_finished and after.node == after.job.announcer())
 }

@@ -35,3 +35,17 @@ spec fn Cluster.books_agree(self) -> Bool {
       @in_transit.has(stamp) == (@sent.has(stamp) and not @was_received(stamp))
     }
 }
+
+// After the announcement, nothing can wake a node, and the announcer has said its last word.
+spec fn Cluster.is_over(self) -> Bool {
+  @announcements == 1
+    and @is_wired()
+    and @has_ended()
+    and @members[@job.announcer()].tracker.is_finished()
+    and every stamp: Stamp {
+      if @sent.has(stamp) {
+        stamp.to < @members.size
+          and (@members[stamp.to].tracker.is_finished() or @was_received(stamp))
+      }
+    }
+}

@@ -79,6 +79,38 @@ spec fn Cluster.is_running(self) -> Bool {
     and if @job.origin is :node(_) { @is_a_tree() } else { @is_a_ring() }
 }
 
+pub spec fn Cluster.is_sound(self) -> Bool { @is_running() or @is_over() }
+
+pub type Event =
+  | start(NodeId)
+  | send_work(NodeId, NodeId)
+  | deliver_work(Stamp)
+  | go_idle(NodeId)
+  | deliver_control(Control)
+
+// Makes the event happen, unless it's impossible, as it is for a message that nobody sent to
+// arrive.
+pub fn Cluster.step(edit self, event: Event) fails Refusal {
+  proved require @is_sound()
+  claim @is_sound()
+
+  // No true report is refused while the job runs.
+  claim if old @announcements == 0 { succeeds }
+
+  size = @members.size
+  match event {
+    :start(id) => if id < size and @members[id].must_start { @start(id) }
+    :send_work(from, to) => if from < size and to < size and @members[from].is_busy {
+      @send_work(from, to)
+    }
+    :deliver_work(stamp) => if @sent.has(stamp) { @deliver_work(stamp) }
+    :go_idle(id) => if id < size { @go_idle(id) }
+    :deliver_control(control) => if @controls.has(control) and control.to < size {
+      @deliver_control(control)
+    }
+  }
+}
+
 fn Cluster.start(edit self, id: NodeId) fails Refusal {
   proved require @is_running() and id < @members.size and @members[id].must_start
   claim succeeds, @is_running()
@@ -102,8 +134,8 @@ fn Cluster.send_work(edit self, from: NodeId, to: NodeId) fails Refusal {
 }
 
 fn Cluster.deliver_work(edit self, stamp: Stamp) fails Refusal {
-  proved require @is_running() and @sent.has(stamp)
-  claim if succeeds { @is_running() }
+  proved require @is_sound() and @sent.has(stamp)
+  claim if old @announcements == 0 { succeeds and @is_running() } else { @is_over() }
 
   was_outside = @members[stamp.to].tracker.detector is :tree(tree) and tree.place is :outside
   arrival = @members[stamp.to].tracker.receive_work(stamp)
@@ -117,10 +149,10 @@ fn Cluster.deliver_work(edit self, stamp: Stamp) fails Refusal {
 }
 
 fn Cluster.go_idle(edit self, id: NodeId) {
-  proved require @is_running() and id < @members.size
-  claim if @announcements == 0 { @is_running() } else { @has_ended() }
+  proved require @is_sound() and id < @members.size
+  claim if old @announcements == 0 { @is_sound() } else { @is_over() }
 
-  proof if @job.origin is :node(_) { only_the_root_is_left(self) }
+  proof if @job.origin is :node(_) and @announcements == 0 { only_the_root_is_left(self) }
   @members[id].is_busy = false
   actions = @members[id].tracker.go_idle()
   @perform(actions)
@@ -128,25 +160,22 @@ fn Cluster.go_idle(edit self, id: NodeId) {
 }
 
 fn Cluster.deliver_control(edit self, control: Control) fails Refusal {
-  proved require @is_running() and @controls.has(control)
-  claim succeeds
-  claim if @announcements == 0 { @is_running() } else { @has_ended() }
+  proved require @is_sound() and @controls.has(control) and control.to < @members.size
+  claim if old @announcements == 0 { succeeds and @is_sound() } else { @is_over() }
 
-  proof if @job.origin is :node(_) { only_the_root_is_left(self) }
+  proof if @job.origin is :node(_) and @announcements == 0 { only_the_root_is_left(self) }
   actions = @members[control.to].tracker.receive_control(control)
   @undelivered.swap_remove(control)
   @perform(actions)
   @follow_token(actions)
 
   prove @is_wired()
+  prove if old @announcements != 0 { @is_over() }
   prove if @announcements == 0 { @books_agree() }
   prove if @job.origin is :node(_) and @announcements == 0 { @is_a_tree() }
-  prove if @job.origin is :node(_) and @announcements != 0 { @has_ended() }
-  prove if @job.origin is :everywhere(_) and @announcements == 0 { @has_one_token() }
-  prove if @job.origin is :everywhere(_) and @announcements == 0 { @other_tokens_are_stale() }
-  prove if @job.origin is :everywhere(_) and @announcements == 0 { @balances_add_up() }
-  prove if @job.origin is :everywhere(_) and @announcements == 0 { @token_is_not_fooled() }
-  prove if @job.origin is :everywhere(_) and @announcements != 0 { @has_ended() }
+  prove if @job.origin is :node(_) and @announcements > old @announcements { @has_ended() }
+  prove if @job.origin is :everywhere(_) and @announcements == 0 { @is_a_ring() }
+  prove if @job.origin is :everywhere(_) and @announcements > old @announcements { @has_ended() }
 }
 
 fn Cluster.perform(edit self, actions: [Action]) {

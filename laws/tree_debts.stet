@@ -23,6 +23,14 @@ spec fn Cluster.has_one_root(self) -> Bool {
   }
 }
 
+// Nothing happens until the origin starts.
+spec fn Cluster.begins_at_the_root(self) -> Bool {
+  if @members[@job.announcer()].must_start {
+    (every member in @members { not member.is_busy })
+      and every stamp: Stamp { not @sent.has(stamp) }
+  }
+}
+
 spec fn Cluster.transit_is_unpaid(self) -> Bool {
   every stamp: Stamp {
     if @in_transit.has(stamp) {
@@ -60,7 +68,11 @@ spec fn Cluster.acks_are_earned(self) -> Bool {
 }
 
 spec fn Cluster.is_a_tree(self) -> Bool {
-  @has_one_root() and @transit_is_unpaid() and @children_are_unpaid() and @acks_are_earned()
+  @has_one_root()
+    and @begins_at_the_root()
+    and @transit_is_unpaid()
+    and @children_are_unpaid()
+    and @acks_are_earned()
 }
 
 // Following a child's parents leads to a child of the root.
