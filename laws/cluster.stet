@@ -81,6 +81,17 @@ spec fn Cluster.is_running(self) -> Bool {
 
 pub spec fn Cluster.is_sound(self) -> Bool { @is_running() or @is_over() }
 
+pub proof fn never_stalls(cluster: Cluster) {
+  require cluster.is_sound(), cluster.has_ended(), cluster.announcements == 0
+  claim not cluster.undelivered.is_empty()
+
+  if cluster.job.origin is :node(origin) {
+    reaches_an_ack(cluster, origin)
+  } else {
+    prove cluster.undelivered.has(cluster.token_message())
+  }
+}
+
 pub type Event =
   | start(NodeId)
   | send_work(NodeId, NodeId)
@@ -157,6 +168,14 @@ fn Cluster.go_idle(edit self, id: NodeId) {
   actions = @members[id].tracker.go_idle()
   @perform(actions)
   @follow_token(actions)
+
+  prove @is_wired()
+  prove if old @announcements != 0 { @is_over() }
+  prove if @announcements == 0 { @books_agree() }
+  prove if @job.origin is :node(_) and @announcements == 0 { @is_a_tree() }
+  prove if @job.origin is :node(_) and @announcements > old @announcements { @has_ended() }
+  prove if @job.origin is :everywhere(_) and @announcements == 0 { @is_a_ring() }
+  prove if @job.origin is :everywhere(_) and @announcements > old @announcements { @has_ended() }
 }
 
 fn Cluster.deliver_control(edit self, control: Control) fails Refusal {

@@ -34,8 +34,7 @@ spec fn Cluster.other_tokens_are_stale(self) -> Bool {
         and control.to < @members.size
         and control.signal is :token(token)
         and -max_balance <= token.balance <= max_balance
-        and (token.round <= ring_of(@members[control.to]).rounds
-          or (control.to == @token_at and token == @token))
+        and (token.round <= ring_of(@members[control.to]).rounds or control == @token_message())
     }
   }
 }
@@ -62,6 +61,25 @@ spec fn Cluster.token_is_not_fooled(self) -> Bool {
     or any id, member in @members { id <= @token_at and not ring_of(member).is_quiet }
 }
 
+// The token is held by a node that isn't ready to pass it on, or else is on its way.
+spec fn Cluster.token_is_not_lost(self) -> Bool {
+  if ring_of(@members[@token_at]).token is none {
+    every control: Control { @undelivered.has(control) == (control == @token_message()) }
+  } else {
+    (@members[@token_at].is_busy or @members[@token_at].must_start)
+      and every control: Control { not @undelivered.has(control) }
+  }
+}
+
+spec fn Cluster.token_message(self) -> Control {
+  from = if @token_at + 1 < @members.size { @token_at + 1 } else { 0 }
+  Control { job: @job, from, to: @token_at, signal: :token(@token) }
+}
+
 spec fn Cluster.is_a_ring(self) -> Bool {
-  @has_one_token() and @other_tokens_are_stale() and @balances_add_up() and @token_is_not_fooled()
+  @has_one_token()
+    and @other_tokens_are_stale()
+    and @balances_add_up()
+    and @token_is_not_fooled()
+    and @token_is_not_lost()
 }

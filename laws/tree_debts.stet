@@ -67,12 +67,37 @@ spec fn Cluster.acks_are_earned(self) -> Bool {
   }
 }
 
+// Each debt is on its way with the work, is held by a child, or is on its way back.
+spec fn Cluster.is_accounted_for(self, creditor: NodeId, debt: Debt) -> Bool {
+  Debt { peer, serial } = debt
+  @in_transit.has(Stamp { job: @job, from: creditor, to: peer, serial })
+    or place_of(@members[peer]) == :child(Debt { peer: creditor, serial })
+    or @undelivered.has(Control { job: @job, from: peer, to: creditor, signal: :ack(serial) })
+}
+
+spec fn Cluster.no_debt_is_lost(self) -> Bool {
+  every id, member in @members {
+    every debt: Debt {
+      if is_owed(member, debt) { debt.peer < @members.size and @is_accounted_for(id, debt) }
+    }
+  }
+}
+
+// No node stays in the tree without a reason.
+spec fn Cluster.no_node_lingers(self) -> Bool {
+  every member in @members {
+    place_of(member) is :outside or member.must_start or member.is_busy or is_owed_any(member)
+  }
+}
+
 spec fn Cluster.is_a_tree(self) -> Bool {
   @has_one_root()
     and @begins_at_the_root()
     and @transit_is_unpaid()
     and @children_are_unpaid()
     and @acks_are_earned()
+    and @no_debt_is_lost()
+    and @no_node_lingers()
 }
 
 // Following a child's parents leads to a child of the root.
@@ -99,5 +124,22 @@ proof fn only_the_root_is_left(cluster: Cluster) {
 
   if cluster.members.find_where(member => place_of(member) is :child(_)) is some(id) {
     reaches_the_root(cluster, id)
+  }
+}
+
+// Once the work has ended, following a node's children leads to an acknowledgment in the network.
+proof fn reaches_an_ack(cluster: Cluster, id: Int) {
+  require cluster.has_ended(), cluster.children_are_unpaid()
+  require cluster.no_debt_is_lost(), cluster.no_node_lingers()
+  require 0 <= id < cluster.members.size, place_of(cluster.members[id]) is not :outside
+  claim not cluster.undelivered.is_empty()
+  decreases cluster.arrivals - cluster.members[id].joined_at
+
+  if cluster.members[id].tracker.detector is :tree(tree) {
+    debt = tree.unpaid.key_at(0)
+    prove is_owed(cluster.members[id], debt)
+    if place_of(cluster.members[debt.peer]) == :child(Debt { peer: id, serial: debt.serial }) {
+      reaches_an_ack(cluster, debt.peer)
+    }
   }
 }
