@@ -6,6 +6,7 @@ import ./laws/cluster { Cluster, Event, fits, never_stalls }
 // hold at each moment.
 pub fn run(job: Job, size: Size, events: [Event]) -> Cluster {
   require fits(job, size)
+  claim result.is_sound()
 
   // The job is never announced while a node is busy or has yet to start, or work is in transit.
   claim if result.announcements > 0 { result.has_ended() }
@@ -25,4 +26,31 @@ pub fn run(job: Job, size: Size, events: [Event]) -> Cluster {
 
   proof if cluster.has_ended() and cluster.announcements == 0 { never_stalls(cluster) }
   cluster
+}
+
+// Carries on a run whose work has ended, and counts the control messages that arrive for the first
+// time before the announcement, in whatever order and among whatever repeats.
+pub fn wind_down(edit cluster: Cluster, events: [Event]) -> Int {
+  proved require cluster.is_sound() and cluster.has_ended()
+
+  // A tree needs the acknowledgments that are on their way, and at most one more for each node. A
+  // ring needs at most three rounds.
+  claim result <= match cluster.job.origin {
+    :node(_) => old cluster.undelivered.size + old cluster.members.size
+    :everywhere(node_count) => 3 * node_count
+  }
+
+  var deliveries = 0
+  for event in events {
+    invariant cluster.is_sound() and cluster.has_ended() and cluster.job == old cluster.job
+    invariant cluster.announcements > 0
+      or deliveries + cluster.deliveries_left() <= (old cluster).deliveries_left()
+    invariant deliveries <= (old cluster).deliveries_left()
+
+    if cluster.announcements > 0 { break }
+    if cluster.is_first_delivery(event) { deliveries += 1 }
+    cluster.step(event) catch _ {}
+  }
+
+  deliveries
 }

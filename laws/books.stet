@@ -27,6 +27,9 @@ spec fn Cluster.was_numbered(self, stamp: Stamp) -> Bool {
 // Until the announcement, the ledgers know just what has been sent and what has arrived.
 spec fn Cluster.books_agree(self) -> Bool {
   (every member in @members { not member.tracker.is_finished() })
+    and (every control: Control {
+      if @undelivered.has(control) { @controls.has(control) }
+    })
     and (every stamp: Stamp { @sent.has(stamp) == @was_numbered(stamp) })
     and (every stamp: Stamp {
       if @was_received(stamp) { @sent.has(stamp) }

@@ -2,7 +2,7 @@
 //
 // The network may deliver any message that was ever sent, at any time and any number of times. The
 // observer notes what's really going on from the events alone, whatever the trackers believe.
-part books, tree_debts, ring_token
+part books, tree_debts, ring_token, progress
 
 import ../core/messages { Action, Control, Job, NodeId, Refusal, Stamp, Token }
 import ../core/ring { Ring, max_balance }
@@ -99,11 +99,16 @@ pub type Event =
   | go_idle(NodeId)
   | deliver_control(Control)
 
+pub fn Cluster.is_first_delivery(self, event: Event) -> Bool {
+  event is :deliver_control(control) and @undelivered.has(control)
+}
+
 // Makes the event happen, unless it's impossible, as it is for a message that nobody sent to
 // arrive.
 pub fn Cluster.step(edit self, event: Event) fails Refusal {
   proved require @is_sound()
-  claim @is_sound()
+  claim @is_sound(), @announcements >= old @announcements
+  claim comes_nearer(old self, self, Int((old self).is_first_delivery(event)))
 
   // No true report is refused while the job runs.
   claim if old @announcements == 0 { succeeds }
@@ -147,6 +152,7 @@ fn Cluster.send_work(edit self, from: NodeId, to: NodeId) fails Refusal {
 fn Cluster.deliver_work(edit self, stamp: Stamp) fails Refusal {
   proved require @is_sound() and @sent.has(stamp)
   claim if old @announcements == 0 { succeeds and @is_running() } else { @is_over() }
+  claim comes_nearer(old self, self, 0)
 
   was_outside = @members[stamp.to].tracker.detector is :tree(tree) and tree.place is :outside
   arrival = @members[stamp.to].tracker.receive_work(stamp)
@@ -162,6 +168,7 @@ fn Cluster.deliver_work(edit self, stamp: Stamp) fails Refusal {
 fn Cluster.go_idle(edit self, id: NodeId) {
   proved require @is_sound() and id < @members.size
   claim if old @announcements == 0 { @is_sound() } else { @is_over() }
+  claim comes_nearer(old self, self, 0)
 
   proof if @job.origin is :node(_) and @announcements == 0 { only_the_root_is_left(self) }
   @members[id].is_busy = false
@@ -176,11 +183,17 @@ fn Cluster.go_idle(edit self, id: NodeId) {
   prove if @job.origin is :node(_) and @announcements > old @announcements { @has_ended() }
   prove if @job.origin is :everywhere(_) and @announcements == 0 { @is_a_ring() }
   prove if @job.origin is :everywhere(_) and @announcements > old @announcements { @has_ended() }
+  prove if (old self).has_ended() and old @announcements == 0 {
+    actions.is_empty() and identical(@members[id], (old @members)[id])
+  }
+
+  prove if (old self).has_ended() and old @announcements == 0 { identical(self, old self) }
 }
 
 fn Cluster.deliver_control(edit self, control: Control) fails Refusal {
   proved require @is_sound() and @controls.has(control) and control.to < @members.size
   claim if old @announcements == 0 { succeeds and @is_sound() } else { @is_over() }
+  claim comes_nearer(old self, self, Int((old @undelivered).has(control)))
 
   proof if @job.origin is :node(_) and @announcements == 0 { only_the_root_is_left(self) }
   actions = @members[control.to].tracker.receive_control(control)
@@ -195,6 +208,32 @@ fn Cluster.deliver_control(edit self, control: Control) fails Refusal {
   prove if @job.origin is :node(_) and @announcements > old @announcements { @has_ended() }
   prove if @job.origin is :everywhere(_) and @announcements == 0 { @is_a_ring() }
   prove if @job.origin is :everywhere(_) and @announcements > old @announcements { @has_ended() }
+
+  spec is_winding_down = (old self).has_ended() and @announcements == 0
+  spec is_first = (old @undelivered).has(control)
+  prove if is_winding_down and @job.origin is :node(_) {
+    tree_shrinks(old self, self, control.to, Int(is_first))
+  }
+
+  prove if is_winding_down and @job.origin is :everywhere(_) and not is_first {
+    actions.is_empty() and identical(@members[control.to], (old @members)[control.to])
+  }
+
+  prove if is_winding_down and @job.origin is :everywhere(_) and not is_first {
+    identical(self, old self)
+  }
+
+  prove if is_winding_down and @job.origin is :everywhere(_) and is_first {
+    control.to == old @token_at and token_moves_on(old self, self)
+  }
+
+  proof if is_winding_down and @job.origin is :node(_) {
+    tree_comes_nearer(old self, self, control.to, Int(is_first))
+  }
+
+  proof if is_winding_down and @job.origin is :everywhere(_) and is_first {
+    token_comes_nearer(old self, self)
+  }
 }
 
 fn Cluster.perform(edit self, actions: [Action]) {
@@ -205,6 +244,8 @@ fn Cluster.perform(edit self, actions: [Action]) {
     announcements: @announcements,
   })
 
+  claim if actions.is_empty() { identical(self, old self) }
+  claim @undelivered.size <= old @undelivered.size + actions.size
   claim @announcements == old @announcements + actions.count(action => action is :announce(_))
   claim every control: Control {
     @controls.has(control) == ((old @controls).has(control) or actions.has(:send(control)))
