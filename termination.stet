@@ -8,6 +8,8 @@ pub module
 
 must only panic explicitly
 
+part laws/one_job
+
 import ./core/messages
 import ./core/outstanding
 import ./core/tracker { Tracker }
@@ -34,7 +36,11 @@ pub type RingCounts = outstanding.RingCounts
 // One node's detector, for any number of jobs.
 pub type Node { pub readonly id: NodeId, trackers: Map<Job, Tracker> }
 
-pub fn Node.new(id: NodeId) -> Node { Node { id, trackers: Map() } }
+pub fn Node.new(id: NodeId) -> Node {
+  claim result.id == id and result.trackers.is_empty()
+
+  Node { id, trackers: Map() }
+}
 
 // Reports that the job begins here. The node is then active in it. A job that starts everywhere
 // can't finish until each of its nodes has started it, even one that has nothing to do.

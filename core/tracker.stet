@@ -167,6 +167,14 @@ spec fn only_winds_down(before: Tracker, after: Tracker, actions: [Action]) -> B
     and after.has_started == before.has_started
     and (after.is_finished()
       or (not before.is_finished() and identical(after.ledger, before.ledger)))
+    and (every action in actions { is_about(after.job, action) })
     and actions.count(action => action is :announce(_))
       == Int(has_just_finished and after.node == after.job.announcer())
+}
+
+spec fn is_about(job: Job, action: Action) -> Bool {
+  match action {
+    :send(control) => control.job == job
+    :announce(announced) => announced == job
+  }
 }

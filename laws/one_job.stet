@@ -1,0 +1,59 @@
+// A Node treats each job just as a lone Tracker does. So what proved.stet shows of a cluster of
+// trackers holds for each job in a cluster of nodes, whatever other jobs they run.
+part of termination
+
+type Report =
+  | start(Job)
+  | send_work(Job, NodeId)
+  | receive_work(Stamp)
+  | go_idle(Job)
+  | receive_control(Control)
+
+type Answer = started | stamp(Stamp) | arrival(Arrival) | actions(List<Action>) | refused(Refusal)
+
+fn Report.job(self) -> Job {
+  match self {
+    :start(job) | :send_work(job, _) | :go_idle(job) => job
+    :receive_work(stamp) => stamp.job
+    :receive_control(control) => control.job
+  }
+}
+
+fn Node.tracker_of(self, job: Job) -> Tracker { @trackers.get(job) else Tracker.new(job, @id) }
+
+fn node_matches_tracker(edit node: Node, report: Report) -> ProofOnly<Bool> {
+  // The node gives the tracker's answer, and is left with the same tracker.
+  claim result
+
+  proof maps_go_by_entries()
+  var alone = node.tracker_of(report.job())
+  expected = ask_tracker(edit alone, report) catch refusal { :refused(refusal) }
+  answer = ask_node(edit node, report) catch refusal { :refused(refusal) }
+  proof_only(answer == expected and identical(node.tracker_of(report.job()), alone))
+}
+
+fn ask_node(edit node: Node, report: Report) -> Answer fails Refusal {
+  match report {
+    :start(job) => {
+      node.start(job)
+      :started
+    }
+    :send_work(job, to) => :stamp(node.send_work(job, to))
+    :receive_work(stamp) => :arrival(node.receive_work(stamp))
+    :go_idle(job) => :actions(node.go_idle(job))
+    :receive_control(control) => :actions(node.receive_control(control))
+  }
+}
+
+fn ask_tracker(edit alone: Tracker, report: Report) -> Answer fails Refusal {
+  match report {
+    :start(_) => {
+      alone.start()
+      :started
+    }
+    :send_work(_, to) => :stamp(alone.send_work(to))
+    :receive_work(stamp) => :arrival(alone.receive_work(stamp))
+    :go_idle(_) => :actions(alone.go_idle())
+    :receive_control(control) => :actions(alone.receive_control(control))
+  }
+}
