@@ -14,11 +14,12 @@ pub type Tracker {
   pub readonly ledger: Ledger = Ledger.new(),
   pub readonly detector: Detector,
 }
-  // The detector is of the job's kind, and a tree's root is the job's origin.
+  // The detector is of the job's kind, and a tree's root is the job's origin. Once the job has
+  // finished, the node has no part left to play.
   claim match @detector {
     :tree(tree) => @job.origin is :node(origin) and (tree.place is :root) == (@node == origin)
     :ring(_) => @job.origin is :everywhere(_)
-    :finished => true
+    :finished => not @is_active and (@has_started or not @job.starts_at(@node))
   }
 
 pub fn Tracker.new(job: Job, node: NodeId) -> Tracker {
@@ -52,7 +53,7 @@ pub fn Tracker.send_work(edit self, to: NodeId) -> Stamp fails Refusal {
   match edit @detector {
     :tree(tree) => tree.send_work(Debt { peer: to, serial })
     :ring(ring) => ring.send_work()
-    :finished => panic("a node is active in a finished job")
+    :finished => never
   }
 
   Stamp { job: @job, from: @node, to, serial }
@@ -136,11 +137,17 @@ fn Tracker.settle(edit self) -> List<Action> {
   }
 }
 
-fn Tracker.announce(edit self) -> List<Action> { [Action.announce(@job)] + @close() }
+fn Tracker.announce(edit self) -> List<Action> {
+  proved require not @is_active and not @awaits_start()
+
+  [Action.announce(@job)] + @close()
+}
 
 // Drops the counts of a finished job, and passes the news on. A tree has no list of its nodes, but
 // each was sent work by another, so the news reaches them all by following the work.
 fn Tracker.close(edit self) -> List<Action> {
+  proved require not @is_active and not @awaits_start()
+
   peers: List<NodeId> = if @detector is :ring(_) { [@next_in_ring()] } else { @ledger.recipients() }
   @detector = :finished
   @ledger = Ledger.new()
@@ -150,7 +157,9 @@ fn Tracker.close(edit self) -> List<Action> {
 }
 
 fn Tracker.next_in_ring(self) -> NodeId {
-  :everywhere(node_count) = @job.origin else panic("a job with one origin has no ring")
+  proved require @job.origin is :everywhere(_)
+
+  :everywhere(node_count) = @job.origin else never
   if @node == 0 { node_count - 1 } else { @node - 1 }
 }
 

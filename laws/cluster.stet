@@ -119,7 +119,7 @@ pub fn Cluster.step(edit self, event: Event) fails Refusal {
     :send_work(from, to) => if from < size and to < size and @members[from].is_busy {
       @send_work(from, to)
     }
-    :deliver_work(stamp) => if @sent.has(stamp) { @deliver_work(stamp) }
+    :deliver_work(stamp) => if @sent.has(stamp) { _ = @deliver_work(stamp) }
     :go_idle(id) => if id < size { @go_idle(id) }
     :deliver_control(control) => if @controls.has(control) and control.to < size {
       @deliver_control(control)
@@ -149,9 +149,13 @@ fn Cluster.send_work(edit self, from: NodeId, to: NodeId) fails Refusal {
   @in_transit.add(stamp)
 }
 
-fn Cluster.deliver_work(edit self, stamp: Stamp) fails Refusal {
+// Returns whether the node accepted the work.
+fn Cluster.deliver_work(edit self, stamp: Stamp) -> Bool fails Refusal {
   proved require @is_sound() and @sent.has(stamp)
   claim if old @announcements == 0 { succeeds and @is_running() } else { @is_over() }
+
+  // Work is accepted the first time that it arrives, and never again.
+  claim if succeeds { result == (old @in_transit).has(stamp) }
   claim comes_nearer(old self, self, 0)
 
   was_outside = @members[stamp.to].tracker.detector is :tree(tree) and tree.place is :outside
@@ -163,6 +167,7 @@ fn Cluster.deliver_work(edit self, stamp: Stamp) fails Refusal {
   }
 
   if arrival is :accepted(actions) { @perform(actions) }
+  arrival is :accepted(_)
 }
 
 fn Cluster.go_idle(edit self, id: NodeId) {
