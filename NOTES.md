@@ -15,3 +15,12 @@ SPEC.md leaves these open. Each has the answer that the package assumes.
 4. Nothing that happens in one job changes another job's counts.
 5. A message that arrives twice counts once.
 6. A report that's refused changes nothing.
+
+## Other rules
+- `go_idle` on a node that's idle already, or has never met the job, does nothing.
+- Work or the token may reach a node before it starts a job that starts everywhere. The work is accepted, and the token waits.
+- After the announcement, a notice goes round the ring, or from each node of a tree to those that it sent work, so that they drop their counts. A notice is a control message, and not a second announcement.
+- Starting a job twice at one node is refused, even after it has finished, until it's forgotten.
+- `forget` refuses a job that's unfinished at that node, and does nothing for one that it has never met.
+- Nodes that disagree about `node_count` are running different jobs, and neither is announced until all of its own nodes have started it.
+- A node is listed as idle in a tree's job until the notice comes, even if it owes nothing and is owed nothing.
