@@ -19,6 +19,7 @@ pub fn run(job: Job, size: Size, events: [Event]) -> Cluster {
 
   var cluster = Cluster.new(job, size)
   for event in events {
+    // The job is either running, with its detector's invariants intact, or over for good.
     invariant cluster.is_sound()
 
     cluster.step(event) catch _ {}
@@ -45,7 +46,6 @@ pub fn wind_down(edit cluster: Cluster, events: [Event]) -> Int {
     invariant cluster.is_sound() and cluster.has_ended() and cluster.job == old cluster.job
     invariant cluster.announcements > 0
       or deliveries + cluster.deliveries_left() <= (old cluster).deliveries_left()
-    invariant deliveries <= (old cluster).deliveries_left()
 
     if cluster.announcements > 0 { break }
     if cluster.is_first_delivery(event) { deliveries += 1 }

@@ -13,7 +13,6 @@ fn Serials.add(edit self, serial: Serial) {
 
   @ahead.add(serial)
   while @ahead.has(@below) {
-    invariant every other: Serial { @has(other) == (other == serial or (old self).has(other)) }
     decreases @ahead.size
 
     @ahead.swap_remove(@below)

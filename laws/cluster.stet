@@ -39,7 +39,8 @@ pub spec fn Cluster.has_ended(self) -> Bool {
     and every stamp: Stamp { not @in_transit.has(stamp) }
 }
 
-// A job with one origin may have any nodes beside it.
+// Whether the job can run on a cluster of this size. The limit on a ring keeps every real token
+// within max_balance.
 pub fn fits(job: Job, size: Int) -> Bool {
   match job.origin {
     :node(origin) => origin < size
@@ -81,6 +82,7 @@ spec fn Cluster.is_running(self) -> Bool {
 
 pub spec fn Cluster.is_sound(self) -> Bool { @is_running() or @is_over() }
 
+// If the work has ended and the job hasn't been announced, a control message is on its way.
 pub proof fn never_stalls(cluster: Cluster) {
   require cluster.is_sound(), cluster.has_ended(), cluster.announcements == 0
   claim not cluster.undelivered.is_empty()
@@ -181,6 +183,7 @@ fn Cluster.go_idle(edit self, id: NodeId) {
   @perform(actions)
   @follow_token(actions)
 
+  // The proof takes each kind of job, and each outcome, by itself.
   prove @is_wired()
   prove if old @announcements != 0 { @is_over() }
   prove if @announcements == 0 { @books_agree() }
@@ -188,6 +191,8 @@ fn Cluster.go_idle(edit self, id: NodeId) {
   prove if @job.origin is :node(_) and @announcements > old @announcements { @has_ended() }
   prove if @job.origin is :everywhere(_) and @announcements == 0 { @is_a_ring() }
   prove if @job.origin is :everywhere(_) and @announcements > old @announcements { @has_ended() }
+
+  // Once the work has ended, going idle again changes nothing.
   prove if (old self).has_ended() and old @announcements == 0 {
     actions.is_empty() and identical(@members[id], (old @members)[id])
   }
@@ -206,6 +211,7 @@ fn Cluster.deliver_control(edit self, control: Control) fails Refusal {
   @perform(actions)
   @follow_token(actions)
 
+  // The cases are the same as when a node goes idle.
   prove @is_wired()
   prove if old @announcements != 0 { @is_over() }
   prove if @announcements == 0 { @books_agree() }
@@ -214,6 +220,7 @@ fn Cluster.deliver_control(edit self, control: Control) fails Refusal {
   prove if @job.origin is :everywhere(_) and @announcements == 0 { @is_a_ring() }
   prove if @job.origin is :everywhere(_) and @announcements > old @announcements { @has_ended() }
 
+  // Once the work has ended, a first delivery brings the announcement nearer.
   spec is_winding_down = (old self).has_ended() and @announcements == 0
   spec is_first = (old @undelivered).has(control)
   prove if is_winding_down and @job.origin is :node(_) {

@@ -70,12 +70,9 @@ proof fn token_comes_nearer(before: Cluster, after: Cluster) {
   claim after.deliveries_left() < before.deliveries_left()
 
   if not before.in_transit.is_empty() { prove before.in_transit.has(before.in_transit.key_at(0)) }
-  prove total_balance(before.members) == 0
   prove if before.token_at > 0 {
     after.expected_total() == before.expected_total()
   } else {
     after.expected_total() == 0
   }
-
-  prove after.rounds_left() <= before.rounds_left() - Int(before.token_at == 0)
 }

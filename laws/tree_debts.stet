@@ -137,7 +137,6 @@ proof fn reaches_an_ack(cluster: Cluster, id: Int) {
 
   if cluster.members[id].tracker.detector is :tree(tree) {
     debt = tree.unpaid.key_at(0)
-    prove is_owed(cluster.members[id], debt)
     if place_of(cluster.members[debt.peer]) == :child(Debt { peer: id, serial: debt.serial }) {
       reaches_an_ack(cluster, debt.peer)
     }
