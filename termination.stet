@@ -14,10 +14,6 @@ import ./core/messages
 import ./core/outstanding
 import ./core/tracker { Tracker }
 
-pub type Token = messages.Token
-
-pub type Signal = messages.Signal
-
 pub type NodeId = messages.NodeId
 pub type NodeCount = messages.NodeCount
 pub type Serial = messages.Serial
@@ -25,6 +21,8 @@ pub type Job = messages.Job
 pub type Origin = messages.Origin
 pub type Stamp = messages.Stamp
 pub type Control = messages.Control
+pub type Signal = messages.Signal
+pub type Token = messages.Token
 pub type Action = messages.Action
 pub type Arrival = messages.Arrival
 pub type Refusal = messages.Refusal

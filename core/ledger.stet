@@ -10,6 +10,7 @@ fn Serials.has(self, serial: Serial) -> Bool { serial < @below or @ahead.has(ser
 
 fn Serials.add(edit self, serial: Serial) {
   claim every other: Serial { @has(other) == (other == serial or (old self).has(other)) }
+  claim terminates
 
   @ahead.add(serial)
   while @ahead.has(@below) {
