@@ -21,8 +21,11 @@ pub type Ring {
 }
 
 pub fn Ring.new(is_first: Bool) -> Ring {
-  Ring { token: if is_first { Token { round: 1, balance: 0, is_quiet: true } } else { none } }
+  Ring { token: if is_first { blank_token(1) } else { none } }
 }
+
+// A token that hasn't counted any node yet.
+fn blank_token(round: Int) -> Token { Token { round, balance: 0, is_quiet: true } }
 
 pub fn Ring.send_work(edit self) { @balance += 1 }
 
@@ -32,10 +35,12 @@ pub fn Ring.receive_work(edit self) {
 }
 
 // Whether a real run could have sent this token here. Every round visits every node, so none can
-// be skipped.
-pub fn Ring.could_receive(self, token: Token) -> Bool {
-  (token.round <= @rounds or token.round - 1 == @rounds)
-    and -max_balance <= token.balance <= max_balance
+// be skipped. The first node makes the first round's token itself, and is sent each later one
+// blank.
+pub fn Ring.could_receive(self, token: Token, is_first: Bool) -> Bool {
+  if is_first and (token.round == 1 or token != blank_token(token.round)) { return false }
+  if @token is some(held) and held.round == token.round and held != token { return false }
+  1 <= token.round <= @rounds + 1 and -max_balance <= token.balance <= max_balance
 }
 
 // A token that has been here before is a repeat, and is dropped.
@@ -59,5 +64,5 @@ pub fn Ring.settle(edit self, is_last: Bool) -> Move {
   @rounds += 1
   if not is_last { return :pass(counted) }
   if counted.is_quiet and counted.balance == 0 { return :finish }
-  :pass(Token { round: @rounds + 1, balance: 0, is_quiet: true })
+  :pass(blank_token(@rounds + 1))
 }

@@ -98,7 +98,8 @@ pub fn Tracker.receive_control(edit self, control: Control) -> List<Action> fail
     }
     :ring(ring) => {
       :token(token) = control.signal else fail :impossible_message
-      if not ring.could_receive(token) { fail :impossible_message }
+      if next_in_ring(@job, control.from) != @node { fail :impossible_message }
+      if not ring.could_receive(token, is_first: control.from == 0) { fail :impossible_message }
       ring.receive_token(token)
     }
     :finished => {}
@@ -130,7 +131,7 @@ fn Tracker.settle(edit self) -> List<Action> {
     }
     :ring(ring) => match ring.settle(@node == 0) {
       :wait => []
-      :pass(token) => [@send(@next_in_ring(), :token(token))]
+      :pass(token) => [@send(next_in_ring(@job, @node), :token(token))]
       :finish => @announce()
     }
     :finished => []
@@ -148,7 +149,12 @@ fn Tracker.announce(edit self) -> List<Action> {
 fn Tracker.close(edit self) -> List<Action> {
   proved require not @is_active and not @awaits_start()
 
-  peers: List<NodeId> = if @detector is :ring(_) { [@next_in_ring()] } else { @ledger.recipients() }
+  peers: List<NodeId> = if @detector is :ring(_) {
+    [next_in_ring(@job, @node)]
+  } else {
+    @ledger.recipients()
+  }
+
   @detector = :finished
   @ledger = Ledger.new()
   peers
@@ -156,11 +162,11 @@ fn Tracker.close(edit self) -> List<Action> {
     .map(peer => @send(peer, :finished))
 }
 
-fn Tracker.next_in_ring(self) -> NodeId {
-  proved require @job.origin is :everywhere(_)
+fn next_in_ring(job: Job, node: NodeId) -> NodeId {
+  proved require job.origin is :everywhere(_)
 
-  :everywhere(node_count) = @job.origin else never
-  if @node == 0 { node_count - 1 } else { @node - 1 }
+  :everywhere(node_count) = job.origin else never
+  if node == 0 { node_count - 1 } else { node - 1 }
 }
 
 fn Tracker.send(self, to: NodeId, signal: Signal) -> Action {

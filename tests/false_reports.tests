@@ -1,0 +1,63 @@
+// Messages that contradict what their receiver knows. Each could end a job early, or leave it
+// unannounced, if it were believed.
+import termination { Control, Job, Node, Token }
+
+import ./helpers { cluster, deliver, only_control }
+
+const search = Job.everywhere("search", 3)
+const first_token = Token { round: 1, balance: 0, is_quiet: true }
+
+fn started(job: Job) -> List<Node> {
+  var nodes = cluster(3)
+  for edit node in nodes {
+    if job.starts_at(node.id) { node.start(job) }
+  }
+
+  nodes
+}
+
+fn expect_refused(edit nodes: List<Node>, control: Control) {
+  before = nodes[control.to].outstanding()
+  expect nodes[control.to].receive_control(control) fails :impossible_message
+  expect nodes[control.to].outstanding() == before
+}
+
+test "a token can't skip an active node" {
+  var nodes = started(search)
+  _ = nodes[0].go_idle(search)
+  real = only_control(nodes[2].go_idle(search))
+  expect_refused(edit nodes, Control { ..real, to: 0 })
+
+  expect nodes[1].receive_control(real) == []
+  released = nodes[1].go_idle(search)
+  expect deliver(edit nodes, released) == [:announce(search)]
+}
+
+test "a token only comes from the node before this one" {
+  var nodes = started(search)
+  (from, to) = each((0, 0), (2, 0), (0, 1), (1, 1), (1, 2), (2, 2))
+  _ = nodes[to].go_idle(search)
+  expect_refused(edit nodes, Control { job: search, from, to, signal: :token(first_token) })
+}
+
+test "rounds count from 1" {
+  var nodes = started(search)
+  token = Token { ..first_token, round: each(0, -1, Int.min_value()) }
+  expect_refused(edit nodes, Control { job: search, from: 2, to: 1, signal: :token(token) })
+}
+
+test "node 0 only sends a token that has counted nothing, and never the first round's" {
+  var nodes = started(search)
+  _ = nodes[2].go_idle(search)
+  second = Token { ..first_token, round: 2 }
+  token = each(first_token, Token { ..second, balance: -1 }, Token { ..second, is_quiet: false })
+  expect_refused(edit nodes, Control { job: search, from: 0, to: 2, signal: :token(token) })
+}
+
+test "a node that holds a round's token refuses a different one" {
+  var nodes = started(search)
+  real = only_control(nodes[2].go_idle(search))
+  expect nodes[1].receive_control(real) == []
+  other = each(Token { ..first_token, balance: 1 }, Token { ..first_token, is_quiet: false })
+  expect_refused(edit nodes, Control { ..real, signal: :token(other) })
+}
