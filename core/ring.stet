@@ -48,6 +48,9 @@ pub fn Ring.receive_token(edit self, token: Token) {
   if token.round > @rounds and @token is none { @token = token }
 }
 
+// Whether the token has left this node, and no work has come since.
+pub fn Ring.is_counted(self) -> Bool { @rounds > 0 and @is_quiet }
+
 pub type Move = wait | pass(Token) | finish
 
 // Decides what the node does when it's idle.

@@ -90,7 +90,7 @@ pub fn Tracker.receive_control(edit self, control: Control) -> List<Action> fail
   claim @is_active == old @is_active
 
   @check_address(control.from, control.to)
-  if control.signal is :finished { return @receive_notice() }
+  if control.signal is :finished { return @receive_notice(control.from) }
   match edit @detector {
     :tree(tree) => {
       :ack(serial) = control.signal else fail :impossible_message
@@ -108,11 +108,22 @@ pub fn Tracker.receive_control(edit self, control: Control) -> List<Action> fail
   @settle()
 }
 
-fn Tracker.receive_notice(edit self) -> List<Action> fails Refusal {
+fn Tracker.receive_notice(edit self, from: NodeId) -> List<Action> fails Refusal {
   // Several peers may bring the news, and the job may have been forgotten since the first did.
   if @is_finished() or @is_blank() { return [] }
-  if @is_active or @awaits_start() or @node == @job.announcer() { fail :impossible_message }
+  if @is_active or @awaits_start() or not @could_hear_from(from) { fail :impossible_message }
   @close()
+}
+
+// Whether the job could have been announced, and this peer be passing the news on. Believing a
+// false notice would drop counts that other nodes are waiting for.
+fn Tracker.could_hear_from(self, peer: NodeId) -> Bool {
+  if @node == peer or @node == @job.announcer() { return false }
+  match @detector {
+    :tree(tree) => tree.has_no_debts() and @ledger.has_received(peer, 0)
+    :ring(ring) => ring.is_counted() and next_in_ring(@job, peer) == @node
+    :finished => true
+  }
 }
 
 fn Tracker.check_address(self, from: NodeId, to: NodeId) fails Refusal {

@@ -28,6 +28,8 @@ pub fn Tree.receive_work(edit self, debt: Debt) -> Bool {
 
 pub fn Tree.receive_ack(edit self, debt: Debt) { @unpaid.swap_remove(debt) }
 
+pub fn Tree.has_no_debts(self) -> Bool { @place is not :child(_) and @unpaid.is_empty() }
+
 pub type Move = wait | pay(Debt) | finish
 
 // Decides what the node does when it's idle.

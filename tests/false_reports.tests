@@ -1,9 +1,10 @@
 // Messages that contradict what their receiver knows. Each could end a job early, or leave it
 // unannounced, if it were believed.
-import termination { Control, Job, Node, Token }
+import termination { Control, Job, Node, NodeId, Token }
 
 import ./helpers { cluster, deliver, only_control }
 
+const crawl = Job.from_node("crawl", 0)
 const search = Job.everywhere("search", 3)
 const first_token = Token { round: 1, balance: 0, is_quiet: true }
 
@@ -60,4 +61,54 @@ test "a node that holds a round's token refuses a different one" {
   expect nodes[1].receive_control(real) == []
   other = each(Token { ..first_token, balance: 1 }, Token { ..first_token, is_quiet: false })
   expect_refused(edit nodes, Control { ..real, signal: :token(other) })
+}
+
+fn notice(job: Job, from: NodeId, to: NodeId) -> Control {
+  Control { job, from, to, signal: :finished }
+}
+
+test "a finish notice doesn't cancel a node's debts" {
+  var nodes = started(crawl)
+  _ = nodes[1].receive_work(nodes[0].send_work(crawl, 1))
+  _ = nodes[2].receive_work(nodes[1].send_work(crawl, 2))
+  _ = nodes[0].go_idle(crawl)
+  _ = nodes[1].go_idle(crawl)
+  expect "{nodes[1].outstanding()[0]}" == "crawl: idle, owes node 0, is owed 1 by node 2"
+  expect_refused(edit nodes, notice(crawl, from: 0, to: 1))
+
+  ack = nodes[2].go_idle(crawl)
+  expect deliver(edit nodes, ack) == [:announce(crawl)]
+}
+
+test "a tree's notice only comes from another node that sent this one work" {
+  var nodes = started(crawl)
+  _ = nodes[1].receive_work(nodes[0].send_work(crawl, 1))
+  :accepted(own_ack) = nodes[1].receive_work(nodes[1].send_work(crawl, 1)) else panic("a repeat")
+  actions = own_ack + nodes[1].go_idle(crawl)
+  _ = deliver(edit nodes, actions)
+  expect "{nodes[1].outstanding()[0]}" == "crawl: idle"
+  expect_refused(edit nodes, notice(crawl, from: each(1, 2), to: 1))
+}
+
+test "a ring's notice can't come before the token has counted the node" {
+  var nodes = started(search)
+  _ = nodes[1].go_idle(search)
+  expect_refused(edit nodes, notice(search, from: 2, to: 1))
+}
+
+test "a ring's notice can't come to a node that has had work since the token left" {
+  var nodes = started(search)
+  _ = nodes[2].go_idle(search)
+  _ = nodes[2].receive_work(nodes[1].send_work(search, 2))
+  _ = nodes[2].go_idle(search)
+  expect_refused(edit nodes, notice(search, from: 0, to: 2))
+}
+
+test "a ring's notice only comes from the node before this one, and never to node 0" {
+  var nodes = started(search)
+  _ = nodes[0].send_work(search, 1)
+  idle = nodes[0].go_idle(search) + nodes[1].go_idle(search) + nodes[2].go_idle(search)
+  _ = deliver(edit nodes, idle)
+  (from, to) = each((0, 1), (1, 1), (1, 2), (2, 2), (1, 0))
+  expect_refused(edit nodes, notice(search, from, to))
 }
