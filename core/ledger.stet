@@ -27,6 +27,8 @@ pub fn Ledger.new() -> Ledger { Ledger {} }
 
 pub fn Ledger.sent_to(self, peer: NodeId) -> Serial { @sent.get(peer) else 0 }
 
+pub fn Ledger.has_sent(self, to: NodeId, serial: Serial) -> Bool { serial < @sent_to(to) }
+
 pub fn Ledger.recipients(self) -> List<NodeId> { @sent.keys() }
 
 // Returns the new message's serial.

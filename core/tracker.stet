@@ -64,13 +64,16 @@ pub fn Tracker.receive_work(edit self, stamp: Stamp) -> Arrival fails Refusal {
 
   // In a ring, work from a node that started early may well come before this node's own start.
   if @detector is :tree(_) and @awaits_start() { fail :not_started }
-  if @ledger.has_received(stamp.from, stamp.serial) { return :repeat }
+
+  // A job only finishes once all of its work has arrived.
+  if @is_finished() or @ledger.has_received(stamp.from, stamp.serial) { return :repeat }
+  if stamp.from == @node and not @ledger.has_sent(@node, stamp.serial) { fail :impossible_message }
 
   var pays_now = false
   match edit @detector {
     :tree(tree) => pays_now = tree.receive_work(Debt { peer: stamp.from, serial: stamp.serial })
     :ring(ring) => ring.receive_work()
-    :finished => return :repeat  // A job only finishes once all of its work has arrived.
+    :finished => never
   }
 
   @ledger.receive(stamp.from, stamp.serial)
@@ -94,6 +97,7 @@ pub fn Tracker.receive_control(edit self, control: Control) -> List<Action> fail
   match edit @detector {
     :tree(tree) => {
       :ack(serial) = control.signal else fail :impossible_message
+      if not @ledger.has_sent(control.from, serial) { fail :impossible_message }
       tree.receive_ack(Debt { peer: control.from, serial })
     }
     :ring(ring) => {

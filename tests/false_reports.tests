@@ -1,6 +1,6 @@
 // Messages that contradict what their receiver knows. Each could end a job early, or leave it
 // unannounced, if it were believed.
-import termination { Control, Job, Node, NodeId, Token }
+import termination { Control, Job, Node, NodeId, Stamp, Token }
 
 import ./helpers { cluster, deliver, only_control }
 
@@ -111,4 +111,25 @@ test "a ring's notice only comes from the node before this one, and never to nod
   _ = deliver(edit nodes, idle)
   (from, to) = each((0, 1), (1, 1), (1, 2), (2, 2), (1, 0))
   expect_refused(edit nodes, notice(search, from, to))
+}
+
+test "an acknowledgment has to be of work that was sent to its sender" {
+  var nodes = started(crawl)
+  work = nodes[0].send_work(crawl, 1)
+  _ = nodes[0].go_idle(crawl)
+  (from, to, serial) = each((1, 0, 1), (2, 0, 0), (0, 0, 0), (0, 1, 0))
+  expect_refused(edit nodes, Control { job: crawl, from, to, signal: :ack(serial) })
+
+  _ = nodes[1].receive_work(work)
+  ack = nodes[1].go_idle(crawl)
+  expect deliver(edit nodes, ack) == [:announce(crawl)]
+}
+
+// In a ring, its receipt would cancel out some real work that's still in transit.
+test "work from the node itself has to be work that it sent" {
+  job = each(crawl, search)
+  var nodes = started(job)
+  real = nodes[0].send_work(job, 0)
+  expect nodes[0].receive_work(Stamp { ..real, serial: 1 }) fails :impossible_message
+  expect nodes[0].receive_work(real) is :accepted(_)
 }
