@@ -1,6 +1,6 @@
-import termination { Control, Job, Node }
+import termination { Action, Control, Job, Node }
 
-import ./helpers { cluster, deliver }
+import ./helpers { cluster, deliver, only_control }
 
 const crawl = Job.from_node("crawl", 0)
 const search = Job.everywhere("search", 3)
@@ -58,4 +58,25 @@ test "a node doesn't believe that a job has finished while it knows better" {
   to = each(0, 1)
   notice = Control { job: crawl, from: 1 - to, to, signal: :finished }
   expect nodes[to].receive_control(notice) fails :impossible_message
+}
+
+test "nodes may forget a job while its notices are on their way, even to them" {
+  var nodes = cluster(3), actions = List<Action>()
+  nodes[0].start(crawl)
+  for (from, to) in [(0, 1), (0, 2), (1, 2)] {
+    arrival = nodes[to].receive_work(nodes[from].send_work(crawl, to))
+    if arrival is :accepted(acks) { actions.append(acks) }
+  }
+
+  for edit node in nodes { actions.append(node.go_idle(crawl)) }
+  [:announce(_), :send(to_1), :send(to_2)] =
+    deliver(edit nodes, actions, limit: 3) else panic("not announced")
+  nodes[0].forget(crawl)
+  expect nodes[2].receive_control(to_2) == []
+  nodes[2].forget(crawl)
+
+  second_to_2 = only_control(nodes[1].receive_control(to_1))
+  nodes[1].forget(crawl)
+  expect nodes[2].receive_control(second_to_2) == []
+  expect nodes.all(node => node.outstanding() == [] and not node.is_finished(crawl))
 }

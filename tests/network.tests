@@ -1,5 +1,6 @@
 // Runs several jobs at once over a network that delays, reorders and repeats messages, and holds
-// the nodes to what an observer who sees everything knows.
+// the nodes to what an observer who sees everything knows. Nodes forget a job as soon as they like,
+// even while its notices are on their way.
 import random
 import termination { Action, Control, Job, Node, Stamp }
 
@@ -14,8 +15,12 @@ type Run {
   work: List<Stamp> = [],
   in_transit: Set<Stamp> = Set(),
   controls: List<Control> = [],
-  undelivered: List<Control> = [],
+  undelivered: Set<Control> = Set(),
   announcements: Int = 0,
+  // The nodes that have started the job, or had its work or its token.
+  met: Set<Int> = Set(),
+  heard: Set<Int> = Set(),
+  forgotten: Set<Int> = Set(),
 }
 
 fn Run.new(job: Job, size: Size) -> Run {
@@ -36,6 +41,7 @@ fn Run.start(edit self, edit nodes: List<Node>, id: Int) {
   nodes[id].start(@job)
   @alone[id].start(@job)
   @active.add(id)
+  @met.add(id)
 }
 
 fn Run.send(edit self, edit nodes: List<Node>, from: Int, to: Int) {
@@ -52,11 +58,14 @@ fn Run.send(edit self, edit nodes: List<Node>, from: Int, to: Int) {
 }
 
 fn Run.receive(edit self, edit nodes: List<Node>, stamp: Stamp) {
+  // README.md rules this out.
+  if @forgotten.has(stamp.to) and not @in_transit.has(stamp) { return }
   arrival = nodes[stamp.to].receive_work(stamp)
   expect arrival == @alone[stamp.to].receive_work(stamp)
   expect (arrival is :accepted(_)) == @in_transit.swap_remove(stamp)
   if arrival is :accepted(actions) {
     @active.add(stamp.to)
+    @met.add(stamp.to)
     @perform(actions)
   }
 }
@@ -69,22 +78,41 @@ fn Run.go_idle(edit self, edit nodes: List<Node>, id: Int) {
 }
 
 fn Run.deliver(edit self, edit nodes: List<Node>, control: Control) {
+  // The only repeat that may come to a node that has forgotten the job is a notice.
+  is_repeat = not @undelivered.swap_remove(control)
+  if is_repeat and @forgotten.has(control.to) and control.signal is not :finished { return }
+
   actions = nodes[control.to].receive_control(control)
   expect actions == @alone[control.to].receive_control(control)
+  if is_repeat { expect actions == [] }
+  if control.signal is :finished { @heard.add(control.to) } else { @met.add(control.to) }
   @perform(actions)
+}
+
+fn Run.forget(edit self, edit nodes: List<Node>, id: Int) {
+  if @met.has(id) and not @heard.has(id) {
+    expect nodes[id].forget(@job) fails :not_finished
+    return
+  }
+
+  nodes[id].forget(@job)
+  @alone[id].forget(@job)
+  if @heard.has(id) { @forgotten.add(id) }
 }
 
 fn Run.perform(edit self, actions: [Action]) {
   for action in actions {
     match action {
       :send(control) => {
+        expect not @controls.has(control)
         @controls.push(control)
-        @undelivered.push(control)
+        @undelivered.add(control)
       }
       :announce(job) => {
         expect job == @job and @has_ended()
         @announcements += 1
         expect @announcements == 1
+        @heard.add(if job.origin is :node(origin) { origin } else { 0 })
       }
     }
   }
@@ -92,16 +120,15 @@ fn Run.perform(edit self, actions: [Action]) {
 
 fn Run.step(edit self, edit nodes: List<Node>, edit rng: random.Rng) {
   id = rng.below(nodes.size)
-  match rng.below(12) {
+  match rng.below(13) {
     0 | 1 => @start(edit nodes, id)
     2 | 3 | 4 => @send(edit nodes, id, rng.below(nodes.size))
     5 => if rng.choice(@in_transit.keys()) is some(stamp) { @receive(edit nodes, stamp) }
     6 => if rng.choice(@work) is some(stamp) { @receive(edit nodes, stamp) }
     7 | 8 => @go_idle(edit nodes, id)
     9 => if rng.choice(@controls) is some(control) { @deliver(edit nodes, control) }
-    else => if not @undelivered.is_empty() {
-      @deliver(edit nodes, @undelivered.swap_remove(rng.below(@undelivered.size)))
-    }
+    10 => @forget(edit nodes, id)
+    else => if rng.choice(@undelivered.keys()) is some(control) { @deliver(edit nodes, control) }
   }
 }
 
@@ -109,6 +136,8 @@ fn Run.check_view(self, nodes: [Node]) {
   var balance = 0
   for node in nodes {
     view = node.outstanding().first_where(each_view => each_view.job == @job)
+    expect (view is not none) == (@met.has(node.id) and not @heard.has(node.id))
+    expect node.is_finished(@job) == (@heard.has(node.id) and not @forgotten.has(node.id))
     expect (view?.is_active else false) == @active.has(node.id)
     if view?.counts is some(:ring(ring)) { balance += ring.balance }
   }
@@ -116,7 +145,7 @@ fn Run.check_view(self, nodes: [Node]) {
   if @job.origin is :everywhere(_) and @announcements == 0 { expect balance == @in_transit.size }
 }
 
-// Lets the work end, and then delivers each control message once.
+// Lets the work end, and then delivers each control message, while some nodes forget the job.
 fn Run.wind_down(edit self, edit nodes: List<Node>, edit rng: random.Rng) {
   for id in 0..nodes.size { @start(edit nodes, id) }
   for stamp in @in_transit.keys() { @receive(edit nodes, stamp) }
@@ -124,13 +153,16 @@ fn Run.wind_down(edit self, edit nodes: List<Node>, edit rng: random.Rng) {
 
   // That's an acknowledgment and a notice for each work message, or four laps of the ring.
   var allowance = 2 * @work.size + 4 * nodes.size
-  while not @undelivered.is_empty() {
+  while rng.choice(@undelivered.keys()) is some(control) {
     expect allowance > 0
     allowance -= 1
-    @deliver(edit nodes, @undelivered.swap_remove(rng.below(@undelivered.size)))
+    @deliver(edit nodes, control)
+    if rng.choice(@controls) is some(any_sent) { @deliver(edit nodes, any_sent) }
+    @forget(edit nodes, rng.below(nodes.size))
+    @check_view(nodes)
   }
 
-  expect @announcements == 1
+  expect @announcements == 1 and @heard == @met
   expect nodes.all(node => node.outstanding().all(view => view.job != @job))
 }
 
@@ -161,5 +193,12 @@ test "concurrent jobs are each announced once, after their work has ended" (
     for stamp in copy run.work { run.receive(edit nodes, stamp) }
     for control in copy run.controls { run.deliver(edit nodes, control) }
     expect run.undelivered.is_empty()
+    run.check_view(nodes)
+  }
+
+  // In the end, every node can forget every job.
+  for edit run in runs {
+    for id in 0..size { run.forget(edit nodes, id) }
+    run.check_view(nodes)
   }
 }
