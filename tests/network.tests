@@ -2,7 +2,9 @@
 // the nodes to what an observer who sees everything knows. Nodes forget a job as soon as they like,
 // even while its notices are on their way.
 import random
-import termination { Action, Control, Job, Node, Stamp }
+import termination {
+  Action, Control, Counts, Job, Node, Outstanding, RingCounts, Stamp, TreeCounts,
+}
 
 import ./helpers { cluster }
 
@@ -14,7 +16,7 @@ type Run {
   active: Set<Int> = Set(),
   work: List<Stamp> = [],
   in_transit: Set<Stamp> = Set(),
-  controls: List<Control> = [],
+  controls: Set<Control> = Set(),
   undelivered: Set<Control> = Set(),
   announcements: Int = 0,
   // The nodes that have started the job, or had its work or its token.
@@ -104,8 +106,7 @@ fn Run.perform(edit self, actions: [Action]) {
   for action in actions {
     match action {
       :send(control) => {
-        expect not @controls.has(control)
-        @controls.push(control)
+        expect @controls.add(control)
         @undelivered.add(control)
       }
       :announce(job) => {
@@ -126,7 +127,7 @@ fn Run.step(edit self, edit nodes: List<Node>, edit rng: random.Rng) {
     5 => if rng.choice(@in_transit.keys()) is some(stamp) { @receive(edit nodes, stamp) }
     6 => if rng.choice(@work) is some(stamp) { @receive(edit nodes, stamp) }
     7 | 8 => @go_idle(edit nodes, id)
-    9 => if rng.choice(@controls) is some(control) { @deliver(edit nodes, control) }
+    9 => if rng.choice(@controls.keys()) is some(control) { @deliver(edit nodes, control) }
     10 => @forget(edit nodes, id)
     else => if rng.choice(@undelivered.keys()) is some(control) { @deliver(edit nodes, control) }
   }
@@ -136,13 +137,50 @@ fn Run.check_view(self, nodes: [Node]) {
   var balance = 0
   for node in nodes {
     view = node.outstanding().first_where(each_view => each_view.job == @job)
-    expect (view is not none) == (@met.has(node.id) and not @heard.has(node.id))
+    expect view == @true_view(node.id)
     expect node.is_finished(@job) == (@heard.has(node.id) and not @forgotten.has(node.id))
-    expect (view?.is_active else false) == @active.has(node.id)
     if view?.counts is some(:ring(ring)) { balance += ring.balance }
   }
 
   if @job.origin is :everywhere(_) and @announcements == 0 { expect balance == @in_transit.size }
+}
+
+// Works out a node's view from the messages alone.
+fn Run.true_view(self, id: Int) -> Outstanding? {
+  if not @met.has(id) or @heard.has(id) { return none }
+  counts: Counts = match @job.origin {
+    :node(_) => :tree(@true_debts(id))
+    :everywhere(node_count) => :ring(@true_balance(id, is_first: id == node_count - 1))
+  }
+
+  Outstanding { job: @job, is_active: @active.has(id), awaits_start: @to_start.has(id), counts }
+}
+
+fn Run.true_debts(self, id: Int) -> TreeCounts {
+  var counts = TreeCounts { parent: none, owed_by: Map() }
+  for Stamp { job, from, to, serial } in @work {
+    ack = Control { job, from: to, to: from, signal: :ack(serial) }
+    is_acknowledged = @controls.has(ack)
+    if from == id and (not is_acknowledged or @undelivered.has(ack)) {
+      counts.owed_by.increment(to)
+    }
+
+    if to == id and not is_acknowledged and not @in_transit.has(Stamp { job, from, to, serial }) {
+      expect counts.parent is none
+      counts.parent = from
+    }
+  }
+
+  counts
+}
+
+fn Run.true_balance(self, id: Int, is_first: Bool) -> RingCounts {
+  sent = @work.count(stamp => stamp.from == id)
+  received = @work.count(stamp => stamp.to == id and not @in_transit.has(stamp))
+  tokens = @controls.filter(control => control.signal is :token(_))
+  arrivals = Int(is_first) + tokens.count(token => token.to == id and not @undelivered.has(token))
+  rounds = tokens.count(token => token.from == id)
+  RingCounts { balance: sent - received, holds_token: arrivals > rounds, rounds }
 }
 
 // Lets the work end, and then delivers each control message, while some nodes forget the job.
@@ -157,7 +195,7 @@ fn Run.wind_down(edit self, edit nodes: List<Node>, edit rng: random.Rng) {
     expect allowance > 0
     allowance -= 1
     @deliver(edit nodes, control)
-    if rng.choice(@controls) is some(any_sent) { @deliver(edit nodes, any_sent) }
+    if rng.choice(@controls.keys()) is some(any_sent) { @deliver(edit nodes, any_sent) }
     @forget(edit nodes, rng.below(nodes.size))
     @check_view(nodes)
   }
@@ -191,7 +229,7 @@ test "concurrent jobs are each announced once, after their work has ended" (
   // Every message may come once more, long after.
   for edit run in runs {
     for stamp in copy run.work { run.receive(edit nodes, stamp) }
-    for control in copy run.controls { run.deliver(edit nodes, control) }
+    for control in run.controls.keys() { run.deliver(edit nodes, control) }
     expect run.undelivered.is_empty()
     run.check_view(nodes)
   }
