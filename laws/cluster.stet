@@ -206,6 +206,12 @@ fn Cluster.deliver_control(edit self, control: Control) fails Refusal {
   claim comes_nearer(old self, self, Int((old @undelivered).has(control)))
 
   proof if @job.origin is :node(_) and @announcements == 0 { only_the_root_is_left(self) }
+
+  // An acknowledgment is of work that arrived, and so of work that was sent.
+  prove if @announcements == 0 and control.signal is :ack(serial) {
+    @sent.has(Stamp { job: @job, from: control.to, to: control.from, serial })
+  }
+
   actions = @members[control.to].tracker.receive_control(control)
   @undelivered.swap_remove(control)
   @perform(actions)

@@ -25,15 +25,26 @@ spec fn Cluster.has_one_token(self) -> Bool {
   }
 }
 
+spec fn Cluster.node_before(self, id: Int) -> Int {
+  if id + 1 < @members.size { id + 1 } else { 0 }
+}
+
+// Node 0 sends a token only to begin another round.
+spec fn is_well_formed(token: Token, sender: Int) -> Bool {
+  token.round >= 1
+    and -max_balance <= token.balance <= max_balance
+    and if sender == 0 { token.round > 1 and token.balance == 0 and token.is_quiet }
+}
+
 // Every other token in the network has been to its node before.
 spec fn Cluster.other_tokens_are_stale(self) -> Bool {
   every control: Control {
     if @controls.has(control) {
       control.job == @job
-        and control.from < @members.size
         and control.to < @members.size
+        and control.from == @node_before(control.to)
         and control.signal is :token(token)
-        and -max_balance <= token.balance <= max_balance
+        and is_well_formed(token, control.from)
         and (token.round <= ring_of(@members[control.to]).rounds or control == @token_message())
     }
   }
@@ -72,8 +83,7 @@ spec fn Cluster.token_is_not_lost(self) -> Bool {
 }
 
 spec fn Cluster.token_message(self) -> Control {
-  from = if @token_at + 1 < @members.size { @token_at + 1 } else { 0 }
-  Control { job: @job, from, to: @token_at, signal: :token(@token) }
+  Control { job: @job, from: @node_before(@token_at), to: @token_at, signal: :token(@token) }
 }
 
 spec fn Cluster.is_a_ring(self) -> Bool {
