@@ -22,7 +22,7 @@ pub fn run(job: Job, size: Size, events: [Event]) -> Cluster {
     // The job is either running, with its detector's invariants intact, or over for good.
     invariant cluster.is_sound()
 
-    cluster.step(event) catch _ {}
+    cluster.step(event) catch _ { never }  // No true report is refused.
   }
 
   proof if cluster.has_ended() and cluster.announcements == 0 { never_stalls(cluster) }
@@ -49,7 +49,7 @@ pub fn wind_down(edit cluster: Cluster, events: [Event]) -> Int {
 
     if cluster.announcements > 0 { break }
     if cluster.is_first_delivery(event) { deliveries += 1 }
-    cluster.step(event) catch _ {}
+    cluster.step(event) catch _ { never }
   }
 
   deliveries

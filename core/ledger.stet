@@ -22,6 +22,7 @@ fn Serials.add(edit self, serial: Serial) {
 }
 
 pub type Ledger { sent: Map<NodeId, Serial> = Map(), received: Map<NodeId, Serials> = Map() }
+  claim every _, count in @sent { count > 0 }
 
 pub fn Ledger.new() -> Ledger { Ledger {} }
 
@@ -29,7 +30,11 @@ pub fn Ledger.sent_to(self, peer: NodeId) -> Serial { @sent.get(peer) else 0 }
 
 pub fn Ledger.has_sent(self, to: NodeId, serial: Serial) -> Bool { serial < @sent_to(to) }
 
-pub fn Ledger.recipients(self) -> List<NodeId> { @sent.keys() }
+pub fn Ledger.recipients(self) -> List<NodeId> {
+  claim every peer: NodeId { result.has(peer) == @has_sent(peer, 0) }
+
+  @sent.keys()
+}
 
 // Returns the new message's serial.
 pub fn Ledger.send(edit self, to: NodeId) -> Serial {

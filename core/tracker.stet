@@ -163,6 +163,7 @@ fn Tracker.announce(edit self) -> List<Action> {
 // each was sent work by another, so the news reaches them all by following the work.
 fn Tracker.close(edit self) -> List<Action> {
   proved require not @is_active and not @awaits_start()
+  claim spreads_the_news(old self, result)
 
   peers: List<NodeId> = if @detector is :ring(_) {
     [next_in_ring(@job, @node)]
@@ -197,9 +198,30 @@ spec fn only_winds_down(before: Tracker, after: Tracker, actions: [Action]) -> B
     and after.has_started == before.has_started
     and (after.is_finished()
       or (not before.is_finished() and identical(after.ledger, before.ledger)))
+    and (if has_just_finished { spreads_the_news(before, actions) })
     and (every action in actions { is_about(after.job, action) })
     and actions.count(action => action is :announce(_))
       == Int(has_just_finished and after.node == after.job.announcer())
+}
+
+// The only messages are notices: one to the next node of a ring, or to each that a tree's node sent
+// work.
+pub spec fn spreads_the_news(before: Tracker, actions: [Action]) -> Bool {
+  opaque
+
+  every control: Control {
+    actions.has(:send(control))
+      == (control.job == before.job
+        and control.from == before.node
+        and control.signal is :finished
+        and control.to != before.node
+        and control.to != before.job.announcer()
+        and if before.detector is :ring(_) {
+          control.to == next_in_ring(before.job, before.node)
+        } else {
+          before.ledger.has_sent(control.to, 0)
+        })
+  }
 }
 
 spec fn is_about(job: Job, action: Action) -> Bool {

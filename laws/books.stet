@@ -11,6 +11,10 @@ spec fn Cluster.is_wired(self) -> Bool {
   }
 }
 
+spec fn Cluster.is_addressed(self, stamp: Stamp) -> Bool {
+  stamp.job == @job and stamp.from < @members.size and stamp.to < @members.size
+}
+
 spec fn Cluster.was_received(self, stamp: Stamp) -> Bool {
   stamp.job == @job
     and stamp.to < @members.size
@@ -20,7 +24,6 @@ spec fn Cluster.was_received(self, stamp: Stamp) -> Bool {
 spec fn Cluster.was_numbered(self, stamp: Stamp) -> Bool {
   stamp.job == @job
     and stamp.from < @members.size
-    and stamp.to < @members.size
     and stamp.serial < @members[stamp.from].tracker.ledger.sent_to(stamp.to)
 }
 
@@ -30,25 +33,14 @@ spec fn Cluster.books_agree(self) -> Bool {
     and (every control: Control {
       if @undelivered.has(control) { @controls.has(control) }
     })
+    and (every stamp: Stamp {
+      if @sent.has(stamp) { @is_addressed(stamp) }
+    })
     and (every stamp: Stamp { @sent.has(stamp) == @was_numbered(stamp) })
     and (every stamp: Stamp {
       if @was_received(stamp) { @sent.has(stamp) }
     })
     and every stamp: Stamp {
       @in_transit.has(stamp) == (@sent.has(stamp) and not @was_received(stamp))
-    }
-}
-
-// After the announcement, nothing can wake a node, and the announcer has said its last word.
-spec fn Cluster.is_over(self) -> Bool {
-  @announcements == 1
-    and @is_wired()
-    and @has_ended()
-    and @members[@job.announcer()].tracker.is_finished()
-    and every stamp: Stamp {
-      if @sent.has(stamp) {
-        stamp.to < @members.size
-          and (@members[stamp.to].tracker.is_finished() or @was_received(stamp))
-      }
     }
 }

@@ -2,11 +2,11 @@
 //
 // The network may deliver any message that was ever sent, at any time and any number of times. The
 // observer notes what's really going on from the events alone, whatever the trackers believe.
-part books, tree_debts, ring_token, progress
+part books, tree_debts, ring_token, progress, notices
 
 import ../core/messages { Action, Control, Job, NodeId, Refusal, Stamp, Token }
 import ../core/ring { Ring, max_balance }
-import ../core/tracker { Tracker }
+import ../core/tracker { Tracker, spreads_the_news }
 import ../core/tree { Debt, Place }
 
 pub data Member {
@@ -112,8 +112,8 @@ pub fn Cluster.step(edit self, event: Event) fails Refusal {
   claim @is_sound(), @announcements >= old @announcements
   claim comes_nearer(old self, self, Int((old self).is_first_delivery(event)))
 
-  // No true report is refused while the job runs.
-  claim if old @announcements == 0 { succeeds }
+  // No true report is refused, before the announcement or after it.
+  claim succeeds
 
   size = @members.size
   match event {
@@ -123,8 +123,8 @@ pub fn Cluster.step(edit self, event: Event) fails Refusal {
     }
     :deliver_work(stamp) => if @sent.has(stamp) { _ = @deliver_work(stamp) }
     :go_idle(id) => if id < size { @go_idle(id) }
-    :deliver_control(control) => if @controls.has(control) and control.to < size {
-      @deliver_control(control)
+    :deliver_control(control) => if @controls.has(control) {
+      if @announcements == 0 { @deliver_control(control) } else { @deliver_late_control(control) }
     }
   }
 }
@@ -154,7 +154,7 @@ fn Cluster.send_work(edit self, from: NodeId, to: NodeId) fails Refusal {
 // Returns whether the node accepted the work.
 fn Cluster.deliver_work(edit self, stamp: Stamp) -> Bool fails Refusal {
   proved require @is_sound() and @sent.has(stamp)
-  claim if old @announcements == 0 { succeeds and @is_running() } else { @is_over() }
+  claim succeeds, if old @announcements == 0 { @is_running() } else { @is_over() }
 
   // Work is accepted the first time that it arrives, and never again.
   claim if succeeds { result == (old @in_transit).has(stamp) }
@@ -184,13 +184,21 @@ fn Cluster.go_idle(edit self, id: NodeId) {
   @follow_token(actions)
 
   // The proof takes each kind of job, and each outcome, by itself.
+  spec is_announced = @announcements > old @announcements
   prove @is_wired()
-  prove if old @announcements != 0 { @is_over() }
+  prove if old @announcements != 0 { identical(self, old self) }
   prove if @announcements == 0 { @books_agree() }
   prove if @job.origin is :node(_) and @announcements == 0 { @is_a_tree() }
-  prove if @job.origin is :node(_) and @announcements > old @announcements { @has_ended() }
+  prove if @job.origin is :node(_) and is_announced { @has_ended() }
+  prove if @job.origin is :node(_) and is_announced { @others_are_at_rest() }
   prove if @job.origin is :everywhere(_) and @announcements == 0 { @is_a_ring() }
-  prove if @job.origin is :everywhere(_) and @announcements > old @announcements { @has_ended() }
+  prove if @job.origin is :everywhere(_) and is_announced { @has_ended() }
+  prove if @job.origin is :everywhere(_) and is_announced { @others_are_at_rest() }
+  proof if is_announced {
+    notices_follow_links(old self, id, actions)
+    prove finishes(old self, self, id, none)
+    announcement_ends_it(old self, self, none)
+  }
 
   // Once the work has ended, going idle again changes nothing.
   prove if (old self).has_ended() and old @announcements == 0 {
@@ -201,30 +209,34 @@ fn Cluster.go_idle(edit self, id: NodeId) {
 }
 
 fn Cluster.deliver_control(edit self, control: Control) fails Refusal {
-  proved require @is_sound() and @controls.has(control) and control.to < @members.size
-  claim if old @announcements == 0 { succeeds and @is_sound() } else { @is_over() }
+  proved require @is_running() and @controls.has(control)
+  claim succeeds, @is_sound()
   claim comes_nearer(old self, self, Int((old @undelivered).has(control)))
 
-  proof if @job.origin is :node(_) and @announcements == 0 { only_the_root_is_left(self) }
+  proof if @job.origin is :node(_) { only_the_root_is_left(self) }
 
   // An acknowledgment is of work that arrived, and so of work that was sent.
-  prove if @announcements == 0 and control.signal is :ack(serial) {
+  prove if control.signal is :ack(serial) {
     @sent.has(Stamp { job: @job, from: control.to, to: control.from, serial })
   }
 
-  actions = @members[control.to].tracker.receive_control(control)
-  @undelivered.swap_remove(control)
-  @perform(actions)
-  @follow_token(actions)
+  actions = @hand_over(control)
 
   // The cases are the same as when a node goes idle.
+  spec is_announced = @announcements > 0
   prove @is_wired()
-  prove if old @announcements != 0 { @is_over() }
   prove if @announcements == 0 { @books_agree() }
   prove if @job.origin is :node(_) and @announcements == 0 { @is_a_tree() }
-  prove if @job.origin is :node(_) and @announcements > old @announcements { @has_ended() }
+  prove if @job.origin is :node(_) and is_announced { @has_ended() }
+  prove if @job.origin is :node(_) and is_announced { @others_are_at_rest() }
   prove if @job.origin is :everywhere(_) and @announcements == 0 { @is_a_ring() }
-  prove if @job.origin is :everywhere(_) and @announcements > old @announcements { @has_ended() }
+  prove if @job.origin is :everywhere(_) and is_announced { @has_ended() }
+  prove if @job.origin is :everywhere(_) and is_announced { @others_are_at_rest() }
+  proof if is_announced {
+    notices_follow_links(old self, control.to, actions)
+    prove finishes(old self, self, control.to, control)
+    announcement_ends_it(old self, self, control)
+  }
 
   // Once the work has ended, a first delivery brings the announcement nearer.
   spec is_winding_down = (old self).has_ended() and @announcements == 0
@@ -252,6 +264,37 @@ fn Cluster.deliver_control(edit self, control: Control) fails Refusal {
   proof if is_winding_down and @job.origin is :everywhere(_) and is_first {
     token_comes_nearer(old self, self)
   }
+}
+
+// The same delivery as deliver_control, with the proof for after the announcement.
+fn Cluster.deliver_late_control(edit self, control: Control) fails Refusal {
+  proved require @is_over() and @controls.has(control)
+  claim succeeds, @is_over()
+
+  spec is_news = control.signal is :finished and not has_heard(@members[control.to])
+  prove if is_news and @job.origin is :node(_) {
+    @was_received(Stamp { job: @job, from: control.from, to: control.to, serial: 0 })
+  }
+
+  actions = @hand_over(control)
+  prove @is_wired()
+  proof if is_news {
+    notices_follow_links(old self, control.to, actions)
+    prove finishes(old self, self, control.to, control)
+    news_moves_on(old self, self, control)
+  } else {
+    prove actions.is_empty() and identical(@members[control.to], (old @members)[control.to])
+    prove identical(self, Cluster { ..old self, undelivered: @undelivered })
+  }
+}
+
+// Returns the actions, which it has performed.
+fn Cluster.hand_over(edit self, control: Control) -> List<Action> fails Refusal {
+  actions = @members[control.to].tracker.receive_control(control)
+  @undelivered.swap_remove(control)
+  @perform(actions)
+  @follow_token(actions)
+  actions
 }
 
 fn Cluster.perform(edit self, actions: [Action]) {

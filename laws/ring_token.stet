@@ -63,8 +63,9 @@ spec fn Cluster.balances_add_up(self) -> Bool {
 // Safra's invariant. Either the token is right about the nodes behind it, or the round is sure to
 // fail, by its total or by a receipt.
 spec fn Cluster.token_is_not_fooled(self) -> Bool {
-  is_right = @expected_total() == @in_transit.size
-    and every id, member in @members { id <= @token_at or not member.is_busy }
+  is_right = @expected_total() == @in_transit.size and every id, member in @members {
+    id <= @token_at or (not member.is_busy and ring_of(member).is_quiet)
+  }
 
   is_right
     or @expected_total() > 0

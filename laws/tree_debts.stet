@@ -53,7 +53,8 @@ spec fn Cluster.children_are_unpaid(self) -> Bool {
   }
 }
 
-// An acknowledgment only exists for work that has arrived, and that holds no node in the tree.
+// An acknowledgment only exists for work that has arrived, and that holds no node in the tree. Its
+// debt stands until it's delivered.
 spec fn Cluster.acks_are_earned(self) -> Bool {
   every control: Control {
     if @controls.has(control) {
@@ -63,6 +64,9 @@ spec fn Cluster.acks_are_earned(self) -> Bool {
         and control.signal is :ack(serial)
         and @members[control.from].tracker.ledger.has_received(control.to, serial)
         and place_of(@members[control.from]) != :child(Debt { peer: control.to, serial })
+        and if @undelivered.has(control) {
+          is_owed(@members[control.to], Debt { peer: control.from, serial })
+        }
     }
   }
 }

@@ -1,0 +1,152 @@
+// What happens after the announcement, while the finish notices spread.
+part of cluster
+
+spec fn has_heard(member: Member) -> Bool { member.tracker.is_finished() }
+
+// Whether the news is to travel from one node to the other.
+spec fn Cluster.is_link(self, from: NodeId, to: NodeId) -> Bool {
+  from < @members.size
+    and to < @members.size
+    and from != to
+    and to != @job.announcer()
+    and if @job.origin is :node(_) {
+      @sent.has(Stamp { job: @job, from, to, serial: 0 })
+    } else {
+      from == @node_before(to)
+    }
+}
+
+spec fn Cluster.is_notice(self, control: Control) -> Bool {
+  control.job == @job and control.signal is :finished and @is_link(control.from, control.to)
+}
+
+// Until it hears, a node stays as the announcement found it, with nothing left to do.
+spec fn Cluster.others_are_at_rest(self) -> Bool {
+  every member in @members {
+    match member.tracker.detector {
+      :tree(tree) => tree.place is :outside and tree.unpaid.is_empty()
+      :ring(ring) => ring.token is none and ring.is_counted()
+      :finished => true
+    }
+  }
+}
+
+// The ledgers that remain still know just what was sent, and that all of it arrived.
+spec fn Cluster.ledgers_are_complete(self) -> Bool {
+  (every stamp: Stamp {
+    if @sent.has(stamp) {
+      @is_addressed(stamp) and (has_heard(@members[stamp.to]) or @was_received(stamp))
+    }
+  })
+    and every stamp: Stamp {
+      if stamp.from < @members.size and not has_heard(@members[stamp.from]) {
+        @sent.has(stamp) == @was_numbered(stamp)
+      }
+    }
+}
+
+// The tracker has dealt with this acknowledgment or token before.
+spec fn is_old_news(tracker: Tracker, control: Control) -> Bool {
+  match control.signal {
+    :ack(serial) => tracker.detector is :tree(_) and tracker.ledger.has_sent(control.from, serial)
+    :token(token) => tracker.detector is :ring(ring)
+      and token.round <= ring.rounds
+      and is_well_formed(token, control.from)
+    :finished => false
+  }
+}
+
+// Every other control message has arrived, and a repeat of one will be recognized.
+spec fn Cluster.only_notices_remain(self) -> Bool {
+  (every control: Control {
+    if @undelivered.has(control) { @controls.has(control) and control.signal is :finished }
+  })
+    and every control: Control {
+      if @controls.has(control) {
+        control.job == @job
+          and control.from < @members.size
+          and control.to < @members.size
+          and (if control.signal is :token(_) { control.from == @node_before(control.to) })
+          and if control.signal is :finished {
+            @is_link(control.from, control.to)
+          } else {
+            has_heard(@members[control.to]) or is_old_news(@members[control.to].tracker, control)
+          }
+      }
+    }
+}
+
+// After the announcement, nothing can wake a node, and the announcer has said its last word.
+spec fn Cluster.is_over(self) -> Bool {
+  @announcements == 1
+    and @is_wired()
+    and @has_ended()
+    and has_heard(@members[@job.announcer()])
+    and @others_are_at_rest()
+    and @ledgers_are_complete()
+    and @only_notices_remain()
+}
+
+// The node has just learned that the job is over, perhaps by a message that arrived, and has sent
+// a notice along each of its links. Nothing else has changed.
+spec fn finishes(before: Cluster, after: Cluster, id: NodeId, arrived: Control?) -> Bool {
+  if id >= before.members.size or after.members.size != before.members.size { return false }
+  member = Member { ..before.members[id], tracker: after.members[id].tracker, is_busy: false }
+  after.job == before.job
+    and identical(after.members, before.members.with_item_at(id, member))
+    and identical(after.sent, before.sent)
+    and identical(after.in_transit, before.in_transit)
+    and has_heard(member)
+    and (every control: Control {
+      after.controls.has(control)
+        == (before.controls.has(control) or (control.from == id and before.is_notice(control)))
+    })
+    and every control: Control {
+      after.undelivered.has(control)
+        == ((before.undelivered.has(control) and arrived != control)
+          or (control.from == id and before.is_notice(control)))
+    }
+}
+
+// A node's own ledger tells it just which links lead from it.
+proof fn notices_follow_links(cluster: Cluster, id: NodeId, actions: [Action]) {
+  require cluster.is_wired(), cluster.books_agree() or cluster.ledgers_are_complete()
+  require id < cluster.members.size, not has_heard(cluster.members[id])
+  require spreads_the_news(cluster.members[id].tracker, actions)
+  claim every control: Control {
+    actions.has(:send(control)) == (control.from == id and cluster.is_notice(control))
+  }
+
+  prove every to: NodeId {
+    stamp = Stamp { job: cluster.job, from: id, to, serial: 0 }
+    cluster.members[id].tracker.ledger.has_sent(to, 0)
+      == (cluster.sent.has(stamp) and to < cluster.members.size)
+  }
+}
+
+proof fn announcement_ends_it(before: Cluster, after: Cluster, arrived: Control?) {
+  require before.is_running(), finishes(before, after, before.job.announcer(), arrived)
+  require after.announcements == 1, after.is_wired(), after.has_ended(), after.others_are_at_rest()
+  require if before.job.origin is :everywhere(_) { before.token_at == 0 }
+  require every control: Control {
+    if before.undelivered.has(control) { arrived == control }
+  }
+
+  claim after.is_over()
+
+  prove after.ledgers_are_complete()
+  prove every control: Control {
+    if before.controls.has(control) and control.signal is :ack(serial) {
+      before.sent.has(Stamp { job: before.job, from: control.to, to: control.from, serial })
+    }
+  }
+
+  prove if before.job.origin is :node(_) { after.only_notices_remain() }
+  prove if before.job.origin is :everywhere(_) { after.only_notices_remain() }
+}
+
+proof fn news_moves_on(before: Cluster, after: Cluster, notice: Control) {
+  require before.is_over(), finishes(before, after, notice.to, notice)
+  require after.announcements == 1, after.is_wired()
+  claim after.is_over()
+}
