@@ -1,6 +1,8 @@
 // The package's main rules, proved of a whole cluster. Users can't import this file.
 import ./core/messages { Job }
-import ./laws/cluster { Cluster, Event, fits, never_stalls }
+import ./laws/cluster {
+  Cluster, Event, everyone_hears, fits, has_heard, is_untouched, never_stalls,
+}
 
 // The cluster after any events whatever. Since every beginning of a run is a run too, these claims
 // hold at each moment.
@@ -17,6 +19,19 @@ pub fn run(job: Job, size: Size, events: [Event]) -> Cluster {
   // It has been announced if its work has ended and its control messages have all been delivered.
   claim if result.has_ended() and result.undelivered.is_empty() { result.announcements == 1 }
 
+  // No node believes that the job has finished before it's announced.
+  claim every member in result.members {
+    if has_heard(member) { result.announcements == 1 }
+  }
+
+  // Once the notices have been delivered too, each node that took part has heard, and the others
+  // keep nothing.
+  claim if result.has_ended() and result.undelivered.is_empty() {
+    every id, member in result.members {
+      if result.took_part(id) { has_heard(member) } else { is_untouched(member, result.job, id) }
+    }
+  }
+
   var cluster = Cluster.new(job, size)
   for event in events {
     // The job is either running, with its detector's invariants intact, or over for good.
@@ -26,6 +41,7 @@ pub fn run(job: Job, size: Size, events: [Event]) -> Cluster {
   }
 
   proof if cluster.has_ended() and cluster.announcements == 0 { never_stalls(cluster) }
+  proof if cluster.announcements > 0 and cluster.undelivered.is_empty() { everyone_hears(cluster) }
   cluster
 }
 

@@ -2,7 +2,7 @@
 //
 // The network may deliver any message that was ever sent, at any time and any number of times. The
 // observer notes what's really going on from the events alone, whatever the trackers believe.
-part books, tree_debts, ring_token, progress, notices
+part books, tree_debts, ring_token, progress, notices, recruits
 
 import ../core/messages { Action, Control, Job, NodeId, Refusal, Stamp, Token }
 import ../core/ring { Ring, max_balance }
@@ -15,6 +15,9 @@ pub data Member {
   is_busy: Bool = false,
   // In a tree, the cluster's count of arrivals when this node last joined it.
   joined_at: Int = 0,
+  // In a tree, the node whose work reached this one first, and how far that work had come.
+  recruiter: NodeId? = none,
+  hops: Int = 0,
 }
 
 pub data Cluster {
@@ -51,7 +54,7 @@ pub fn fits(job: Job, size: Int) -> Bool {
 pub fn Cluster.new(job: Job, size: Size) -> Cluster {
   require fits(job, size)
   claim result.job == job and result.members.size == size and result.announcements == 0
-  claim result.is_running()
+  claim result.is_running() and result.has_a_history()
 
   var members = List<Member>()
   for id in 0..size {
@@ -69,6 +72,8 @@ spec fn is_new(member: Member, job: Job, id: NodeId) -> Bool {
   identical(member.tracker, Tracker.new(job, id))
     and not member.is_busy
     and member.joined_at == 0
+    and member.recruiter is none
+    and member.hops == 0
     and member.must_start == job.starts_at(id)
 }
 
@@ -80,7 +85,7 @@ spec fn Cluster.is_running(self) -> Bool {
     and if @job.origin is :node(_) { @is_a_tree() } else { @is_a_ring() }
 }
 
-pub spec fn Cluster.is_sound(self) -> Bool { @is_running() or @is_over() }
+pub spec fn Cluster.is_sound(self) -> Bool { (@is_running() or @is_over()) and @has_a_history() }
 
 // If the work has ended and the job hasn't been announced, a control message is on its way.
 pub proof fn never_stalls(cluster: Cluster) {
@@ -122,16 +127,33 @@ pub fn Cluster.step(edit self, event: Event) fails Refusal {
       @send_work(from, to)
     }
     :deliver_work(stamp) => if @sent.has(stamp) { _ = @deliver_work(stamp) }
-    :go_idle(id) => if id < size { @go_idle(id) }
+    :go_idle(id) => if id < size {
+      @go_idle(id)
+      proof history_is_kept(old self, self, id)
+    }
     :deliver_control(control) => if @controls.has(control) {
-      if @announcements == 0 { @deliver_control(control) } else { @deliver_late_control(control) }
+      if @announcements > 0 {
+        @deliver_late_control(control)
+      } else if @job.origin is :node(_) {
+        @deliver_ack(control)
+      } else {
+        @deliver_token(control)
+      }
+
+      proof {
+        controls_go_to_recruits(old self, control)
+        history_is_kept(old self, self, control.to)
+      }
     }
   }
 }
 
 fn Cluster.start(edit self, id: NodeId) fails Refusal {
-  proved require @is_running() and id < @members.size and @members[id].must_start
-  claim succeeds, @is_running()
+  proved require @is_running()
+    and @has_a_history()
+    and id < @members.size
+    and @members[id].must_start
+  claim succeeds, @is_running(), @has_a_history()
 
   edit member = @members[id]
   member.tracker.start()
@@ -141,10 +163,11 @@ fn Cluster.start(edit self, id: NodeId) fails Refusal {
 
 fn Cluster.send_work(edit self, from: NodeId, to: NodeId) fails Refusal {
   proved require @is_running()
+    and @has_a_history()
     and from < @members.size
     and to < @members.size
     and @members[from].is_busy
-  claim succeeds, @is_running()
+  claim succeeds, @is_running(), @has_a_history()
 
   stamp = @members[from].tracker.send_work(to)
   @sent.add(stamp)
@@ -155,6 +178,7 @@ fn Cluster.send_work(edit self, from: NodeId, to: NodeId) fails Refusal {
 fn Cluster.deliver_work(edit self, stamp: Stamp) -> Bool fails Refusal {
   proved require @is_sound() and @sent.has(stamp)
   claim succeeds, if old @announcements == 0 { @is_running() } else { @is_over() }
+  claim @has_a_history()
 
   // Work is accepted the first time that it arrives, and never again.
   claim if succeeds { result == (old @in_transit).has(stamp) }
@@ -166,6 +190,10 @@ fn Cluster.deliver_work(edit self, stamp: Stamp) -> Bool fails Refusal {
     @arrivals += 1
     @members[stamp.to].is_busy = true
     if was_outside { @members[stamp.to].joined_at = @arrivals }
+    if not @job.starts_at(stamp.to) and @members[stamp.to].recruiter is none {
+      @members[stamp.to].recruiter = stamp.from
+      @members[stamp.to].hops = @members[stamp.from].hops + 1
+    }
   }
 
   if arrival is :accepted(actions) { @perform(actions) }
@@ -173,8 +201,10 @@ fn Cluster.deliver_work(edit self, stamp: Stamp) -> Bool fails Refusal {
 }
 
 fn Cluster.go_idle(edit self, id: NodeId) {
-  proved require @is_sound() and id < @members.size
-  claim if old @announcements == 0 { @is_sound() } else { @is_over() }
+  proved require (@is_running() or @is_over()) and id < @members.size
+  claim if old @announcements == 0 { @is_running() or @is_over() } else { @is_over() }
+  claim changes_one_node(old self, self, id)
+  claim if is_untouched((old @members)[id], @job, id) { is_untouched(@members[id], @job, id) }
   claim comes_nearer(old self, self, 0)
 
   proof if @job.origin is :node(_) and @announcements == 0 { only_the_root_is_left(self) }
@@ -188,10 +218,24 @@ fn Cluster.go_idle(edit self, id: NodeId) {
   prove @is_wired()
   prove if old @announcements != 0 { identical(self, old self) }
   prove if @announcements == 0 { @books_agree() }
-  prove if @job.origin is :node(_) and @announcements == 0 { @is_a_tree() }
+  prove if @job.origin is :node(_) and @announcements == 0 { @is_a_tree() } by {
+    prove @has_one_root()
+    prove @transit_is_unpaid()
+    prove @children_are_unpaid()
+    prove @acks_are_earned()
+    prove @no_debt_is_lost()
+  }
+
   prove if @job.origin is :node(_) and is_announced { @has_ended() }
   prove if @job.origin is :node(_) and is_announced { @others_are_at_rest() }
-  prove if @job.origin is :everywhere(_) and @announcements == 0 { @is_a_ring() }
+  prove if @job.origin is :everywhere(_) and @announcements == 0 { @is_a_ring() } by {
+    prove @has_one_token()
+    prove @other_tokens_are_stale()
+    prove @balances_add_up()
+    prove @token_is_not_fooled()
+    prove @token_is_not_lost()
+  }
+
   prove if @job.origin is :everywhere(_) and is_announced { @has_ended() }
   prove if @job.origin is :everywhere(_) and is_announced { @others_are_at_rest() }
   proof if is_announced {
@@ -208,12 +252,14 @@ fn Cluster.go_idle(edit self, id: NodeId) {
   prove if (old self).has_ended() and old @announcements == 0 { identical(self, old self) }
 }
 
-fn Cluster.deliver_control(edit self, control: Control) fails Refusal {
-  proved require @is_running() and @controls.has(control)
-  claim succeeds, @is_sound()
+// The next three all just hand a control message over. They differ in their proofs.
+fn Cluster.deliver_ack(edit self, control: Control) fails Refusal {
+  proved require @job.origin is :node(_) and @is_running() and @controls.has(control)
+  claim succeeds, @is_running() or @is_over()
+  claim changes_one_node(old self, self, control.to)
   claim comes_nearer(old self, self, Int((old @undelivered).has(control)))
 
-  proof if @job.origin is :node(_) { only_the_root_is_left(self) }
+  proof only_the_root_is_left(self)
 
   // An acknowledgment is of work that arrived, and so of work that was sent.
   prove if control.signal is :ack(serial) {
@@ -221,55 +267,64 @@ fn Cluster.deliver_control(edit self, control: Control) fails Refusal {
   }
 
   actions = @hand_over(control)
-
-  // The cases are the same as when a node goes idle.
-  spec is_announced = @announcements > 0
   prove @is_wired()
-  prove if @announcements == 0 { @books_agree() }
-  prove if @job.origin is :node(_) and @announcements == 0 { @is_a_tree() }
-  prove if @job.origin is :node(_) and is_announced { @has_ended() }
-  prove if @job.origin is :node(_) and is_announced { @others_are_at_rest() }
-  prove if @job.origin is :everywhere(_) and @announcements == 0 { @is_a_ring() }
-  prove if @job.origin is :everywhere(_) and is_announced { @has_ended() }
-  prove if @job.origin is :everywhere(_) and is_announced { @others_are_at_rest() }
-  proof if is_announced {
+  proof if @announcements == 0 {
+    prove @books_agree()
+    prove @has_one_root()
+    prove @transit_is_unpaid()
+    prove @children_are_unpaid()
+    prove @acks_are_earned()
+    prove @no_debt_is_lost()
+    prove @is_a_tree()
+  } else {
+    prove @has_ended()
+    prove @others_are_at_rest()
     notices_follow_links(old self, control.to, actions)
     prove finishes(old self, self, control.to, control)
     announcement_ends_it(old self, self, control)
   }
 
   // Once the work has ended, a first delivery brings the announcement nearer.
-  spec is_winding_down = (old self).has_ended() and @announcements == 0
-  spec is_first = (old @undelivered).has(control)
-  prove if is_winding_down and @job.origin is :node(_) {
-    tree_shrinks(old self, self, control.to, Int(is_first))
-  }
-
-  prove if is_winding_down and @job.origin is :everywhere(_) and not is_first {
-    actions.is_empty() and identical(@members[control.to], (old @members)[control.to])
-  }
-
-  prove if is_winding_down and @job.origin is :everywhere(_) and not is_first {
-    identical(self, old self)
-  }
-
-  prove if is_winding_down and @job.origin is :everywhere(_) and is_first {
-    control.to == old @token_at and token_moves_on(old self, self)
-  }
-
-  proof if is_winding_down and @job.origin is :node(_) {
-    tree_comes_nearer(old self, self, control.to, Int(is_first))
-  }
-
-  proof if is_winding_down and @job.origin is :everywhere(_) and is_first {
-    token_comes_nearer(old self, self)
+  proof if (old self).has_ended() and @announcements == 0 {
+    tree_comes_nearer(old self, self, control.to, Int((old @undelivered).has(control)))
   }
 }
 
-// The same delivery as deliver_control, with the proof for after the announcement.
+fn Cluster.deliver_token(edit self, control: Control) fails Refusal {
+  proved require @job.origin is :everywhere(_) and @is_running() and @controls.has(control)
+  claim succeeds, @is_running() or @is_over()
+  claim changes_one_node(old self, self, control.to)
+  claim comes_nearer(old self, self, Int((old @undelivered).has(control)))
+
+  spec is_first = @undelivered.has(control)
+  actions = @hand_over(control)
+  prove @is_wired()
+  proof if not is_first {
+    prove actions.is_empty() and identical(@members[control.to], (old @members)[control.to])
+    prove identical(self, old self)
+  } else if @announcements == 0 {
+    prove control == (old self).token_message()
+    prove @books_agree()
+    prove @has_one_token()
+    prove @other_tokens_are_stale()
+    prove @balances_add_up()
+    prove @token_is_not_fooled()
+    prove @token_is_not_lost()
+    if (old self).has_ended() { token_comes_nearer(old self, self) }
+  } else {
+    prove control == (old self).token_message()
+    prove @has_ended()
+    prove @others_are_at_rest()
+    notices_follow_links(old self, control.to, actions)
+    prove finishes(old self, self, control.to, control)
+    announcement_ends_it(old self, self, control)
+  }
+}
+
 fn Cluster.deliver_late_control(edit self, control: Control) fails Refusal {
   proved require @is_over() and @controls.has(control)
   claim succeeds, @is_over()
+  claim changes_one_node(old self, self, control.to)
 
   spec is_news = control.signal is :finished and not has_heard(@members[control.to])
   prove if is_news and @job.origin is :node(_) {

@@ -1,7 +1,7 @@
 // What happens after the announcement, while the finish notices spread.
 part of cluster
 
-spec fn has_heard(member: Member) -> Bool { member.tracker.is_finished() }
+pub spec fn has_heard(member: Member) -> Bool { member.tracker.is_finished() }
 
 // Whether the news is to travel from one node to the other.
 spec fn Cluster.is_link(self, from: NodeId, to: NodeId) -> Bool {
@@ -76,12 +76,23 @@ spec fn Cluster.only_notices_remain(self) -> Bool {
     }
 }
 
-// After the announcement, nothing can wake a node, and the announcer has said its last word.
+// The announcer knows, and no link from a node that knows is left without its notice.
+spec fn Cluster.news_is_on_its_way(self) -> Bool {
+  @job.announcer() < @members.size
+    and has_heard(@members[@job.announcer()])
+    and every control: Control {
+      if @is_notice(control) and has_heard(@members[control.from]) {
+        has_heard(@members[control.to]) or @undelivered.has(control)
+      }
+    }
+}
+
+// After the announcement, nothing can wake a node, and only the news has yet to spread.
 spec fn Cluster.is_over(self) -> Bool {
   @announcements == 1
     and @is_wired()
     and @has_ended()
-    and has_heard(@members[@job.announcer()])
+    and @news_is_on_its_way()
     and @others_are_at_rest()
     and @ledgers_are_complete()
     and @only_notices_remain()
