@@ -1,7 +1,7 @@
 // The package's main rules, proved of a whole cluster. Users can't import this file.
-import ./core/messages { Job }
+import ./core/messages { Control, Job }
 import ./laws/cluster {
-  Cluster, Event, everyone_hears, fits, has_heard, is_untouched, never_stalls,
+  Cluster, Event, everyone_hears, fits, has_heard, is_untouched, never_stalls, notices_are_few,
 }
 
 // The cluster after any events whatever. Since every beginning of a run is a run too, these claims
@@ -68,5 +68,37 @@ pub fn wind_down(edit cluster: Cluster, events: [Event]) -> Int {
     cluster.step(event) catch _ { never }
   }
 
+  deliveries
+}
+
+// Carries on a run whose job has been announced, and counts the control messages that arrive for
+// the first time, in whatever order and among whatever repeats.
+pub fn spread_the_news(edit cluster: Cluster, events: [Event]) -> Int {
+  proved require cluster.is_sound() and cluster.announcements > 0
+
+  // A tree needs at most one notice for each work message, and a ring one for each other node.
+  claim result <= match cluster.job.origin {
+    :node(_) => old cluster.sent.size
+    :everywhere(node_count) => node_count - 1
+  }
+
+  var deliveries = 0, arrived = Set<Control>()
+  for event in events {
+    invariant cluster.is_sound() and cluster.announcements > 0
+    invariant cluster.job == old cluster.job and identical(cluster.sent, old cluster.sent)
+    invariant deliveries == arrived.size
+    invariant every control: Control {
+      if arrived.has(control) { cluster.is_notice(control) and cluster.has_arrived(control) }
+    }
+
+    if event is :deliver_control(control) and cluster.undelivered.has(control) {
+      deliveries += 1
+      arrived.add(control)
+    }
+
+    cluster.step(event) catch _ { never }
+  }
+
+  proof notices_are_few(cluster, arrived)
   deliveries
 }

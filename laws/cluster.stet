@@ -116,6 +116,12 @@ pub fn Cluster.step(edit self, event: Event) fails Refusal {
   proved require @is_sound()
   claim @is_sound(), @announcements >= old @announcements
   claim comes_nearer(old self, self, Int((old self).is_first_delivery(event)))
+  claim if old @announcements > 0 {
+    resends_nothing(old self, self)
+      and if event is :deliver_control(control) and (old @undelivered).has(control) {
+        @is_notice(control) and @has_arrived(control)
+      }
+  }
 
   // No true report is refused, before the announcement or after it.
   claim succeeds
@@ -177,7 +183,13 @@ fn Cluster.send_work(edit self, from: NodeId, to: NodeId) fails Refusal {
 // Returns whether the node accepted the work.
 fn Cluster.deliver_work(edit self, stamp: Stamp) -> Bool fails Refusal {
   proved require @is_sound() and @sent.has(stamp)
-  claim succeeds, if old @announcements == 0 { @is_running() } else { @is_over() }
+  claim succeeds,
+    if old @announcements == 0 {
+      @is_running()
+    } else {
+      @is_over() and resends_nothing(old self, self)
+    }
+
   claim @has_a_history()
 
   // Work is accepted the first time that it arrives, and never again.
@@ -197,12 +209,36 @@ fn Cluster.deliver_work(edit self, stamp: Stamp) -> Bool fails Refusal {
   }
 
   if arrival is :accepted(actions) { @perform(actions) }
+
+  // The proof takes each kind of job by itself.
+  prove @is_wired()
+  prove if @announcements == 0 { @books_agree() }
+  prove if @job.origin is :node(_) and @announcements == 0 { @is_a_tree() } by {
+    prove @has_one_root()
+    prove @transit_is_unpaid()
+    prove @children_are_unpaid()
+    prove @acks_are_earned()
+    prove @no_debt_is_lost()
+  }
+
+  prove if @job.origin is :everywhere(_) and @announcements == 0 { @is_a_ring() } by {
+    prove @has_one_token()
+    prove @other_tokens_are_stale()
+    prove @balances_add_up()
+    prove @token_is_not_fooled()
+  }
+
   arrival is :accepted(_)
 }
 
 fn Cluster.go_idle(edit self, id: NodeId) {
   proved require (@is_running() or @is_over()) and id < @members.size
-  claim if old @announcements == 0 { @is_running() or @is_over() } else { @is_over() }
+  claim if old @announcements == 0 {
+    @is_running() or @is_over()
+  } else {
+    identical(self, old self)
+  }
+
   claim changes_one_node(old self, self, id)
   claim if is_untouched((old @members)[id], @job, id) { is_untouched(@members[id], @job, id) }
   claim comes_nearer(old self, self, 0)
@@ -323,7 +359,7 @@ fn Cluster.deliver_token(edit self, control: Control) fails Refusal {
 
 fn Cluster.deliver_late_control(edit self, control: Control) fails Refusal {
   proved require @is_over() and @controls.has(control)
-  claim succeeds, @is_over()
+  claim succeeds, @is_over(), resends_nothing(old self, self), @has_arrived(control)
   claim changes_one_node(old self, self, control.to)
 
   spec is_news = control.signal is :finished and not has_heard(@members[control.to])

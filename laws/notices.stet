@@ -16,7 +16,7 @@ spec fn Cluster.is_link(self, from: NodeId, to: NodeId) -> Bool {
     }
 }
 
-spec fn Cluster.is_notice(self, control: Control) -> Bool {
+pub spec fn Cluster.is_notice(self, control: Control) -> Bool {
   control.job == @job and control.signal is :finished and @is_link(control.from, control.to)
 }
 
@@ -68,7 +68,7 @@ spec fn Cluster.only_notices_remain(self) -> Bool {
           and control.to < @members.size
           and (if control.signal is :token(_) { control.from == @node_before(control.to) })
           and if control.signal is :finished {
-            @is_link(control.from, control.to)
+            @is_link(control.from, control.to) and has_heard(@members[control.from])
           } else {
             has_heard(@members[control.to]) or is_old_news(@members[control.to].tracker, control)
           }
@@ -158,6 +158,39 @@ proof fn announcement_ends_it(before: Cluster, after: Cluster, arrived: Control?
 
 proof fn news_moves_on(before: Cluster, after: Cluster, notice: Control) {
   require before.is_over(), finishes(before, after, notice.to, notice)
-  require after.announcements == 1, after.is_wired()
-  claim after.is_over()
+  require after.announcements == 1, after.is_wired(), not has_heard(before.members[notice.to])
+  claim after.is_over(), resends_nothing(before, after)
+}
+
+pub spec fn Cluster.has_arrived(self, control: Control) -> Bool {
+  @controls.has(control) and not @undelivered.has(control)
+}
+
+// No more work is sent, and no control message is sent again once it has arrived.
+pub spec fn resends_nothing(before: Cluster, after: Cluster) -> Bool {
+  after.job == before.job
+    and after.members.size == before.members.size
+    and identical(after.sent, before.sent)
+    and every control: Control {
+      if before.has_arrived(control) { after.has_arrived(control) }
+    }
+}
+
+// A tree has no more links than work messages, and a ring has one to each node but node 0.
+pub proof fn notices_are_few(cluster: Cluster, notices: Set<Control>) {
+  require cluster.is_sound(), every notice in notices { cluster.is_notice(notice) }
+  claim notices.size <= match cluster.job.origin {
+    :node(_) => cluster.sent.size
+    :everywhere(node_count) => node_count - 1
+  }
+
+  if cluster.job.origin is :node(_) {
+    pigeonhole(
+      notices.keys(),
+      notice => Stamp { job: notice.job, from: notice.from, to: notice.to, serial: 0 },
+      cluster.sent.keys(),
+    )
+  } else {
+    pigeonhole_in_range(notices.keys(), notice => notice.to, 1, cluster.members.size)
+  }
 }
