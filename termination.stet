@@ -33,6 +33,7 @@ pub type RingCounts = outstanding.RingCounts
 
 // One node's detector, for any number of jobs.
 pub type Node { pub readonly id: NodeId, trackers: Map<Job, Tracker> }
+  claim every job, tracker in @trackers { tracker.job == job and tracker.node == @id }
 
 pub fn Node.new(id: NodeId) -> Node {
   claim result.id == id and result.trackers.is_empty()
@@ -96,9 +97,9 @@ pub fn Node.is_finished(self, job: Job) -> Bool {
 // messages. This drops that record, so call it only when no repeat can still arrive.
 pub fn Node.forget(edit self, job: Job) fails Refusal {
   claim changes_only(job, old self, self)
-  claim if fails { identical(self, old self) }
+  claim if fails { identical(self, old self) } else { not @trackers.has(job) }
 
-  if @trackers.has(job) and not @is_finished(job) { fail :not_finished }
+  @track(job, (edit tracker) => tracker.forget())
   @trackers.swap_remove(job)
 }
 

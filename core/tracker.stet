@@ -112,6 +112,12 @@ pub fn Tracker.receive_control(edit self, control: Control) -> List<Action> fail
   @settle()
 }
 
+// Leaves the tracker blank, unless that would lose the counts of a job that may still be running.
+pub fn Tracker.forget(edit self) fails Refusal {
+  if not @is_finished() and not @is_blank() { fail :not_finished }
+  self = Tracker.new(@job, @node)
+}
+
 fn Tracker.receive_notice(edit self, from: NodeId) -> List<Action> fails Refusal {
   // Several peers may bring the news, and the job may have been forgotten since the first did.
   if @is_finished() or @is_blank() { return [] }

@@ -8,12 +8,20 @@ type Report =
   | receive_work(Stamp)
   | go_idle(Job)
   | receive_control(Control)
+  | is_finished(Job)
+  | forget(Job)
 
-type Answer = started | stamp(Stamp) | arrival(Arrival) | actions(List<Action>) | refused(Refusal)
+type Answer =
+  | done
+  | is_finished(Bool)
+  | stamp(Stamp)
+  | arrival(Arrival)
+  | actions(List<Action>)
+  | refused(Refusal)
 
 fn Report.job(self) -> Job {
   match self {
-    :start(job) | :send_work(job, _) | :go_idle(job) => job
+    :start(job) | :send_work(job, _) | :go_idle(job) | :is_finished(job) | :forget(job) => job
     :receive_work(stamp) => stamp.job
     :receive_control(control) => control.job
   }
@@ -24,6 +32,11 @@ fn Node.tracker_of(self, job: Job) -> Tracker { @trackers.get(job) else Tracker.
 fn node_matches_tracker(edit node: Node, report: Report) -> ProofOnly<Bool> {
   // The node gives the tracker's answer, and is left with the same tracker.
   claim result
+
+  // A job that the node has forgotten, or never met, takes no memory while its tracker is blank.
+  claim if not (old node).trackers.has(report.job()) and node.tracker_of(report.job()).is_blank() {
+    not node.trackers.has(report.job())
+  }
 
   proof maps_go_by_entries()
   var alone = node.tracker_of(report.job())
@@ -36,12 +49,17 @@ fn ask_node(edit node: Node, report: Report) -> Answer fails Refusal {
   match report {
     :start(job) => {
       node.start(job)
-      :started
+      :done
     }
     :send_work(job, to) => :stamp(node.send_work(job, to))
     :receive_work(stamp) => :arrival(node.receive_work(stamp))
     :go_idle(job) => :actions(node.go_idle(job))
     :receive_control(control) => :actions(node.receive_control(control))
+    :is_finished(job) => :is_finished(node.is_finished(job))
+    :forget(job) => {
+      node.forget(job)
+      :done
+    }
   }
 }
 
@@ -49,11 +67,16 @@ fn ask_tracker(edit alone: Tracker, report: Report) -> Answer fails Refusal {
   match report {
     :start(_) => {
       alone.start()
-      :started
+      :done
     }
     :send_work(_, to) => :stamp(alone.send_work(to))
     :receive_work(stamp) => :arrival(alone.receive_work(stamp))
     :go_idle(_) => :actions(alone.go_idle())
     :receive_control(control) => :actions(alone.receive_control(control))
+    :is_finished(_) => :is_finished(alone.is_finished())
+    :forget(_) => {
+      alone.forget()
+      :done
+    }
   }
 }
