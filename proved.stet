@@ -4,11 +4,11 @@ import ./laws/cluster {
   Cluster, Event, everyone_hears, fits, has_heard, is_untouched, never_stalls, notices_are_few,
 }
 
-// The cluster after any events whatever. Since every beginning of a run is a run too, these claims
-// hold at each moment.
+// The cluster after any events whatever, including nodes that forget the job. Since every beginning
+// of a run is a run too, these claims hold at each moment.
 pub fn run(job: Job, size: Size, events: [Event]) -> Cluster {
   require fits(job, size)
-  claim result.is_sound()
+  claim result.is_sound() and result.job == job and result.members.size == size
 
   // The job is never announced while a node is busy or has yet to start, or work is in transit.
   claim if result.announcements > 0 { result.has_ended() }
@@ -32,10 +32,15 @@ pub fn run(job: Job, size: Size, events: [Event]) -> Cluster {
     }
   }
 
+  // Nothing that may still arrive brings the job back at a node that has forgotten it.
+  claim every id, member in result.members {
+    if member.has_forgotten { is_untouched(member, result.job, id) }
+  }
+
   var cluster = Cluster.new(job, size)
   for event in events {
     // The job is either running, with its detector's invariants intact, or over for good.
-    invariant cluster.is_sound()
+    invariant cluster.is_sound() and cluster.job == job and cluster.members.size == size
 
     cluster.step(event) catch _ { never }  // No true report is refused.
   }

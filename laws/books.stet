@@ -1,13 +1,14 @@
 // What the trackers' books have to do with the truth, for either kind of job.
 part of cluster
 
-// Each tracker is its node's, and knows whether that's busy and whether it has to start.
+// Each tracker is its node's, and knows whether that's busy and whether it has to start. A node
+// that has forgotten the job no longer knows that it started.
 spec fn Cluster.is_wired(self) -> Bool {
   fits(@job, @members.size) and every id, member in @members {
     member.tracker.job == @job
       and member.tracker.node == id
       and member.tracker.is_active == member.is_busy
-      and member.tracker.awaits_start() == member.must_start
+      and (member.has_forgotten or member.tracker.awaits_start() == member.must_start)
   }
 }
 
@@ -29,7 +30,7 @@ spec fn Cluster.was_numbered(self, stamp: Stamp) -> Bool {
 
 // Until the announcement, the ledgers know just what has been sent and what has arrived.
 spec fn Cluster.books_agree(self) -> Bool {
-  (every member in @members { not member.tracker.is_finished() })
+  (every member in @members { not has_heard(member) })
     and (every control: Control {
       if @undelivered.has(control) { @controls.has(control) }
     })

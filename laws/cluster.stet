@@ -1,7 +1,9 @@
 // A whole cluster that runs one job, made of the real trackers, a network and an observer.
 //
 // The network may deliver any message that was ever sent, at any time and any number of times. The
-// observer notes what's really going on from the events alone, whatever the trackers believe.
+// one exception is README.md's: a node that has forgotten the job gets no repeats, except of a
+// notice. The observer notes what's really going on from the events alone, whatever the trackers
+// believe.
 part books, tree_debts, ring_token, progress, notices, recruits
 
 import ../core/messages { Action, Control, Job, NodeId, Refusal, Stamp, Token }
@@ -13,6 +15,7 @@ pub data Member {
   tracker: Tracker,
   must_start: Bool,
   is_busy: Bool = false,
+  has_forgotten: Bool = false,
   // In a tree, the cluster's count of arrivals when this node last joined it.
   joined_at: Int = 0,
   // In a tree, the node whose work reached this one first, and how far that work had come.
@@ -71,6 +74,7 @@ pub fn Cluster.new(job: Job, size: Size) -> Cluster {
 spec fn is_new(member: Member, job: Job, id: NodeId) -> Bool {
   identical(member.tracker, Tracker.new(job, id))
     and not member.is_busy
+    and not member.has_forgotten
     and member.joined_at == 0
     and member.recruiter is none
     and member.hops == 0
@@ -105,6 +109,20 @@ pub type Event =
   | deliver_work(Stamp)
   | go_idle(NodeId)
   | deliver_control(Control)
+  | forget(NodeId)
+
+fn Cluster.has_forgotten(self, id: NodeId) -> Bool {
+  id < @members.size and @members[id].has_forgotten
+}
+
+fn Cluster.work_may_arrive(self, stamp: Stamp) -> Bool {
+  @sent.has(stamp) and (@in_transit.has(stamp) or not @has_forgotten(stamp.to))
+}
+
+fn Cluster.control_may_arrive(self, control: Control) -> Bool {
+  @controls.has(control)
+    and (@undelivered.has(control) or control.signal is :finished or not @has_forgotten(control.to))
+}
 
 pub fn Cluster.is_first_delivery(self, event: Event) -> Bool {
   event is :deliver_control(control) and @undelivered.has(control)
@@ -132,12 +150,12 @@ pub fn Cluster.step(edit self, event: Event) fails Refusal {
     :send_work(from, to) => if from < size and to < size and @members[from].is_busy {
       @send_work(from, to)
     }
-    :deliver_work(stamp) => if @sent.has(stamp) { _ = @deliver_work(stamp) }
+    :deliver_work(stamp) => if @work_may_arrive(stamp) { _ = @deliver_work(stamp) }
     :go_idle(id) => if id < size {
       @go_idle(id)
       proof history_is_kept(old self, self, id)
     }
-    :deliver_control(control) => if @controls.has(control) {
+    :deliver_control(control) => if @control_may_arrive(control) {
       if @announcements > 0 {
         @deliver_late_control(control)
       } else if @job.origin is :node(_) {
@@ -150,6 +168,10 @@ pub fn Cluster.step(edit self, event: Event) fails Refusal {
         controls_go_to_recruits(old self, control)
         history_is_kept(old self, self, control.to)
       }
+    }
+    :forget(id) => if id < size and @members[id].tracker.is_finished() {
+      @forget(id)
+      proof history_is_kept(old self, self, id)
     }
   }
 }
@@ -178,11 +200,29 @@ fn Cluster.send_work(edit self, from: NodeId, to: NodeId) fails Refusal {
   stamp = @members[from].tracker.send_work(to)
   @sent.add(stamp)
   @in_transit.add(stamp)
+
+  // The proof takes each kind of job by itself.
+  prove @is_wired()
+  prove @books_agree()
+  proof if @job.origin is :node(_) {
+    prove @has_one_root()
+    prove @transit_is_unpaid()
+    prove @children_are_unpaid()
+    prove @acks_are_earned()
+    prove @no_debt_is_lost()
+    prove @is_a_tree()
+  } else {
+    prove @has_one_token()
+    prove @other_tokens_are_stale()
+    prove @balances_add_up()
+    prove @token_is_not_fooled()
+    prove @is_a_ring()
+  }
 }
 
 // Returns whether the node accepted the work.
 fn Cluster.deliver_work(edit self, stamp: Stamp) -> Bool fails Refusal {
-  proved require @is_sound() and @sent.has(stamp)
+  proved require @is_sound() and @work_may_arrive(stamp)
   claim succeeds,
     if old @announcements == 0 {
       @is_running()
@@ -358,7 +398,7 @@ fn Cluster.deliver_token(edit self, control: Control) fails Refusal {
 }
 
 fn Cluster.deliver_late_control(edit self, control: Control) fails Refusal {
-  proved require @is_over() and @controls.has(control)
+  proved require @is_over() and @control_may_arrive(control)
   claim succeeds, @is_over(), resends_nothing(old self, self), @has_arrived(control)
   claim changes_one_node(old self, self, control.to)
 
@@ -377,6 +417,15 @@ fn Cluster.deliver_late_control(edit self, control: Control) fails Refusal {
     prove actions.is_empty() and identical(@members[control.to], (old @members)[control.to])
     prove identical(self, Cluster { ..old self, undelivered: @undelivered })
   }
+}
+
+fn Cluster.forget(edit self, id: NodeId) fails Refusal {
+  proved require @is_over() and id < @members.size and @members[id].tracker.is_finished()
+  claim succeeds, @is_over(), resends_nothing(old self, self)
+  claim changes_one_node(old self, self, id), is_untouched(@members[id], @job, id)
+
+  @members[id].tracker.forget()
+  @members[id].has_forgotten = true
 }
 
 // Returns the actions, which it has performed.

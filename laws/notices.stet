@@ -1,7 +1,9 @@
 // What happens after the announcement, while the finish notices spread.
 part of cluster
 
-pub spec fn has_heard(member: Member) -> Bool { member.tracker.is_finished() }
+pub spec fn has_heard(member: Member) -> Bool {
+  member.tracker.is_finished() or member.has_forgotten
+}
 
 // Whether the news is to travel from one node to the other.
 spec fn Cluster.is_link(self, from: NodeId, to: NodeId) -> Bool {
@@ -20,14 +22,19 @@ pub spec fn Cluster.is_notice(self, control: Control) -> Bool {
   control.job == @job and control.signal is :finished and @is_link(control.from, control.to)
 }
 
-// Until it hears, a node stays as the announcement found it, with nothing left to do.
+// Until it hears, a node stays as the announcement found it, with nothing left to do. Once it has
+// forgotten the job, it stays blank.
 spec fn Cluster.others_are_at_rest(self) -> Bool {
-  every member in @members {
-    match member.tracker.detector {
-      :tree(tree) => tree.place is :outside and tree.unpaid.is_empty()
-      :ring(ring) => ring.token is none and ring.is_counted()
-      :finished => true
-    }
+  every id, member in @members {
+    if member.has_forgotten { is_untouched(member, @job, id) } else { is_at_rest(member.tracker) }
+  }
+}
+
+spec fn is_at_rest(tracker: Tracker) -> Bool {
+  match tracker.detector {
+    :tree(tree) => tree.place is :outside and tree.unpaid.is_empty()
+    :ring(ring) => ring.token is none and ring.is_counted()
+    :finished => true
   }
 }
 
@@ -45,35 +52,26 @@ spec fn Cluster.ledgers_are_complete(self) -> Bool {
     }
 }
 
-// The tracker has dealt with this acknowledgment or token before.
-spec fn is_old_news(tracker: Tracker, control: Control) -> Bool {
-  match control.signal {
-    :ack(serial) => tracker.detector is :tree(_) and tracker.ledger.has_sent(control.from, serial)
-    :token(token) => tracker.detector is :ring(ring)
-      and token.round <= ring.rounds
-      and is_well_formed(token, control.from)
-    :finished => false
+// The message was properly sent, and a node that still keeps its counts has dealt with it if it's a
+// token.
+spec fn Cluster.is_explained(self, control: Control) -> Bool {
+  Control { job, from, to, signal } = control
+  job == @job and from < @members.size and to < @members.size and match signal {
+    :ack(serial) => job.origin is :node(_) and @sent.has(Stamp { job, from: to, to: from, serial })
+    :token(token) => job.origin is :everywhere(_)
+      and from == @node_before(to)
+      and is_well_formed(token, from)
+      and (has_heard(@members[to]) or token.round <= ring_of(@members[to]).rounds)
+    :finished => @is_link(from, to) and has_heard(@members[from])
   }
 }
 
 // Every other control message has arrived, and a repeat of one will be recognized.
 spec fn Cluster.only_notices_remain(self) -> Bool {
-  (every control: Control {
-    if @undelivered.has(control) { @controls.has(control) and control.signal is :finished }
-  })
-    and every control: Control {
-      if @controls.has(control) {
-        control.job == @job
-          and control.from < @members.size
-          and control.to < @members.size
-          and (if control.signal is :token(_) { control.from == @node_before(control.to) })
-          and if control.signal is :finished {
-            @is_link(control.from, control.to) and has_heard(@members[control.from])
-          } else {
-            has_heard(@members[control.to]) or is_old_news(@members[control.to].tracker, control)
-          }
-      }
-    }
+  every control: Control {
+    (if @undelivered.has(control) { @controls.has(control) and control.signal is :finished })
+      and if @controls.has(control) { @is_explained(control) }
+  }
 }
 
 // The announcer knows, and no link from a node that knows is left without its notice.
@@ -107,7 +105,7 @@ spec fn finishes(before: Cluster, after: Cluster, id: NodeId, arrived: Control?)
     and identical(after.members, before.members.with_item_at(id, member))
     and identical(after.sent, before.sent)
     and identical(after.in_transit, before.in_transit)
-    and has_heard(member)
+    and member.tracker.is_finished()
     and (every control: Control {
       after.controls.has(control)
         == (before.controls.has(control) or (control.from == id and before.is_notice(control)))

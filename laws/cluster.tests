@@ -1,0 +1,31 @@
+// The claims would also hold of a model that ignored its events, so this sees that it doesn't.
+
+fn Cluster.take_steps(edit self, events: [Event]) {
+  for event in events { @step(event) }
+}
+
+test "the model runs a job to its end, and lets nodes forget it while notices are on their way" {
+  job = each(Job.from_node("crawl", 0), Job.everywhere("search", 3))
+  var cluster = Cluster.new(job, 3)
+  cluster.take_steps([:start(0), :start(1), :start(2), :send_work(0, 1)])
+  cluster.take_steps([:deliver_work(Stamp { job, from: 0, to: 1, serial: 0 }), :send_work(1, 2)])
+  cluster.take_steps([:go_idle(0), :go_idle(1), :go_idle(2), :forget(0)])
+  expect cluster.in_transit.size == 1 and cluster.announcements == 0
+
+  cluster.take_steps([:deliver_work(cluster.in_transit.key_at(0)), :go_idle(2)])
+  var was_forgotten_early = false
+  while not cluster.undelivered.is_empty() {
+    cluster.take_steps([
+      :deliver_control(cluster.undelivered.key_at(0)),
+      :forget(0),
+      :forget(1),
+      :forget(2),
+    ])
+    if cluster.has_forgotten(0) and not cluster.undelivered.is_empty() {
+      was_forgotten_early = true
+    }
+  }
+
+  expect cluster.announcements == 1 and was_forgotten_early
+  expect cluster.members.all(member => member.has_forgotten and member.tracker.is_blank())
+}
