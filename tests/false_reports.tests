@@ -1,6 +1,6 @@
 // Messages that contradict what their receiver knows. Each could end a job early, or leave it
 // unannounced, if it were believed.
-import termination { Control, Job, Node, NodeId, Stamp, Token }
+import termination { Control, Job, Node, NodeId, Refusal, Signal, Stamp, Token }
 
 import ./helpers { cluster, deliver, only_control }
 
@@ -132,4 +132,20 @@ test "work from the node itself has to be work that it sent" {
   real = nodes[0].send_work(job, 0)
   expect nodes[0].receive_work(Stamp { ..real, serial: 1 }) fails :impossible_message
   expect nodes[0].receive_work(real) is :accepted(_)
+}
+
+test "a node that has heard of the finish ignores any message of the job's" {
+  job = each(crawl, search)
+  var nodes = started(job)
+  idle = nodes[0].go_idle(job) + nodes[1].go_idle(job) + nodes[2].go_idle(job)
+  expect deliver(edit nodes, idle) == [:announce(job)]
+
+  signal = each(Signal.ack(9), :token(first_token), :finished)
+  expect nodes[0].receive_control(Control { job, from: 2, to: 0, signal }) == []
+  expect nodes[0].is_finished(job)
+}
+
+test "each refusal has words of its own" {
+  expect Set.of(Refusal.all.map(refusal => "{refusal}")).size == Refusal.all.size
+  expect "{Refusal.impossible_message}" == "no node of this job could have sent the message"
 }
