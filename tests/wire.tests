@@ -1,6 +1,6 @@
 import bytes
 import json
-import termination { Control, Job, Node, Stamp, Token }
+import termination { Control, Job, Node, Signal, Stamp, Token }
 
 test "messages read back as they were written" (stamp: Stamp, control: Control) {
   expect json.try_decode<Stamp>(json.encode(stamp)) == stamp
@@ -20,6 +20,12 @@ test "the JSON form stays as it is" {
   expect json.encode(control)
     == `{"job":{"name":"search","origin":{"everywhere":3}},"from":2,"to":1,`
       + `"signal":{"token":{"round":2,"balance":-1,"is_quiet":false}}}`
+}
+
+test "the JSON form of an acknowledgment and a notice stays as it is" {
+  (signal, text) = each((Signal.ack(3), `{"ack":3}`), (Signal.finished, `"finished"`))
+  expect json.encode(Control { job: Job.from_node("crawl", 4), from: 2, to: 1, signal })
+    == `{"job":{"name":"crawl","origin":{"node":4}},"from":2,"to":1,"signal":` + text + "}"
 }
 
 test "a number that's out of range isn't read" {
