@@ -6,6 +6,7 @@ SPEC.md leaves these open. Each has the answer that the package assumes.
 - **What may the network do?** It may delay, reorder and repeat any message, but it delivers each at least once. A message that's lost for good, or a node that crashes, leaves its job unannounced.
 - **Who hears the announcement?** One node: the origin, or node 0 for a job that starts everywhere.
 - **What is "everywhere"?** Nodes 0 to n - 1, where n is part of the job's identity. Such a job can't run on a subset, or gain nodes.
+- **Which false reports are refused?** Those that README.md lists, which contradict what the node itself knows. A forgery that fits its counts is believed.
 - **Whose view of what's outstanding?** Each node's own. No node knows the whole state without more messages.
 
 ## Rules that must always hold
@@ -14,7 +15,9 @@ SPEC.md leaves these open. Each has the answer that the package assumes.
 3. No job is announced twice.
 4. Nothing that happens in one job changes another job's counts.
 5. A message that arrives twice counts once.
-6. A report that's refused changes nothing.
+6. A report that's refused changes nothing, and no true report is refused.
+7. After the announcement, the finish notices reach every node that took part, and then stop.
+8. All of these hold when a node forgets a job as README.md allows, even while notices are on their way.
 
 ## Other rules
 - `go_idle` on a node that's idle already, or has never met the job, does nothing.

@@ -42,24 +42,43 @@ demo/main.stet is a whole program to start from. Build it with `stet build demo/
 | `is_finished(job)` | Says whether this node has announced the job, or has heard that it was announced. |
 | `forget(job)` | Drops the small record that a node keeps of a finished job. |
 
-An action is `:send(control)`, which you deliver to node `control.to`, or `:announce(job)`. A report that can't be true, such as work sent by an idle node, fails with a `Refusal`. `Stamp` and `Control` can be written as JSON or as bytes.
+An action is `:send(control)`, which you deliver to node `control.to`, or `:announce(job)`. `Stamp` and `Control` can be written as JSON or as bytes.
+
+## What's refused
+These reports can't be true, and fail with a `Refusal`:
+- A `start` at a node that isn't one of the job's origins, or has started it already.
+- Work that's sent by an idle node, that comes to a tree's origin before it has started, or that's from the node itself and was never sent.
+- A message that's addressed to another node, or is from or to a node outside the ring.
+- An acknowledgment of work that this node never sent to that peer, or in a ring.
+- A token in a tree, or one that doesn't come from the node before this one, skips a round or differs from the one that's held. Node 0 only sends tokens that have counted nothing, from round 2 on.
+- A finish notice that comes to the announcer, or to a node that's active or has yet to start. In a tree, one that comes to a node that owes or is owed, or that isn't from another node that sent it work. In a ring, one that isn't from the node before, or that comes before the token has counted all of this node's work.
+
+A node can only judge by what it knows. One that has heard of the finish ignores any properly addressed message of that job, and one that keeps nothing of a job ignores its notices. A forgery that fits the node's counts is believed, so let only your own nodes send messages.
 
 ## What you have to do
 - **Deliver every message at least once,** even one that a node addresses to itself. Delays, reordering and repeats do no harm, so if in doubt, send it again. A retry of work carries the same stamp. A message that's lost for good, or a node that crashes, leaves its job unannounced.
 - **Give each job a new name,** also after a node restarts. A restarted node must take no part in jobs from before.
-- **Call `forget` only when no repeat of the job's messages can still arrive.** A node that has forgotten a job takes a late repeat for new work.
+- **Call `forget` only when no repeat of the job's messages can still arrive.** A node that has forgotten a job takes a late repeat of work or of a token for a new one, and refuses one of an acknowledgment. You needn't wait for the finish notices, to this node or to others.
 - **Don't let the token starve the work.** While every node is idle and work is in transit, the token keeps going round. You may delay it as much as you like.
 
 ## What's proved
-proved.stet has these of a whole cluster running the real code, for every order of events, with any message delayed or repeated:
-- A job is never announced while a node is active in it or has yet to start it, or while its work is in transit.
+proved.stet has these of a whole cluster running the real code, for every order of events, with any message delayed or repeated, and with any node forgetting the job once it has heard of the finish:
+- A job is never announced while a node is active in it or has yet to start it, or while its work is in transit. No node takes it for finished before it's announced.
 - A job is never announced twice.
 - Once its work has ended and its control messages are delivered, it has been announced. Those messages run out, too: a token needs at most three rounds, and a tree needs the acknowledgments on their way and at most one more for each node.
-- Work is accepted when it first arrives and never again, and no true report is refused before the announcement.
+- Once the finish notices are delivered as well, every node that took part has heard, and the others keep nothing of the job. The notices run out: a ring needs at most one for each node but node 0, and a tree at most one for each work message.
+- A node that has forgotten the job keeps nothing of it, whatever still arrives.
+- Work is accepted when it first arrives and never again, and no true report is refused, before the announcement or after it.
 
-Those cover up to a billion nodes and four billion messages of each kind, in a job that no node has forgotten. They assume that you report truthfully, and that nobody forges a message. These two are proved of each node, for any input:
+Those cover up to a billion nodes and four billion messages of each kind. They assume that you report truthfully, that you don't start a job again, and that nobody forges a message. They also assume that no repeat of work, an acknowledgment or a token comes to a node that has forgotten the job.
+
+These are proved of each node, for any input:
 - A report about one job changes no other job, and its answer depends on no other job.
 - A report that's refused changes nothing.
+- Each report under "What's refused" is refused, and so is forgetting a job that's unfinished at that node.
+- No control message, even a forged one, makes a node drop a debt without its acknowledgment.
 
 ## What's only tested
-The view that `outstanding` gives, that every node which took part hears of the finish, `is_finished` and `forget`, the refusal of false reports, and the JSON and byte forms. A random network in tests/network.tests also runs several jobs at once against an observer. Counts are checked for overflow at run time, which would take more than 2^56 messages.
+The view that `outstanding` gives, and the JSON and byte forms. A random network in tests/network.tests runs several jobs at once, lets nodes forget them, and compares each node's whole view with an observer's after every step.
+
+These are checked at run time: counts can't overflow, which would take more than 2^56 messages, and a token whose balance is beyond 2^62 is refused.
