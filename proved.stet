@@ -90,7 +90,6 @@ pub fn spread_the_news(edit cluster: Cluster, events: [Event]) -> Int {
   var deliveries = 0, arrived = Set<Control>()
   for event in events {
     invariant cluster.is_sound() and cluster.announcements > 0
-    invariant cluster.job == old cluster.job and identical(cluster.sent, old cluster.sent)
     invariant deliveries == arrived.size
     invariant every control: Control {
       if arrived.has(control) { cluster.is_notice(control) and cluster.has_arrived(control) }

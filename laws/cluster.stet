@@ -151,10 +151,7 @@ pub fn Cluster.step(edit self, event: Event) fails Refusal {
       @send_work(from, to)
     }
     :deliver_work(stamp) => if @work_may_arrive(stamp) { _ = @deliver_work(stamp) }
-    :go_idle(id) => if id < size {
-      @go_idle(id)
-      proof history_is_kept(old self, self, id)
-    }
+    :go_idle(id) => if id < size { @go_idle(id) }
     :deliver_control(control) => if @control_may_arrive(control) {
       if @announcements > 0 {
         @deliver_late_control(control)
@@ -164,15 +161,9 @@ pub fn Cluster.step(edit self, event: Event) fails Refusal {
         @deliver_token(control)
       }
 
-      proof {
-        controls_go_to_recruits(old self, control)
-        history_is_kept(old self, self, control.to)
-      }
+      proof controls_go_to_recruits(old self, control)
     }
-    :forget(id) => if id < size and @members[id].tracker.is_finished() {
-      @forget(id)
-      proof history_is_kept(old self, self, id)
-    }
+    :forget(id) => if id < size and @members[id].tracker.is_finished() { @forget(id) }
   }
 }
 

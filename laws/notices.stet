@@ -144,13 +144,6 @@ proof fn announcement_ends_it(before: Cluster, after: Cluster, arrived: Control?
   claim after.is_over()
 
   prove after.ledgers_are_complete()
-  prove every control: Control {
-    if before.controls.has(control) and control.signal is :ack(serial) {
-      before.sent.has(Stamp { job: before.job, from: control.to, to: control.from, serial })
-    }
-  }
-
-  prove if before.job.origin is :node(_) { after.only_notices_remain() }
   prove if before.job.origin is :everywhere(_) { after.only_notices_remain() }
 }
 

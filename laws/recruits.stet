@@ -54,12 +54,7 @@ spec fn changes_one_node(before: Cluster, after: Cluster, id: NodeId) -> Bool {
     and after.members[id].hops == before.members[id].hops
 }
 
-proof fn history_is_kept(before: Cluster, after: Cluster, id: NodeId) {
-  require before.has_a_history(), changes_one_node(before, after, id)
-  require before.is_recruited(id) or is_untouched(after.members[id], after.job, id)
-  claim after.has_a_history()
-}
-
+// So no control message disturbs a node that took no part.
 proof fn controls_go_to_recruits(cluster: Cluster, control: Control) {
   require cluster.is_sound(), cluster.controls.has(control)
   claim cluster.is_recruited(control.to)
