@@ -58,7 +58,7 @@ A node can only judge by what it knows. One that has heard of the finish ignores
 ## What you have to do
 - **Deliver every message at least once,** even one that a node addresses to itself. Delays, reordering and repeats do no harm, so if in doubt, send it again. A retry of work carries the same stamp. A message that's lost for good, or a node that crashes, leaves its job unannounced.
 - **Give each job a new name,** also after a node restarts. A restarted node must take no part in jobs from before.
-- **Call `forget` only when no repeat of the job's messages can still arrive.** A node that has forgotten a job takes a late repeat of work or of a token for a new one, and refuses one of an acknowledgment. You needn't wait for the finish notices, to this node or to others.
+- **Call `forget` only when no repeat of the job's messages can still arrive.** A node that has forgotten a job may take a late repeat of work or of a token for a new one, and refuses one of an acknowledgment. You needn't wait for the finish notices, to this node or to others.
 - **Don't let the token starve the work.** While every node is idle and work is in transit, the token keeps going round. You may delay it as much as you like.
 
 ## What's proved

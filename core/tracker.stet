@@ -22,6 +22,13 @@ pub type Tracker {
     :finished => not @is_active and (@has_started or not @job.starts_at(@node))
   }
 
+  // Every debt is for work that was sent, so an acknowledgment that pays one needs no other check.
+  claim every debt: Debt {
+    if @detector is :tree(tree) and tree.unpaid.has(debt) {
+      @ledger.has_sent(debt.peer, debt.serial)
+    }
+  }
+
 pub fn Tracker.new(job: Job, node: NodeId) -> Tracker {
   detector: Detector = match job.origin {
     :node(origin) => :tree(Tree.new(node == origin))
@@ -97,8 +104,8 @@ pub fn Tracker.receive_control(edit self, control: Control) -> List<Action> fail
   match edit @detector {
     :tree(tree) => {
       :ack(serial) = control.signal else fail :impossible_message
-      if not @ledger.has_sent(control.from, serial) { fail :impossible_message }
-      tree.receive_ack(Debt { peer: control.from, serial })
+      was_unpaid = tree.receive_ack(Debt { peer: control.from, serial })
+      if not was_unpaid and not @ledger.has_sent(control.from, serial) { fail :impossible_message }
     }
     :ring(ring) => {
       :token(token) = control.signal else fail :impossible_message

@@ -26,7 +26,8 @@ pub fn Tree.receive_work(edit self, debt: Debt) -> Bool {
   false
 }
 
-pub fn Tree.receive_ack(edit self, debt: Debt) { @unpaid.swap_remove(debt) }
+// Returns whether the debt was still unpaid.
+pub fn Tree.receive_ack(edit self, debt: Debt) -> Bool { @unpaid.swap_remove(debt) }
 
 pub fn Tree.has_no_debts(self) -> Bool { @place is not :child(_) and @unpaid.is_empty() }
 
