@@ -25,3 +25,14 @@ test "one node keeps ten thousand jobs apart" {
   for job in jobs { expect node.go_idle(job) == [:announce(job)] }
   expect node.outstanding() == []
 }
+
+// A node that can't rule out late repeats never forgets a job.
+test "the view doesn't slow down as finished jobs pile up" {
+  var node = Node.new(0)
+  for number in 0..200_000 {
+    job = Job.from_node("job {number}", 0)
+    node.start(job)
+    expect node.outstanding().size == 1
+    expect node.go_idle(job) == [:announce(job)]
+  }
+}
