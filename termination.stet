@@ -85,6 +85,9 @@ pub fn Node.receive_control(edit self, control: Control) -> List<Action> fails R
 
 // What's outstanding here, for each job that this node has met and doesn't know to have finished.
 pub fn Node.outstanding(self) -> List<Outstanding> {
+  // Every tracker that it visits is one that it lists, so finished jobs cost it no time.
+  claim result.size == @trackers.size
+
   @trackers.filter_map((_, tracker) => outstanding.of(tracker))
 }
 
