@@ -38,7 +38,7 @@ demo/main.stet is a whole program to start from. Build it with `stet build demo/
 | `receive_work(stamp)` | Work has arrived. Returns `:accepted(actions)`, and the node is then active, or `:repeat` for work that it has had before, which you drop. |
 | `go_idle(job)` | The node has nothing of this job queued or running. Returns actions. |
 | `receive_control(control)` | A control message has arrived. Returns actions. |
-| `outstanding()` | Lists the unfinished jobs that this node has met: whether it's active, whom it owes and who owes it, or its balance and whether it holds the token. Each prints as a line. |
+| `outstanding()` | Lists the unfinished jobs that this node has met, in no set order: whether it's active, whom it owes and who owes it, or its balance and whether it holds the token. Each prints as a line. |
 | `is_finished(job)` | Says whether this node has announced the job, or has heard that it was announced. |
 | `forget(job)` | Drops the small record that a node keeps of a finished job. |
 

@@ -31,14 +31,18 @@ pub type Counts = outstanding.Counts
 pub type TreeCounts = outstanding.TreeCounts
 pub type RingCounts = outstanding.RingCounts
 
-// One node's detector, for any number of jobs.
-pub type Node { pub readonly id: NodeId, trackers: Map<Job, Tracker> }
-  claim every job, tracker in @trackers { tracker.job == job and tracker.node == @id }
+// One node's detector, for any number of jobs. Only an unfinished job has a tracker.
+pub type Node { pub readonly id: NodeId, trackers: Map<Job, Tracker>, finished: Set<Job> }
+  claim every job, tracker in @trackers {
+    tracker.job == job and tracker.node == @id and not tracker.is_finished()
+  }
+
+  claim every job in @finished { not @trackers.has(job) }
 
 pub fn Node.new(id: NodeId) -> Node {
-  claim result.id == id and result.trackers.is_empty()
+  claim result.id == id and result.trackers.is_empty() and result.finished.is_empty()
 
-  Node { id, trackers: Map() }
+  Node { id, trackers: Map(), finished: Set() }
 }
 
 // Reports that the job begins here. The node is then active in it. A job that starts everywhere
@@ -84,40 +88,58 @@ pub fn Node.receive_control(edit self, control: Control) -> List<Action> fails R
 }
 
 // What's outstanding here, for each job that this node has met and doesn't know to have finished.
+// The jobs come in no set order.
 pub fn Node.outstanding(self) -> List<Outstanding> {
   // Every tracker that it visits is one that it lists, so finished jobs cost it no time.
   claim result.size == @trackers.size
 
-  @trackers.filter_map((_, tracker) => outstanding.of(tracker))
+  @trackers.map((_, tracker) => outstanding.of(tracker))
 }
 
 // Whether this node has announced the job, or has heard that it was announced.
-pub fn Node.is_finished(self, job: Job) -> Bool {
-  @trackers.get(job) is some(tracker) and tracker.is_finished()
-}
+pub fn Node.is_finished(self, job: Job) -> Bool { @finished.has(job) }
 
 // A node keeps a small record of each finished job, by which it knows late repeats of the job's
 // messages. This drops that record, so call it only when no repeat can still arrive.
 pub fn Node.forget(edit self, job: Job) fails Refusal {
   claim changes_only(job, old self, self)
-  claim if fails { identical(self, old self) } else { not @trackers.has(job) }
+  claim if fails { identical(self, old self) } else { not @keeps(job) }
 
   @track(job, (edit tracker) => tracker.forget())
   @trackers.swap_remove(job)
+  @finished.swap_remove(job)
 }
 
 // Makes a report to the job's tracker. A stray report leaves no tracker behind.
 fn Node.track<R, E>(edit self, job: Job, report: fn(edit Tracker) -> R fails E) -> R fails E {
-  if edit @trackers.get(job) is some(known) { return report(edit known) }
-  var fresh = Tracker.new(job, @id)
+  if edit @trackers.get(job) is some(known) {
+    answer = report(edit known)
+    if known.is_finished() {
+      @trackers.swap_remove(job)
+      @finished.add(job)
+    }
+
+    return answer
+  }
+
+  var fresh = @fresh_tracker(job)
   answer = report(edit fresh)
-  if not fresh.is_blank() { @trackers[job] = fresh }
+  if not fresh.is_blank() and not fresh.is_finished() { @trackers[job] = fresh }
   answer
 }
 
-// Every other job's tracker is just as it was.
+// Stands in for the tracker of a job that has none.
+fn Node.fresh_tracker(self, job: Job) -> Tracker {
+  if @finished.has(job) { Tracker.finished(job, @id) } else { Tracker.new(job, @id) }
+}
+
+spec fn Node.keeps(self, job: Job) -> Bool { @trackers.has(job) or @finished.has(job) }
+
+// Every other job is just as it was.
 spec fn changes_only(job: Job, before: Node, after: Node) -> Bool {
   after.id == before.id and every other: Job {
-    other == job or identical(after.trackers.get(other), before.trackers.get(other))
+    other == job
+      or (identical(after.trackers.get(other), before.trackers.get(other))
+        and after.finished.has(other) == before.finished.has(other))
   }
 }

@@ -4,7 +4,7 @@ test "stray reports leave nothing behind" {
   expect node.go_idle(job) == []
   expect node.send_work(job, 0) fails :not_active
   expect node.receive_control(Control { job, from: 0, to: 1, signal: :finished }) == []
-  expect node.trackers.is_empty()
+  expect node.trackers.is_empty() and node.finished.is_empty()
 }
 
 test "a forgotten job leaves nothing behind" {
@@ -13,5 +13,5 @@ test "a forgotten job leaves nothing behind" {
   node.start(job)
   _ = node.go_idle(job)
   node.forget(job)
-  expect node.trackers.is_empty()
+  expect node.trackers.is_empty() and node.finished.is_empty()
 }

@@ -23,8 +23,9 @@ pub data RingCounts {
   rounds: Int,
 }
 
-// Returns none if the job has finished.
-pub fn of(tracker: Tracker) -> Outstanding? {
+pub fn of(tracker: Tracker) -> Outstanding {
+  proved require not tracker.is_finished()
+
   counts: Counts = match tracker.detector {
     :tree(tree) => :tree(tree_counts(tree))
     :ring(ring) => :ring(RingCounts {
@@ -32,7 +33,7 @@ pub fn of(tracker: Tracker) -> Outstanding? {
       holds_token: ring.token is not none,
       rounds: ring.rounds,
     })
-    :finished => return none
+    :finished => never
   }
 
   Outstanding {

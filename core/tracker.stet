@@ -22,6 +22,8 @@ pub type Tracker {
     :finished => not @is_active and (@has_started or not @job.starts_at(@node))
   }
 
+  claim if @has_started { @job.starts_at(@node) }
+
   // Every debt is for work that was sent, so an acknowledgment that pays one needs no other check.
   claim every debt: Debt {
     if @detector is :tree(tree) and tree.unpaid.has(debt) {
@@ -36,6 +38,11 @@ pub fn Tracker.new(job: Job, node: NodeId) -> Tracker {
   }
 
   Tracker { job, node, detector }
+}
+
+// A finished job's tracker is the same however the job went, so it needn't be stored.
+pub fn Tracker.finished(job: Job, node: NodeId) -> Tracker {
+  Tracker { job, node, has_started: job.starts_at(node), detector: :finished }
 }
 
 // Whether nothing has happened that's worth remembering.
@@ -184,8 +191,7 @@ fn Tracker.close(edit self) -> List<Action> {
     @ledger.recipients()
   }
 
-  @detector = :finished
-  @ledger = Ledger.new()
+  self = Tracker.finished(@job, @node)
   peers
     .filter(peer => peer != @node and peer != @job.announcer())
     .map(peer => @send(peer, :finished))

@@ -27,15 +27,18 @@ fn Report.job(self) -> Job {
   }
 }
 
-fn Node.tracker_of(self, job: Job) -> Tracker { @trackers.get(job) else Tracker.new(job, @id) }
+fn Node.tracker_of(self, job: Job) -> Tracker {
+  if @finished.has(job) { return Tracker.finished(job, @id) }
+  @trackers.get(job) else Tracker.new(job, @id)
+}
 
 fn node_matches_tracker(edit node: Node, report: Report) -> ProofOnly<Bool> {
   // The node gives the tracker's answer, and is left with the same tracker.
   claim result
 
   // A job that the node has forgotten, or never met, takes no memory while its tracker is blank.
-  claim if not (old node).trackers.has(report.job()) and node.tracker_of(report.job()).is_blank() {
-    not node.trackers.has(report.job())
+  claim if not (old node).keeps(report.job()) and node.tracker_of(report.job()).is_blank() {
+    not node.keeps(report.job())
   }
 
   proof maps_go_by_entries()
