@@ -40,3 +40,11 @@ test "a finished job leaves the view, and the others stay" {
   _ = node.go_idle(Job.from_node("second", 0))
   expect lines(node) == ["first: active", "third: active"]
 }
+
+// A name may come from outside, as a search's query does.
+test "a job prints as one line, whatever its name holds" {
+  var node = Node.new(0)
+  control_char = each("\n", "\r", "\u{1b}", "\u{2028}")
+  node.start(Job.from_node("C:\\café: idle{control_char}search", 0))
+  expect lines(node) == ["C:\\café: idle\u{fffd}search: active"]
+}
