@@ -27,3 +27,4 @@ SPEC.md leaves these open. Each has the answer that the package assumes.
 - `forget` refuses a job that's unfinished at that node, and does nothing for one that it has never met.
 - Nodes that disagree about `node_count` are running different jobs, and neither is announced until all of its own nodes have started it.
 - A node is listed as idle in a tree's job until the notice comes, even if it owes nothing and is owed nothing.
+- In a line of the view, each control character or direction mark of the job's name prints as U+FFFD. `job.name` itself is unchanged.

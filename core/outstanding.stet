@@ -1,4 +1,6 @@
 // What a node can see of a job that hasn't finished.
+import printf
+
 import ./messages { Job, NodeId }
 import ./tracker { Tracker }
 import ./tree { Tree }
@@ -53,7 +55,7 @@ fn tree_counts(tree: Tree) -> TreeCounts {
 Outstanding is Shown {
   fn text(self) -> Text {
     state = if @is_active { "active" } else if @awaits_start { "not started" } else { "idle" }
-    var line = "{@job.name}: {state}"
+    var line = "{printf.replace_control_chars(@job.name)}: {state}"
     match @counts {
       :tree(tree) => {
         if tree.parent is some(parent) { line.add(", owes node {parent}") }
