@@ -148,7 +148,7 @@ pub fn Cluster.step(edit self, event: Event) fails Refusal {
   match event {
     :start(id) => if id < size and @members[id].must_start { @start(id) }
     :send_work(from, to) => if from < size and to < size and @members[from].is_busy {
-      @send_work(from, to)
+      _ = @send_work(from, to)
     }
     :deliver_work(stamp) => if @work_may_arrive(stamp) { _ = @deliver_work(stamp) }
     :go_idle(id) => if id < size { @go_idle(id) }
@@ -180,13 +180,21 @@ fn Cluster.start(edit self, id: NodeId) fails Refusal {
   member.is_busy = true
 }
 
-fn Cluster.send_work(edit self, from: NodeId, to: NodeId) fails Refusal {
+fn Cluster.send_work(edit self, from: NodeId, to: NodeId) -> Stamp fails Refusal {
   proved require @is_running()
     and @has_a_history()
     and from < @members.size
     and to < @members.size
     and @members[from].is_busy
   claim succeeds, @is_running(), @has_a_history()
+
+  // The observer knows work only by its stamp. So that has to be for the node that was asked for,
+  // and one that no other work has had.
+  claim if succeeds {
+    result.job == @job and result.from == from and result.to == to
+  }
+
+  claim if succeeds { not (old @sent).has(result) and @in_transit.has(result) }
 
   stamp = @members[from].tracker.send_work(to)
   @sent.add(stamp)
@@ -209,6 +217,8 @@ fn Cluster.send_work(edit self, from: NodeId, to: NodeId) fails Refusal {
     prove @token_is_not_fooled()
     prove @is_a_ring()
   }
+
+  stamp
 }
 
 // Returns whether the node accepted the work.
