@@ -8,6 +8,10 @@ SPEC.md leaves these open. Each has the answer that the package assumes.
 - **What is "everywhere"?** Nodes 0 to n - 1, where n is part of the job's identity. Such a job can't run on a subset, or gain nodes.
 - **Which false reports are refused?** Those that README.md lists, which contradict what the node itself knows. A forgery that fits its counts is believed.
 - **Whose view of what's outstanding?** Each node's own. No node knows the whole state without more messages.
+- **Should the package notice a restart?** It doesn't, and leaves it to the user to keep a restarted node out of old jobs. If a retry of work reaches one, the job can be announced while another node is busy. The alternative is to save a node's state, or to put a restart count in each message, which changes the wire form.
+- **May a node give up on a job?** No. One that can never finish, after a crash or a repeat that came after `forget`, stays in memory and in the view for good. The alternative is a call that abandons it.
+- **How does a user know that it's safe to `forget`?** Only from their own network's limits, and a late repeat of work is otherwise done twice. The alternative is to number each origin's jobs, so that a node can drop old ones and still know their messages.
+- **Should a line of the view name the job's origin?** It gives only the name, so two jobs that share one look alike in print. The `job` field tells them apart.
 
 ## Rules that must always hold
 1. A job is never announced while a node is busy with it, or some of its work is still on its way.

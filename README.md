@@ -38,9 +38,9 @@ demo/main.stet is a whole program to start from. Build it with `stet build demo/
 | `receive_work(stamp)` | Work has arrived. Returns `:accepted(actions)`, and the node is then active, or `:repeat` for work that it has had before, which you drop. |
 | `go_idle(job)` | The node has nothing of this job queued or running. Returns actions. |
 | `receive_control(control)` | A control message has arrived. Returns actions. |
-| `outstanding()` | Lists the unfinished jobs that this node has met, in no set order: whether it's active, whom it owes and who owes it, or its balance and whether it holds the token. Each prints as a line. |
+| `outstanding()` | Lists the unfinished jobs that this node has met, in no set order: whether it's active, whom it owes and who owes it, or its balance and whether it holds the token. Each prints as a line. It takes time for each unfinished job and each unacknowledged message. |
 | `is_finished(job)` | Says whether this node has announced the job, or has heard that it was announced. |
-| `forget(job)` | Drops the small record that a node keeps of a finished job. |
+| `forget(job)` | Drops the small record that a node keeps of a finished job. A node that took part refuses until `is_finished(job)`. |
 
 An action is `:send(control)`, which you deliver to node `control.to`, or `:announce(job)`. `Stamp` and `Control` can be written as JSON or as bytes.
 
@@ -56,21 +56,23 @@ These reports can't be true, and fail with a `Refusal`:
 A node can only judge by what it knows. One that has heard of the finish ignores any properly addressed message of that job, and one that keeps nothing of a job ignores its notices. A forgery that fits the node's counts is believed, so let only your own nodes send messages.
 
 ## What you have to do
-- **Deliver every message at least once,** even one that a node addresses to itself. Delays, reordering and repeats do no harm, so if in doubt, send it again. A retry of work carries the same stamp. A message that's lost for good, or a node that crashes, leaves its job unannounced.
-- **Give each job a new name,** also after a node restarts. A restarted node must take no part in jobs from before.
-- **Call `forget` only when no repeat of the job's messages can still arrive.** A node that has forgotten a job may take a late repeat of work or of a token for a new one, and refuses one of an acknowledgment. You needn't wait for the finish notices, to this node or to others.
+- **Deliver every message at least once,** even one that a node addresses to itself. Delays, reordering and repeats do no harm, so if in doubt, send it again. A retry of work carries the same stamp, and isn't acknowledged again, so retry control messages too. A message that's lost for good, or a node that crashes, leaves its job unannounced.
+- **Give each job a new name,** also after a node restarts. Otherwise a late message of the old job can get the new one announced early.
+- **Keep a restarted node out of jobs from before.** A new `Node` can't tell that a job is old, so drop those messages yourself, including retries of work. If it accepts one, the job can be announced while other nodes are still busy.
+- **Call `forget` only when no repeat of the job's messages can still arrive.** A node that has forgotten a job may take a late repeat of work or of a token for a new one. The work is then done twice, and the job may stay in that node's view for good. It refuses a repeat of an acknowledgment. Only finish notices may safely come after `forget`, so once this node has heard, you needn't wait for the rest of them. If you can't rule out repeats, don't forget: a finished job takes about 70 bytes if its name is short.
 - **Don't let the token starve the work.** While every node is idle and work is in transit, the token keeps going round. You may delay it as much as you like.
 
 ## What's proved
-proved.stet has these of a whole cluster running the real code, for every order of events, with any message delayed or repeated, and with any node forgetting the job once it has heard of the finish:
+proved.stet and laws/ have these of a whole cluster running the real code, for every order of events, with any message delayed or repeated, and with any node forgetting the job once it has heard of the finish:
 - A job is never announced while a node is active in it or has yet to start it, or while its work is in transit. No node takes it for finished before it's announced.
 - A job is never announced twice.
 - Once its work has ended and its control messages are delivered, it has been announced. Those messages run out, too: a token needs at most three rounds, and a tree needs the acknowledgments on their way and at most one more for each node.
 - Once the finish notices are delivered as well, every node that took part has heard, and the others keep nothing of the job. The notices run out: a ring needs at most one for each node but node 0, and a tree at most one for each work message.
-- A node that has forgotten the job keeps nothing of it, whatever still arrives.
-- Work is accepted when it first arrives and never again, and no true report is refused, before the announcement or after it.
+- A node that has forgotten the job keeps nothing of it, even if more notices arrive.
+- Each piece of work gets a new stamp, addressed as you asked. It's accepted when it first arrives, and never again.
+- No true report is refused, before the announcement or after it.
 
-Those cover up to a billion nodes and four billion messages of each kind. They assume that you report truthfully, that you don't start a job again, and that nobody forges a message. They also assume that no repeat of work, an acknowledgment or a token comes to a node that has forgotten the job.
+Those cover up to a billion nodes and four billion messages of each kind. They assume that you report truthfully, that you don't start a job again, that no node restarts, and that nobody forges a message. They also assume that no repeat of work, an acknowledgment or a token comes to a node that has forgotten the job.
 
 These are proved of each node, for any input:
 - A report about one job changes no other job, and its answer depends on no other job.
