@@ -59,7 +59,7 @@ A node can only judge by what it knows. One that has heard of the finish ignores
 - **Deliver every message at least once,** even one that a node addresses to itself. Delays, reordering and repeats do no harm, so if in doubt, send it again. A retry of work carries the same stamp, and isn't acknowledged again, so retry control messages too. A message that's lost for good, or a node that crashes, leaves its job unannounced.
 - **Give each job a new name,** also after a node restarts. Otherwise a late message of the old job can get the new one announced early.
 - **Keep a restarted node out of jobs from before.** A new `Node` can't tell that a job is old, so drop those messages yourself, including retries of work. If it accepts one, the job can be announced while other nodes are still busy.
-- **Call `forget` only when no repeat of the job's messages can still arrive.** A node that has forgotten a job may take a late repeat of work or of a token for a new one. The work is then done twice, and the job may stay in that node's view for good. It refuses a repeat of an acknowledgment. Only finish notices may safely come after `forget`, so once this node has heard, you needn't wait for the rest of them. If you can't rule out repeats, don't forget: a finished job takes about 70 bytes if its name is short.
+- **Call `forget` only when no repeat of the job's messages can still arrive.** A node that has forgotten a job may take a late repeat of work or of a token for a new one. The work is then done twice, and the job may stay in that node's view for good. It refuses a repeat of an acknowledgment. Only finish notices may safely come after `forget`, so once this node has heard, you needn't wait for the rest of them. If you can't rule out repeats, don't forget: a finished job takes roughly 100 bytes if its name is short.
 - **Don't let the token starve the work.** While every node is idle and work is in transit, the token keeps going round. You may delay it as much as you like.
 
 ## What's proved
