@@ -3,32 +3,38 @@
 ## Open questions
 SPEC.md leaves these open. Each has the answer that the package assumes.
 
-- **What may the network do?** It may delay, reorder and repeat any message, but it delivers each at least once. A message that's lost for good, or a node that crashes, leaves its job unannounced.
+- **What may the network do?** It may delay, reorder and repeat any message, but it delivers each at least once. A message that's lost for good, or a node that crashes, leaves its job unannounced, and in the view until it's called off.
 - **Who hears the announcement?** One node: the origin, or node 0 for a job that starts everywhere.
 - **What is "everywhere"?** Nodes 0 to n - 1, where n is part of the job's identity. Such a job can't run on a subset, or gain nodes.
 - **Which false reports are refused?** Those that README.md lists, which contradict what the node itself knows. A forgery that fits its counts is believed.
 - **Whose view of what's outstanding?** Each node's own. No node knows the whole state without more messages.
-- **Should the package notice a restart?** It doesn't, and leaves it to the user to keep a restarted node out of old jobs. If a retry of work reaches one, the job can be announced while another node is busy. The alternative is to save a node's state, or to put a restart count in each message, which changes the wire form.
-- **May a node give up on a job?** No. One that can never finish, after a crash or a repeat that came after `forget`, stays in memory and in the view for good. The alternative is a call that abandons it.
-- **How does a user know that it's safe to `forget`?** Only from their own network's limits, and a late repeat of work is otherwise done twice. The alternative is to number each origin's jobs, so that a node can drop old ones and still know their messages.
-- **Should a line of the view name the job's origin?** It gives only the name, so two jobs that share one look alike in print. The `job` field tells them apart.
+- **Does a node where the job has ended refuse a call-off notice from itself?** Yes. Such a node ignores any other properly addressed control message, but it needs no counts to know that this one is false. Either way, nothing changes.
+- **What if a caller crashes before its notices have left?** The nodes that don't hear need another call. In a ring, only the caller sends notices. The alternative is for each node to pass them on to all, which takes about n² messages in place of n.
 
 ## Rules that must always hold
 1. A job is never announced while a node is busy with it, or some of its work is still on its way.
-2. Once a job's work has ended and its control messages are delivered, it is announced.
+2. Once a job's work has ended and its control messages are delivered, it is announced, unless it was called off.
 3. No job is announced twice.
-4. Nothing that happens in one job changes another job's counts.
+4. Nothing that happens in one job changes another job, and that includes calling it off.
 5. A message that arrives twice counts once.
-6. A report that's refused changes nothing, and no true report is refused.
-7. After the announcement, the finish notices reach every node that took part, and then stop.
-8. All of these hold when a node forgets a job as README.md allows, even while notices are on their way.
+6. A report that's refused changes nothing. No true report is refused, except starting a job or sending its work at a node that has stopped.
+7. After the announcement, every node that took part learns that the job has finished, or else that it was called off. Notices of both kinds run out.
+8. Calling off never makes a job look done. If a node was busy with it or had yet to start it when it stopped, or any of its work was dropped before being accepted, it's never announced.
+9. Until it forgets the job, a node is told to stop at most once, and keeps the ending that it learned first. It never has the job as both finished and called off.
+10. A node that has stopped accepts none of the job's work, and never acknowledges, passes the token or announces.
+11. Once the call-off notices are delivered to the nodes that are up, these have stopped if they're up, unless they learned of the finish first: every node of a ring, a tree's origin, and each node that's linked to a stopped one by work in either direction, unless a restart has cut that link.
+12. All of these hold when a node forgets a job as README.md allows, even while finish notices are on their way.
 
 ## Other rules
 - `go_idle` on a node that's idle already, or has never met the job, does nothing.
 - Work or the token may reach a node before it starts a job that starts everywhere. The work is accepted, and the token waits.
 - After the announcement, a notice goes round the ring, or from each node of a tree to those that it sent work, so that they drop their counts. A notice is a control message, and not a second announcement.
 - Starting a job twice at one node is refused, even after it has finished, until it's forgotten.
-- `forget` refuses a job that's unfinished at that node, and does nothing for one that it has never met.
+- `forget` refuses a job that has neither finished nor been called off at that node, and does nothing for one that it has never met.
 - Nodes that disagree about `node_count` are running different jobs, and neither is announced until all of its own nodes have started it.
 - A node is listed as idle in a tree's job until the notice comes, even if it owes nothing and is owed nothing.
 - In a line of the view, each control character or direction mark of the job's name prints as U+FFFD. `job.name` itself is unchanged.
+- `:stop` comes first in its list of actions, before the notices.
+- The caller sends a call-off notice to every other node of a ring, or to a tree's origin. In a tree, each node that stops also sends one to those that it has sent work or accepted work from, except the one that told it.
+- At a node that has stopped, `start` and `send_work` are refused as `:called_off`, even if another reason applies too. Misaddressed work is still refused as misaddressed.
+- At a node that has stopped, a repeat of work is answered `:called_off` too, with a notice each time.
