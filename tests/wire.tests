@@ -1,4 +1,5 @@
 import bytes
+import codec
 import json
 import termination { Control, Job, Node, Signal, Stamp, Token }
 
@@ -26,6 +27,21 @@ test "the JSON form of an acknowledgment and a notice stays as it is" {
   (signal, text) = each((Signal.ack(3), `{"ack":3}`), (Signal.finished, `"finished"`))
   expect json.encode(Control { job: Job.from_node("crawl", 4), from: 2, to: 1, signal })
     == `{"job":{"name":"crawl","origin":{"node":4}},"from":2,"to":1,"signal":` + text + "}"
+}
+
+test "the byte form stays as it is" {
+  stamp = Stamp { job: Job.from_node("crawl", 4), from: 1, to: 2, serial: 3 }
+  expect codec.hex(bytes.encode(stamp)) == "84610ab815b41608f202010382df30304345637261776cc1ccff04"
+
+  token = Token { round: 2, balance: -1, is_quiet: false }
+  (signal, hex) = each(
+    (Signal.ack(3), "c1486003"),
+    (Signal.token(token), "c14b7e83710a536630ad200002"),
+    (Signal.finished, "c042db"),
+  )
+
+  control = Control { job: Job.everywhere("a", 3), from: 2, to: 1, signal }
+  expect codec.hex(bytes.encode(control)) == "847207610ab81508f2{hex}010282df3030434161c18e6b03"
 }
 
 test "a number that's out of range isn't read" {
