@@ -12,7 +12,7 @@ part laws/one_job
 
 import ./core/messages
 import ./core/outstanding
-import ./core/tracker { Tracker }
+import ./core/tracker { Ending, Tracker }
 
 pub type NodeId = messages.NodeId
 pub type NodeCount = messages.NodeCount
@@ -31,18 +31,18 @@ pub type Counts = outstanding.Counts
 pub type TreeCounts = outstanding.TreeCounts
 pub type RingCounts = outstanding.RingCounts
 
-// One node's detector, for any number of jobs. Only an unfinished job has a tracker.
-pub type Node { pub readonly id: NodeId, trackers: Map<Job, Tracker>, finished: Set<Job> }
+// One node's detector, for any number of jobs. A job has a tracker only until it ends here.
+pub type Node { pub readonly id: NodeId, trackers: Map<Job, Tracker>, endings: Map<Job, Ending> }
   claim every job, tracker in @trackers {
-    tracker.job == job and tracker.node == @id and not tracker.is_finished()
+    tracker.job == job and tracker.node == @id and tracker.ending() is none
   }
 
-  claim every job in @finished { not @trackers.has(job) }
+  claim every job, _ in @endings { not @trackers.has(job) }
 
 pub fn Node.new(id: NodeId) -> Node {
-  claim result.id == id and result.trackers.is_empty() and result.finished.is_empty()
+  claim result.id == id and result.trackers.is_empty() and result.endings.is_empty()
 
-  Node { id, trackers: Map(), finished: Set() }
+  Node { id, trackers: Map(), endings: Map() }
 }
 
 // Reports that the job begins here. The node is then active in it. A job that starts everywhere
@@ -87,59 +87,76 @@ pub fn Node.receive_control(edit self, control: Control) -> List<Action> fails R
   @track(control.job, (edit tracker) => tracker.receive_control(control))
 }
 
-// What's outstanding here, for each job that this node has met and doesn't know to have finished.
-// The jobs come in no set order.
+// Calls the job off, even if this node has never met it. It does nothing if the job has already
+// finished or been called off here.
+pub fn Node.call_off(edit self, job: Job) -> List<Action> fails Refusal {
+  claim changes_only(job, old self, self)
+  claim if fails { identical(self, old self) }
+
+  @track(job, (edit tracker) => tracker.call_off())
+}
+
+// What's outstanding here, for each job that this node has met and doesn't know to have finished or
+// been called off. The jobs come in no set order.
 pub fn Node.outstanding(self) -> List<Outstanding> {
-  // Every tracker that it visits is one that it lists, so finished jobs cost it no time.
+  // Every tracker that it visits is one that it lists, so jobs that have ended cost it no time.
   claim result.size == @trackers.size
 
   @trackers.map((_, tracker) => outstanding.of(tracker))
 }
 
 // Whether this node has announced the job, or has heard that it was announced.
-pub fn Node.is_finished(self, job: Job) -> Bool { @finished.has(job) }
+pub fn Node.is_finished(self, job: Job) -> Bool { @endings.get(job) is some(:finished) }
 
-// A node keeps a small record of each finished job, by which it knows late repeats of the job's
-// messages. This drops that record, so call it only when no repeat can still arrive.
+// Whether this node has been told to stop the job. Such a job doesn't count as finished.
+pub fn Node.is_called_off(self, job: Job) -> Bool { @endings.get(job) is some(:called_off) }
+
+// A node keeps a small record of each job that has finished or been called off, by which it knows
+// the job's late messages. This drops that record, so call it only when none can still arrive.
 pub fn Node.forget(edit self, job: Job) fails Refusal {
   claim changes_only(job, old self, self)
   claim if fails { identical(self, old self) } else { not @keeps(job) }
 
   @track(job, (edit tracker) => tracker.forget())
   @trackers.swap_remove(job)
-  @finished.swap_remove(job)
+  @endings.swap_remove(job)
 }
 
 // Makes a report to the job's tracker. A stray report leaves no tracker behind.
 fn Node.track<R, E>(edit self, job: Job, report: fn(edit Tracker) -> R fails E) -> R fails E {
   if edit @trackers.get(job) is some(known) {
     answer = report(edit known)
-    if known.is_finished() {
+    if known.ending() is some(ending) {
       @trackers.swap_remove(job)
-      @finished.add(job)
+      @endings[job] = ending
     }
 
     return answer
   }
 
-  var fresh = @fresh_tracker(job)
+  if @endings.get(job) is some(ending) {
+    var ended = Tracker.ended(job, @id, ending)
+    return report(edit ended)
+  }
+
+  var fresh = Tracker.new(job, @id)
   answer = report(edit fresh)
-  if not fresh.is_blank() and not fresh.is_finished() { @trackers[job] = fresh }
+  if fresh.ending() is some(ending) {
+    @endings[job] = ending
+  } else if not fresh.is_blank() {
+    @trackers[job] = fresh
+  }
+
   answer
 }
 
-// Stands in for the tracker of a job that has none.
-fn Node.fresh_tracker(self, job: Job) -> Tracker {
-  if @finished.has(job) { Tracker.finished(job, @id) } else { Tracker.new(job, @id) }
-}
-
-spec fn Node.keeps(self, job: Job) -> Bool { @trackers.has(job) or @finished.has(job) }
+spec fn Node.keeps(self, job: Job) -> Bool { @trackers.has(job) or @endings.has(job) }
 
 // Every other job is just as it was.
 spec fn changes_only(job: Job, before: Node, after: Node) -> Bool {
   after.id == before.id and every other: Job {
     other == job
       or (identical(after.trackers.get(other), before.trackers.get(other))
-        and after.finished.has(other) == before.finished.has(other))
+        and after.endings.get(other) == before.endings.get(other))
   }
 }

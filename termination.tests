@@ -4,14 +4,14 @@ test "stray reports leave nothing behind" {
   expect node.go_idle(job) == []
   expect node.send_work(job, 0) fails :not_active
   expect node.receive_control(Control { job, from: 0, to: 1, signal: :finished }) == []
-  expect node.trackers.is_empty() and node.finished.is_empty()
+  expect node.trackers.is_empty() and node.endings.is_empty()
 }
 
 test "a forgotten job leaves nothing behind" {
   var node = Node.new(0)
   job = Job.from_node("crawl", 0)
   node.start(job)
-  _ = node.go_idle(job)
+  _ = if each(true, false) { node.go_idle(job) } else { node.call_off(job) }
   node.forget(job)
-  expect node.trackers.is_empty() and node.finished.is_empty()
+  expect node.trackers.is_empty() and node.endings.is_empty()
 }

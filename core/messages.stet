@@ -59,11 +59,12 @@ pub type Signal = ack(Serial) | token(Token) | finished
 // What the nodes that the token has left in this round have to say. Rounds count from 1.
 pub data Token { round: Int, balance: Int, is_quiet: Bool }
 
-// What the user has to do after a report.
-pub type Action = send(Control) | announce(Job)
+// What the user has to do after a report. To stop a job is to drop its queued work.
+pub type Action = send(Control) | announce(Job) | stop(Job)
 
-// Work that's accepted is to be done. A repeat has been accepted before, and is to be dropped.
-pub type Arrival = accepted(List<Action>) | repeat
+// Work that's accepted is to be done. A repeat has been accepted before, and is to be dropped. So
+// is work whose job has been called off.
+pub type Arrival = accepted(List<Action>) | repeat | called_off(List<Action>)
 
 // Why a report was refused. A report that's refused changes nothing.
 pub type Refusal =
@@ -75,6 +76,7 @@ pub type Refusal =
   | not_a_member
   | wrong_node
   | impossible_message
+  | called_off
 
 Refusal is Shown {
   fn text(self) -> Text {
@@ -87,6 +89,7 @@ Refusal is Shown {
       :not_a_member => "the job doesn't include that node"
       :wrong_node => "the message is addressed to another node"
       :impossible_message => "no node of this job could have sent the message"
+      :called_off => "the job has been called off"
     }
   }
 }

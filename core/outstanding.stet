@@ -1,4 +1,4 @@
-// What a node can see of a job that hasn't finished.
+// What a node can see of a job that hasn't ended there.
 import printf
 
 import ./messages { Job, NodeId }
@@ -26,7 +26,7 @@ pub data RingCounts {
 }
 
 pub fn of(tracker: Tracker) -> Outstanding {
-  proved require not tracker.is_finished()
+  proved require tracker.ending() is none
 
   counts: Counts = match tracker.detector {
     :tree(tree) => :tree(tree_counts(tree))
@@ -35,7 +35,7 @@ pub fn of(tracker: Tracker) -> Outstanding {
       holds_token: ring.token is not none,
       rounds: ring.rounds,
     })
-    :finished => never
+    :ended(_) => never
   }
 
   Outstanding {

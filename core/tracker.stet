@@ -4,7 +4,10 @@ import ./messages { Action, Arrival, Control, Job, NodeId, Refusal, Signal, Stam
 import ./ring { Ring }
 import ./tree { Debt, Tree }
 
-pub type Detector = tree(Tree) | ring(Ring) | finished
+// A node keeps the ending that it learns first.
+pub type Ending = finished | called_off
+
+pub type Detector = tree(Tree) | ring(Ring) | ended(Ending)
 
 pub type Tracker {
   pub readonly job: Job,
@@ -15,11 +18,11 @@ pub type Tracker {
   pub readonly detector: Detector,
 }
   // The detector is of the job's kind, and a tree's root is the job's origin. Once the job has
-  // finished, the node has no part left to play.
+  // ended here, the node has no part left to play.
   claim match @detector {
     :tree(tree) => @job.origin is :node(origin) and (tree.place is :root) == (@node == origin)
     :ring(_) => @job.origin is :everywhere(_)
-    :finished => not @is_active and (@has_started or not @job.starts_at(@node))
+    :ended(_) => not @is_active and (@has_started or not @job.starts_at(@node))
   }
 
   claim if @has_started { @job.starts_at(@node) }
@@ -40,20 +43,27 @@ pub fn Tracker.new(job: Job, node: NodeId) -> Tracker {
   Tracker { job, node, detector }
 }
 
-// A finished job's tracker is the same however the job went, so it needn't be stored.
-pub fn Tracker.finished(job: Job, node: NodeId) -> Tracker {
-  Tracker { job, node, has_started: job.starts_at(node), detector: :finished }
+// Once a job has ended, its tracker depends only on the ending, so it needn't be stored.
+pub fn Tracker.ended(job: Job, node: NodeId, ending: Ending) -> Tracker {
+  Tracker { job, node, has_started: job.starts_at(node), detector: :ended(ending) }
 }
 
 // Whether nothing has happened that's worth remembering.
 pub fn Tracker.is_blank(self) -> Bool { self == Tracker.new(@job, @node) }
 
-pub fn Tracker.is_finished(self) -> Bool { @detector is :finished }
+pub fn Tracker.ending(self) -> Ending? {
+  if @detector is :ended(ending) { ending } else { none }
+}
+
+pub fn Tracker.is_finished(self) -> Bool { @detector is :ended(:finished) }
+
+pub fn Tracker.is_called_off(self) -> Bool { @detector is :ended(:called_off) }
 
 // Whether the node still has to start the job, and so may have work that nobody knows about.
 pub fn Tracker.awaits_start(self) -> Bool { @job.starts_at(@node) and not @has_started }
 
 pub fn Tracker.start(edit self) fails Refusal {
+  if @is_called_off() { fail :called_off }
   if not @job.starts_at(@node) { fail :not_an_origin }
   if @has_started { fail :already_started }
   @has_started = true
@@ -61,13 +71,14 @@ pub fn Tracker.start(edit self) fails Refusal {
 }
 
 pub fn Tracker.send_work(edit self, to: NodeId) -> Stamp fails Refusal {
+  if @is_called_off() { fail :called_off }
   if not @job.includes(to) { fail :not_a_member }
   if not @is_active { fail :not_active }
   serial = @ledger.send(to)
   match edit @detector {
     :tree(tree) => tree.send_work(Debt { peer: to, serial })
     :ring(ring) => ring.send_work()
-    :finished => never
+    :ended(_) => never
   }
 
   Stamp { job: @job, from: @node, to, serial }
@@ -75,6 +86,7 @@ pub fn Tracker.send_work(edit self, to: NodeId) -> Stamp fails Refusal {
 
 pub fn Tracker.receive_work(edit self, stamp: Stamp) -> Arrival fails Refusal {
   @check_address(stamp.from, stamp.to)
+  if @is_called_off() { return :called_off([]) }
 
   // In a ring, work from a node that started early may well come before this node's own start.
   if @detector is :tree(_) and @awaits_start() { fail :not_started }
@@ -87,7 +99,7 @@ pub fn Tracker.receive_work(edit self, stamp: Stamp) -> Arrival fails Refusal {
   match edit @detector {
     :tree(tree) => pays_now = tree.receive_work(Debt { peer: stamp.from, serial: stamp.serial })
     :ring(ring) => ring.receive_work()
-    :finished => never
+    :ended(_) => never
   }
 
   @ledger.receive(stamp.from, stamp.serial)
@@ -120,21 +132,27 @@ pub fn Tracker.receive_control(edit self, control: Control) -> List<Action> fail
       if not ring.could_receive(token, is_first: control.from == 0) { fail :impossible_message }
       ring.receive_token(token)
     }
-    :finished => {}
+    :ended(_) => {}
   }
 
   @settle()
 }
 
+pub fn Tracker.call_off(edit self) -> List<Action> fails Refusal {
+  if not @job.includes(@node) { fail :not_a_member }
+  if @ending() is not none { return [] }
+  @stop()
+}
+
 // Leaves the tracker blank, unless that would lose the counts of a job that may still be running.
 pub fn Tracker.forget(edit self) fails Refusal {
-  if not @is_finished() and not @is_blank() { fail :not_finished }
+  if @ending() is none and not @is_blank() { fail :not_finished }
   self = Tracker.new(@job, @node)
 }
 
 fn Tracker.receive_notice(edit self, from: NodeId) -> List<Action> fails Refusal {
   // Several peers may bring the news, and the job may have been forgotten since the first did.
-  if @is_finished() or @is_blank() { return [] }
+  if @ending() is not none or @is_blank() { return [] }
   if @is_active or @awaits_start() or not @could_hear_from(from) { fail :impossible_message }
   @close()
 }
@@ -146,7 +164,7 @@ fn Tracker.could_hear_from(self, peer: NodeId) -> Bool {
   match @detector {
     :tree(tree) => tree.has_no_debts() and @ledger.has_received(peer, 0)
     :ring(ring) => ring.is_counted() and next_in_ring(@job, peer) == @node
-    :finished => true
+    :ended(_) => true
   }
 }
 
@@ -169,7 +187,7 @@ fn Tracker.settle(edit self) -> List<Action> {
       :pass(token) => [@send(next_in_ring(@job, @node), :token(token))]
       :finish => @announce()
     }
-    :finished => []
+    :ended(_) => []
   }
 }
 
@@ -191,10 +209,17 @@ fn Tracker.close(edit self) -> List<Action> {
     @ledger.recipients()
   }
 
-  self = Tracker.finished(@job, @node)
+  self = Tracker.ended(@job, @node, :finished)
   peers
     .filter(peer => peer != @node and peer != @job.announcer())
     .map(peer => @send(peer, :finished))
+}
+
+// Drops the counts without paying a debt or passing the token. To the other nodes' detectors, this
+// one has only fallen silent, so whatever it left undone holds up the announcement for good.
+fn Tracker.stop(edit self) -> List<Action> {
+  self = Tracker.ended(@job, @node, :called_off)
+  [Action.stop(@job)]
 }
 
 fn next_in_ring(job: Job, node: NodeId) -> NodeId {
@@ -218,7 +243,7 @@ spec fn only_winds_down(before: Tracker, after: Tracker, actions: [Action]) -> B
     and (after.is_finished()
       or (not before.is_finished() and identical(after.ledger, before.ledger)))
     and (if has_just_finished { spreads_the_news(before, actions) })
-    and (every action in actions { is_about(after.job, action) })
+    and (every action in actions { is_about(after.job, action) and action is not :stop(_) })
     and actions.count(action => action is :announce(_))
       == Int(has_just_finished and after.node == after.job.announcer())
 }
@@ -247,5 +272,6 @@ spec fn is_about(job: Job, action: Action) -> Bool {
   match action {
     :send(control) => control.job == job
     :announce(announced) => announced == job
+    :stop(stopped) => stopped == job
   }
 }

@@ -60,6 +60,7 @@ fn Worker.perform(self, actions: [Action], edit network: List<Packet>) {
       :send(control) =>
         network.push(Packet { to: control.to, body: json.encode(Message.control(control)) })
       :announce(job) => Console.print("worker {@node.id} announces that {job.name} has finished")
+      :stop(job) => Console.print("worker {@node.id} stops {job.name}")
     }
   }
 }

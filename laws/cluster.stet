@@ -464,6 +464,7 @@ fn Cluster.perform(edit self, actions: [Action]) {
         @undelivered.add(control)
       }
       :announce(_) => @announcements += 1
+      :stop(_) => never  // Nobody calls this job off.
     }
   }
 }

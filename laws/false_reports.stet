@@ -34,15 +34,15 @@ spec fn is_false_notice(tracker: Tracker, from: NodeId) -> Bool {
         or not tracker.ledger.has_received(from, 0)
       :ring(ring) =>
         ring.rounds == 0 or not ring.is_quiet or not comes_round(tracker.job, from, tracker.node)
-      :finished => false
+      :ended(_) => false
     }
 }
 
-// A node that has heard of the finish has no counts left to judge by.
+// A node that has finished or stopped has no counts left to judge by.
 spec fn is_false_control(tracker: Tracker, control: Control) -> Bool {
   Control { job, from, to, signal } = control
   if is_misaddressed(tracker, from, to) { return true }
-  if tracker.is_finished() { return false }
+  if tracker.detector is :ended(_) { return false }
   match signal {
     :ack(serial) => job.origin is :everywhere(_) or serial >= tracker.ledger.sent_to(from)
     :token(token) => not comes_round(job, from, to)
@@ -55,7 +55,7 @@ spec fn is_false_work(tracker: Tracker, stamp: Stamp) -> Bool {
   if is_misaddressed(tracker, stamp.from, stamp.to) { return true }
   if tracker.job.origin == :node(tracker.node) and not tracker.has_started { return true }
   stamp.from == stamp.to
-    and not tracker.is_finished()
+    and tracker.detector is not :ended(_)
     and not tracker.ledger.has_received(stamp.from, stamp.serial)
     and stamp.serial >= tracker.ledger.sent_to(stamp.to)
 }
@@ -120,8 +120,14 @@ pub fn judges_send(edit tracker: Tracker, to: NodeId) -> Stamp fails Refusal {
   tracker.send_work(to)
 }
 
+pub fn judges_call_off(edit tracker: Tracker) -> List<Action> fails Refusal {
+  claim fails == (tracker.job.origin is :everywhere(node_count) and tracker.node >= node_count)
+
+  tracker.call_off()
+}
+
 pub fn judges_forget(edit tracker: Tracker) fails Refusal {
-  claim fails == ((old tracker).detector is not :finished and not (old tracker).is_blank())
+  claim fails == ((old tracker).detector is not :ended(_) and not (old tracker).is_blank())
 
   tracker.forget()
 }

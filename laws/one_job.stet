@@ -8,12 +8,15 @@ type Report =
   | receive_work(Stamp)
   | go_idle(Job)
   | receive_control(Control)
+  | call_off(Job)
   | is_finished(Job)
+  | is_called_off(Job)
   | forget(Job)
 
 type Answer =
   | done
   | is_finished(Bool)
+  | is_called_off(Bool)
   | stamp(Stamp)
   | arrival(Arrival)
   | actions(List<Action>)
@@ -21,14 +24,15 @@ type Answer =
 
 fn Report.job(self) -> Job {
   match self {
-    :start(job) | :send_work(job, _) | :go_idle(job) | :is_finished(job) | :forget(job) => job
+    :start(job) | :send_work(job, _) | :go_idle(job) | :call_off(job) | :forget(job) => job
+    :is_finished(job) | :is_called_off(job) => job
     :receive_work(stamp) => stamp.job
     :receive_control(control) => control.job
   }
 }
 
 fn Node.tracker_of(self, job: Job) -> Tracker {
-  if @finished.has(job) { return Tracker.finished(job, @id) }
+  if @endings.get(job) is some(ending) { return Tracker.ended(job, @id, ending) }
   @trackers.get(job) else Tracker.new(job, @id)
 }
 
@@ -58,7 +62,9 @@ fn ask_node(edit node: Node, report: Report) -> Answer fails Refusal {
     :receive_work(stamp) => :arrival(node.receive_work(stamp))
     :go_idle(job) => :actions(node.go_idle(job))
     :receive_control(control) => :actions(node.receive_control(control))
+    :call_off(job) => :actions(node.call_off(job))
     :is_finished(job) => :is_finished(node.is_finished(job))
+    :is_called_off(job) => :is_called_off(node.is_called_off(job))
     :forget(job) => {
       node.forget(job)
       :done
@@ -76,7 +82,9 @@ fn ask_tracker(edit alone: Tracker, report: Report) -> Answer fails Refusal {
     :receive_work(stamp) => :arrival(alone.receive_work(stamp))
     :go_idle(_) => :actions(alone.go_idle())
     :receive_control(control) => :actions(alone.receive_control(control))
+    :call_off(_) => :actions(alone.call_off())
     :is_finished(_) => :is_finished(alone.is_finished())
+    :is_called_off(_) => :is_called_off(alone.is_called_off())
     :forget(_) => {
       alone.forget()
       :done

@@ -115,6 +115,7 @@ fn Run.perform(edit self, actions: [Action]) {
         expect @announcements == 1
         @heard.add(if job.origin is :node(origin) { origin } else { 0 })
       }
+      :stop(_) => panic("nobody called the job off")
     }
   }
 }
