@@ -51,6 +51,15 @@ pub fn Ledger.has_received(self, from: NodeId, serial: Serial) -> Bool {
   @received.get(from) is some(serials) and serials.has(serial)
 }
 
+// Whether work has gone to this peer, or come from it.
+pub spec fn Ledger.knows(self, peer: NodeId) -> Bool { @sent.has(peer) or @received.has(peer) }
+
+pub fn Ledger.peers(self) -> List<NodeId> {
+  claim every peer: NodeId { result.has(peer) == @knows(peer) }
+
+  @sent.keys() + @received.keys().filter(peer => not @sent.has(peer))
+}
+
 pub fn Ledger.receive(edit self, from: NodeId, serial: Serial) {
   // The ledger knows this message from now on, and mistakes no other for it.
   claim every peer: NodeId {

@@ -53,8 +53,8 @@ pub data Control { job: Job, from: NodeId, to: NodeId, signal: Signal }
 pub Control is Json, Bytes
 
 // An acknowledgment has the serial of the work that it pays for. `finished` follows the
-// announcement, and lets the other nodes drop their counts.
-pub type Signal = ack(Serial) | token(Token) | finished
+// announcement, and lets the other nodes drop their counts. `called_off` tells a node to stop.
+pub type Signal = ack(Serial) | token(Token) | finished | called_off
 
 // What the nodes that the token has left in this round have to say. Rounds count from 1.
 pub data Token { round: Int, balance: Int, is_quiet: Bool }
@@ -63,7 +63,7 @@ pub data Token { round: Int, balance: Int, is_quiet: Bool }
 pub type Action = send(Control) | announce(Job) | stop(Job)
 
 // Work that's accepted is to be done. A repeat has been accepted before, and is to be dropped. So
-// is work whose job has been called off.
+// is work whose job has been called off, though its actions are still to be done.
 pub type Arrival = accepted(List<Action>) | repeat | called_off(List<Action>)
 
 // Why a report was refused. A report that's refused changes nothing.

@@ -86,7 +86,7 @@ pub fn Tracker.send_work(edit self, to: NodeId) -> Stamp fails Refusal {
 
 pub fn Tracker.receive_work(edit self, stamp: Stamp) -> Arrival fails Refusal {
   @check_address(stamp.from, stamp.to)
-  if @is_called_off() { return :called_off([]) }
+  if @is_called_off() { return :called_off(@call_off_notices([stamp.from])) }
 
   // In a ring, work from a node that started early may well come before this node's own start.
   if @detector is :tree(_) and @awaits_start() { fail :not_started }
@@ -115,11 +115,14 @@ pub fn Tracker.go_idle(edit self) -> List<Action> {
 }
 
 pub fn Tracker.receive_control(edit self, control: Control) -> List<Action> fails Refusal {
-  claim if succeeds { only_winds_down(old self, self, result) } else { identical(self, old self) }
-  claim @is_active == old @is_active
+  claim if fails { identical(self, old self) }
+  claim if succeeds and control.signal is not :called_off {
+    only_winds_down(old self, self, result) and @is_active == old @is_active
+  }
 
   @check_address(control.from, control.to)
   if control.signal is :finished { return @receive_notice(control.from) }
+  if control.signal is :called_off { return @receive_call_off(control.from) }
   match edit @detector {
     :tree(tree) => {
       :ack(serial) = control.signal else fail :impossible_message
@@ -138,10 +141,21 @@ pub fn Tracker.receive_control(edit self, control: Control) -> List<Action> fail
   @settle()
 }
 
+// Any other node may be down, so the caller itself tells each node where the job starts.
 pub fn Tracker.call_off(edit self) -> List<Action> fails Refusal {
   if not @job.includes(@node) { fail :not_a_member }
   if @ending() is not none { return [] }
-  @stop()
+  match @job.origin {
+    :node(origin) => {
+      var peers = @ledger.peers()
+      peers.push_unique(origin)
+      @stop(peers)
+    }
+    :everywhere(node_count) => {
+      size = Size.of(node_count) else panic("a ring has more than 2^56 nodes")
+      @stop(List.filled_by(size, id => id))
+    }
+  }
 }
 
 // Leaves the tracker blank, unless that would lose the counts of a job that may still be running.
@@ -155,6 +169,16 @@ fn Tracker.receive_notice(edit self, from: NodeId) -> List<Action> fails Refusal
   if @ending() is not none or @is_blank() { return [] }
   if @is_active or @awaits_start() or not @could_hear_from(from) { fail :impossible_message }
   @close()
+}
+
+fn Tracker.receive_call_off(edit self, from: NodeId) -> List<Action> fails Refusal {
+  if from == @node { fail :impossible_message }
+  if @ending() is not none { return [] }
+
+  // A ring's caller has told everyone. A tree has no list of its nodes, so the news follows the
+  // work.
+  if @detector is :ring(_) { return @stop([]) }
+  @stop(@ledger.peers().filter(peer => peer != from))
 }
 
 // Whether the job could have been announced, and this peer be passing the news on. Believing a
@@ -217,9 +241,13 @@ fn Tracker.close(edit self) -> List<Action> {
 
 // Drops the counts without paying a debt or passing the token. To the other nodes' detectors, this
 // one has only fallen silent, so whatever it left undone holds up the announcement for good.
-fn Tracker.stop(edit self) -> List<Action> {
+fn Tracker.stop(edit self, to_tell: [NodeId]) -> List<Action> {
   self = Tracker.ended(@job, @node, :called_off)
-  [Action.stop(@job)]
+  [Action.stop(@job)] + @call_off_notices(to_tell)
+}
+
+fn Tracker.call_off_notices(self, peers: [NodeId]) -> List<Action> {
+  peers.filter(peer => peer != @node).map(peer => @send(peer, :called_off))
 }
 
 fn next_in_ring(job: Job, node: NodeId) -> NodeId {

@@ -42,12 +42,13 @@ spec fn is_false_notice(tracker: Tracker, from: NodeId) -> Bool {
 spec fn is_false_control(tracker: Tracker, control: Control) -> Bool {
   Control { job, from, to, signal } = control
   if is_misaddressed(tracker, from, to) { return true }
-  if tracker.detector is :ended(_) { return false }
+  if tracker.detector is :ended(_) and signal is not :called_off { return false }
   match signal {
     :ack(serial) => job.origin is :everywhere(_) or serial >= tracker.ledger.sent_to(from)
     :token(token) => not comes_round(job, from, to)
       or (tracker.detector is :ring(ring) and is_false_token(ring, token, from))
     :finished => is_false_notice(tracker, from)
+    :called_off => from == to
   }
 }
 
@@ -68,19 +69,25 @@ spec fn owes(tracker: Tracker, debt: Debt) -> Bool {
   tracker.detector is :tree(tree) and tree.place == :child(debt)
 }
 
+spec fn is_stopped_by(tracker: Tracker, control: Control) -> Bool {
+  control.signal is :called_off and tracker.is_called_off()
+}
+
 pub fn judges_control(edit tracker: Tracker, control: Control) -> List<Action> fails Refusal {
   require control.job == tracker.job
   claim if is_false_control(old tracker, control) { fails }
+  claim if control.signal is :called_off { fails == is_false_control(old tracker, control) }
 
-  // Whatever comes, a debt goes only by its own acknowledgment.
+  // Whatever comes, a debt goes only by its own acknowledgment, unless the node is told to stop.
   claim every debt: Debt {
     if is_owed(old tracker, debt) and not is_owed(tracker, debt) {
-      control.from == debt.peer and control.signal == :ack(debt.serial)
+      (control.from == debt.peer and control.signal == :ack(debt.serial))
+        or is_stopped_by(tracker, control)
     }
   }
 
   claim every debt: Debt {
-    if owes(old tracker, debt) and not owes(tracker, debt) {
+    if owes(old tracker, debt) and not owes(tracker, debt) and not is_stopped_by(tracker, control) {
       succeeds
         and result == [
           :send(Control {

@@ -63,6 +63,7 @@ spec fn Cluster.is_explained(self, control: Control) -> Bool {
       and is_well_formed(token, from)
       and (has_heard(@members[to]) or token.round <= ring_of(@members[to]).rounds)
     :finished => @is_link(from, to) and has_heard(@members[from])
+    :called_off => false
   }
 }
 

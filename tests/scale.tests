@@ -36,3 +36,21 @@ test "the view doesn't slow down as finished jobs pile up" {
     expect node.go_idle(job) == [:announce(job)]
   }
 }
+
+test "a call-off reaches ten thousand nodes with about one notice each" {
+  job = each(Job.from_node("crawl", 0), Job.everywhere("search", size))
+  var nodes = cluster(size)
+  nodes[0].start(job)
+  for id in 1..size { _ = nodes[id].receive_work(nodes[id - 1].send_work(job, id)) }
+
+  var actions = nodes[size / 2].call_off(job), notices = 0
+  while actions.pop() is some(action) {
+    :send(control) = action else continue
+    notices += 1
+    actions.append(nodes[control.to].receive_control(control))
+  }
+
+  // In the tree, the caller's notice to the origin makes a loop, where two notices cross.
+  expect notices == if job.origin is :node(_) { size + 1 } else { size - 1 }
+  expect nodes.all(node => node.is_called_off(job))
+}

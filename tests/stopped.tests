@@ -65,7 +65,7 @@ test "a node that has stopped does nothing when it goes idle or gets a control m
   job = each(crawl, search)
   var node = stopped_node(job)
   token = Token { round: 1, balance: 0, is_quiet: true }
-  signal = each(Signal.ack(0), Signal.token(token), Signal.finished)
+  signal = each(Signal.ack(0), Signal.token(token), Signal.finished, Signal.called_off)
   expect node.go_idle(job) == []
   expect node.receive_control(Control { job, from: 1, to: node.id, signal }) == []
   expect node.is_called_off(job) and not node.is_finished(job) and node.outstanding() == []

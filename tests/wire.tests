@@ -24,7 +24,11 @@ test "the JSON form stays as it is" {
 }
 
 test "the JSON form of an acknowledgment and a notice stays as it is" {
-  (signal, text) = each((Signal.ack(3), `{"ack":3}`), (Signal.finished, `"finished"`))
+  (signal, text) = each(
+    (Signal.ack(3), `{"ack":3}`),
+    (Signal.finished, `"finished"`),
+    (Signal.called_off, `"called_off"`),
+  )
   expect json.encode(Control { job: Job.from_node("crawl", 4), from: 2, to: 1, signal })
     == `{"job":{"name":"crawl","origin":{"node":4}},"from":2,"to":1,"signal":` + text + "}"
 }
@@ -38,6 +42,7 @@ test "the byte form stays as it is" {
     (Signal.ack(3), "c1486003"),
     (Signal.token(token), "c14b7e83710a536630ad200002"),
     (Signal.finished, "c042db"),
+    (Signal.called_off, "c0cf96"),
   )
 
   control = Control { job: Job.everywhere("a", 3), from: 2, to: 1, signal }

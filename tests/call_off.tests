@@ -1,0 +1,197 @@
+// How the news that a job is called off spreads.
+import termination { Action, Control, Job, Node, NodeId }
+
+import ./helpers { cluster, deliver, only_control }
+
+const search = Job.from_node("search", 0)
+const sweep = Job.everywhere("sweep", 3)
+
+fn notice(job: Job, from: NodeId, to: NodeId) -> Control {
+  Control { job, from, to, signal: :called_off }
+}
+
+// Starts the search, and has each piece of work sent and accepted.
+fn searching(size: Size, work: [(Size, Size)]) -> List<Node> {
+  var nodes = cluster(size)
+  nodes[0].start(search)
+  for (from, to) in work {
+    expect nodes[to].receive_work(nodes[from].send_work(search, to)) is :accepted(_)
+  }
+
+  nodes
+}
+
+// Calls the job off, and delivers each notice twice, except to a node that's down. Returns the
+// nodes that were told to stop, as often as each was told.
+fn call_off(
+  edit nodes: List<Node>,
+  job: Job,
+  caller: NodeId,
+  down: NodeId? = none,
+) -> List<NodeId> {
+  var told = List<NodeId>(), pending = nodes[caller].call_off(job).map(action => (caller, action))
+  while pending.pop() is some((id, action)) {
+    match action {
+      :send(control) => if control.to != down {
+        for _ in 0..2 {
+          for next in nodes[control.to].receive_control(control) {
+            pending.push((control.to, next))
+          }
+        }
+      }
+      :stop(stopped) => {
+        expect stopped == job
+        told.push(id)
+      }
+      :announce(_) => panic("a call-off led to an announcement")
+    }
+  }
+
+  told.sorted()
+}
+
+fn has_stopped(node: Node, job: Job) -> Bool {
+  node.is_called_off(job) and not node.is_finished(job) and node.outstanding() == []
+}
+
+test "a search stops at every node that took part" {
+  var nodes = searching(4, [(0, 1), (1, 2), (1, 3)])
+  expect nodes[0].go_idle(search) == [] and nodes[1].go_idle(search) == []
+  expect call_off(edit nodes, search, caller: 2) == [0, 1, 2, 3]
+  expect nodes[3].go_idle(search) == []
+  for edit node in nodes {
+    expect has_stopped(node, search)
+    expect node.forget(search) succeeds
+  }
+}
+
+test "a node that never met a search stops it through the origin" {
+  var nodes = searching(5, [(0, 1), (1, 2)])
+  expect call_off(edit nodes, search, caller: 4) == [0, 1, 2, 4]
+}
+
+test "a notice may overtake the work" {
+  var nodes = searching(2, [])
+  stamp = nodes[0].send_work(search, 1)
+  expect nodes[0].call_off(search) == [:stop(search), :send(notice(search, 0, 1))]
+  expect nodes[1].receive_control(notice(search, 0, 1)) == [:stop(search)]
+  expect nodes[1].receive_work(stamp) == :called_off([:send(notice(search, 1, 0))])
+  expect nodes[0].receive_control(notice(search, 1, 0)) == []
+  expect nodes[1].outstanding() == []
+  expect nodes[0].send_work(search, 1) fails :called_off
+  expect nodes[0].start(search) fails :called_off
+}
+
+test "the origin hears even if a node between it and the caller is down" {
+  var nodes = searching(4, [(0, 1), (1, 2), (2, 3)])
+  expect call_off(edit nodes, search, caller: 3, down: 1) == [0, 2, 3]
+}
+
+test "nodes that a crash has cut off need their own call" {
+  var nodes = searching(4, [(0, 1), (1, 2), (2, 3)])
+  expect call_off(edit nodes, search, caller: 0, down: 1) == [0]
+  expect call_off(edit nodes, search, caller: 2, down: 1) == [2, 3]
+}
+
+test "work still links two nodes after it has been acknowledged" {
+  var nodes = searching(4, [(0, 1), (1, 2), (2, 3)])
+  ack = only_control(nodes[3].go_idle(search))
+  expect nodes[2].receive_control(ack) == []
+  expect call_off(edit nodes, search, caller: each(2, 3), down: 1) == [0, 2, 3]
+}
+
+test "a ring stops at every node that's up, and another job goes on" {
+  var nodes = cluster(6)
+  job = Job.everywhere("sweep", 5)
+  other = Job.everywhere("sweep", 4)
+  for id in [0, 1, 3] { nodes[id].start(job) }
+  for id in 0..4 { nodes[id].start(other) }
+  stamp = nodes[3].send_work(other, 2)
+
+  expect call_off(edit nodes, job, caller: 3, down: 4) == [0, 1, 2, 3]
+  expect nodes[2].start(job) fails :called_off
+  expect nodes[5].call_off(job) fails :not_a_member
+
+  expect nodes[2].receive_work(stamp) == :accepted([])
+  var actions = List<Action>()
+  for id in 0..4 { actions.append(nodes[id].go_idle(other)) }
+  expect deliver(edit nodes, actions) == [:announce(other)]
+}
+
+test "a restarted node that calls its old job off doesn't get it announced" {
+  var nodes = searching(3, [])
+  stamp = nodes[0].send_work(search, 1)
+  _ = nodes[1].receive_work(stamp)
+  _ = nodes[2].receive_work(nodes[1].send_work(search, 2))
+  expect nodes[0].go_idle(search) == []
+
+  nodes[1] = Node.new(1)
+  to_origin = Action.send(notice(search, 1, 0))
+  expect nodes[1].call_off(search) == [:stop(search), to_origin]
+  expect nodes[1].receive_work(stamp) == :called_off([to_origin])
+  expect deliver(edit nodes, [to_origin, to_origin]) == [:stop(search)]
+  expect has_stopped(nodes[0], search) and nodes[2].outstanding()[0].is_active
+
+  ack = only_control(nodes[2].go_idle(search))
+  expect nodes[1].receive_control(ack) == []
+  expect call_off(edit nodes, search, caller: 2) == [2]
+}
+
+test "in a close finish, the origin keeps the ending that it learns first" {
+  var nodes = searching(2, [(0, 1)])
+  expect nodes[0].go_idle(search) == []
+  ack = nodes[1].go_idle(search)
+  stop = nodes[1].call_off(search)
+  if each(true, false) {
+    expect deliver(edit nodes, ack + stop) == [:stop(search), :announce(search)]
+    expect nodes[0].is_finished(search) and not nodes[0].is_called_off(search)
+  } else {
+    expect deliver(edit nodes, stop + ack) == [:stop(search), :stop(search)]
+    expect has_stopped(nodes[0], search)
+  }
+
+  expect has_stopped(nodes[1], search)
+}
+
+test "in a close finish, a node that the finish notice doesn't reach is told to stop" {
+  job = each(search, sweep)
+  var nodes = cluster(3), actions = List<Action>()
+  for edit node in nodes {
+    if job.starts_at(node.id) { node.start(job) }
+  }
+
+  // In either job, node 1 would hear of the finish from node 2.
+  for (from, to) in [(0, 2), (2, 1)] { _ = nodes[to].receive_work(nodes[from].send_work(job, to)) }
+  for edit node in nodes { actions.append(node.go_idle(job)) }
+  while not actions.has(:announce(job)) { actions = deliver(edit nodes, actions, limit: 1) }
+
+  actions.append(nodes[2].call_off(job))
+  expect deliver(edit nodes, actions) == [:announce(job), :stop(job), :stop(job)]
+  expect nodes[0].is_finished(job) and has_stopped(nodes[1], job) and has_stopped(nodes[2], job)
+}
+
+test "a false call-off notice is refused, even after the job has ended" {
+  var nodes = cluster(3), actions = List<Action>()
+  for edit node in nodes {
+    node.start(sweep)
+    actions.append(node.go_idle(sweep))
+  }
+
+  if each(false, true) { _ = deliver(edit nodes, actions) }
+  if each(false, true) { _ = nodes[1].call_off(sweep) }
+  expect nodes[1].receive_control(notice(sweep, 0, 2)) fails :wrong_node
+  expect nodes[1].receive_control(notice(sweep, 3, 1)) fails :not_a_member
+  expect nodes[1].receive_control(notice(sweep, 1, 1)) fails :impossible_message
+  expect nodes[1].receive_control(notice(search, 1, 1)) fails :impossible_message
+
+  var outsider = Node.new(3)
+  expect outsider.receive_control(notice(sweep, 0, 3)) fails :not_a_member
+}
+
+test "after forget, a late notice stops the node again, and goes no further" {
+  job = each(search, sweep)
+  var nodes = searching(3, [(0, 1), (1, 2)])
+  expect call_off(edit nodes, job, caller: 2) == [0, 1, 2]
+  nodes[1].forget(job)
+  expect nodes[1].receive_control(notice(job, 2, 1)) == [:stop(job)]
+}
