@@ -30,14 +30,17 @@ fn Worker.start(edit self, job: Job, pages: [Size], edit network: List<Packet>) 
 fn Worker.receive(edit self, body: Str, edit network: List<Packet>) {
   match json.decode<Message>(body) {
     :control(control) => @perform(@node.receive_control(control), edit network)
-    :visit(visit) => {
-      :accepted(actions) = @node.receive_work(visit.stamp) else return  // Drop a repeat.
-      @perform(actions, edit network)
-      @visit(visit.stamp.job, visit.page, edit network)
+    :visit(visit) => match @node.receive_work(visit.stamp) {
+      :repeat => {}
+      :called_off(actions) => @perform(actions, edit network)  // Drop it, and tell its sender.
+      :accepted(actions) => {
+        @perform(actions, edit network)
+        @visit(visit.stamp.job, visit.page, edit network)
 
-      // This worker does each piece of work as it comes. One that queues its work goes idle only
-      // when it has nothing of this job queued or running.
-      @perform(@node.go_idle(visit.stamp.job), edit network)
+        // This worker does each piece of work as it comes. One that queues its work goes idle only
+        // when it has nothing of this job queued or running.
+        @perform(@node.go_idle(visit.stamp.job), edit network)
+      }
     }
   }
 }
@@ -60,6 +63,7 @@ fn Worker.perform(self, actions: [Action], edit network: List<Packet>) {
       :send(control) =>
         network.push(Packet { to: control.to, body: json.encode(Message.control(control)) })
       :announce(job) => Console.print("worker {@node.id} announces that {job.name} has finished")
+      // A worker that queues its work drops this job's here.
       :stop(job) => Console.print("worker {@node.id} stops {job.name}")
     }
   }
