@@ -2,11 +2,12 @@
 part of cluster
 
 // Each tracker is its node's, and knows whether that's busy and whether it has to start. A node
-// that has forgotten the job no longer knows that it started.
+// that has forgotten the job no longer knows that it started. Nobody has called the job off.
 spec fn Cluster.is_wired(self) -> Bool {
   fits(@job, @members.size) and every id, member in @members {
     member.tracker.job == @job
       and member.tracker.node == id
+      and not member.tracker.is_called_off()
       and member.tracker.is_active == member.is_busy
       and (member.has_forgotten or member.tracker.awaits_start() == member.must_start)
   }

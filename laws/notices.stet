@@ -34,7 +34,7 @@ spec fn is_at_rest(tracker: Tracker) -> Bool {
   match tracker.detector {
     :tree(tree) => tree.place is :outside and tree.unpaid.is_empty()
     :ring(ring) => ring.token is none and ring.is_counted()
-    :ended(ending) => ending is :finished
+    :ended(_) => true
   }
 }
 
