@@ -8,7 +8,7 @@ pub module
 
 must only panic explicitly
 
-part laws/one_job
+part laws/one_job, laws/stopping
 
 import ./core/messages
 import ./core/outstanding

@@ -1,0 +1,68 @@
+// When one node stops a job, and what it does afterward, for any report whatever. laws/one_job.stet
+// shows that a Node answers as its Tracker does.
+part of termination
+
+spec fn actions_of(answer: Answer) -> [Action] {
+  match answer {
+    :actions(actions) | :arrival(:accepted(actions)) | :arrival(:called_off(actions)) => actions
+    else => []
+  }
+}
+
+spec fn calls_off(report: Report) -> Bool {
+  report is :call_off(_) or (report is :receive_control(control) and control.signal is :called_off)
+}
+
+fn stops_once(edit tracker: Tracker, report: Report) -> Answer fails Refusal {
+  spec had_ended = (old tracker).is_finished() or (old tracker).is_called_off()
+  spec must_stop = calls_off(report) and not had_ended
+
+  // Until it forgets the job, a node keeps the ending that it learned first. A tracker has room
+  // for only one.
+  claim if had_ended and report is not :forget(_) { identical(tracker, old tracker) }
+
+  // A call or a notice stops a job that hasn't ended, and nothing else does. The user is told then,
+  // and at no other time.
+  claim if not had_ended { tracker.is_called_off() == (succeeds and must_stop) }
+  claim if report is :forget(_) { not tracker.is_called_off() }
+  claim if succeeds {
+    actions_of(result).count(action => action is :stop(_)) == Int(must_stop)
+      and if must_stop { actions_of(result).has(:stop(tracker.job)) }
+  }
+
+  ask_tracker(edit tracker, report)
+}
+
+fn stays_silent(edit tracker: Tracker, report: Report) -> Answer fails Refusal {
+  require tracker.is_called_off(), report.job() == tracker.job
+  claim match report {
+    :start(_) | :send_work(_, _) => fails :called_off
+    :receive_work(stamp) => if is_for(tracker, stamp.from, stamp.to) {
+      succeeds and result is :arrival(:called_off(actions)) and tells_the_sender(stamp, actions)
+    } else {
+      fails
+    }
+    :receive_control(control) => if is_for(tracker, control.from, control.to)
+        and not (control.signal is :called_off and control.from == control.to) {
+      succeeds and result == :actions([])
+    } else {
+      fails
+    }
+    :go_idle(_) => succeeds and result == :actions([])
+    :call_off(_) => if succeeds { result == :actions([]) }
+    :is_finished(_) => succeeds and result == :is_finished(false)
+    :is_called_off(_) => succeeds and result == :is_called_off(true)
+    :forget(_) => succeeds and tracker.is_blank()
+  }
+
+  ask_tracker(edit tracker, report)
+}
+
+spec fn is_for(tracker: Tracker, from: NodeId, to: NodeId) -> Bool {
+  to == tracker.node and tracker.job.includes(from) and tracker.job.includes(to)
+}
+
+spec fn tells_the_sender(stamp: Stamp, actions: [Action]) -> Bool {
+  notice = Control { job: stamp.job, from: stamp.to, to: stamp.from, signal: :called_off }
+  if stamp.from == stamp.to { actions.is_empty() } else { actions == [:send(notice)] }
+}
