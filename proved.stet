@@ -1,11 +1,12 @@
 // The package's main rules, proved of a whole cluster. Users can't import this file.
 import ./core/messages { Control, Job }
 import ./laws/cluster {
-  Cluster, Event, everyone_hears, fits, has_heard, is_untouched, never_stalls, notices_are_few,
+  Cluster, Event, Incident, StoppableCluster, everyone_hears, fits, has_heard, is_untouched,
+  never_stalls, notices_are_few,
 }
 
-// The cluster after any events whatever, including nodes that forget the job. Since every beginning
-// of a run is a run too, these claims hold at each moment.
+// The cluster after any events whatever, including nodes that forget the job, so long as nobody
+// calls it off. Since every beginning of a run is a run too, these claims hold at each moment.
 pub fn run(job: Job, size: Size, events: [Event]) -> Cluster {
   require fits(job, size)
   claim result.is_sound() and result.job == job and result.members.size == size
@@ -105,4 +106,33 @@ pub fn spread_the_news(edit cluster: Cluster, events: [Event]) -> Int {
 
   proof notices_are_few(cluster, arrived)
   deliveries
+}
+
+// Like `run`, but any node may also call the job off, or restart and call it off. A node that's
+// down is one to which nothing more happens.
+pub fn run_with_call_offs(job: Job, size: Size, incidents: [Incident]) -> StoppableCluster {
+  require fits(job, size)
+  claim result.cluster.job == job and result.cluster.members.size == size
+
+  // Calling off never makes a job look done.
+  claim if result.is_cut_short { result.cluster.announcements == 0 }
+
+  // It's still never announced early or twice, or taken for finished before it's announced.
+  claim if result.cluster.announcements > 0 { result.cluster.has_ended() }
+  claim result.cluster.announcements <= 1
+  claim every member in result.cluster.members {
+    if has_heard(member) { result.cluster.announcements == 1 }
+  }
+
+  claim every _, tracker in result.stopped { not tracker.is_finished() }
+
+  var state = StoppableCluster { cluster: Cluster.new(job, size) }
+  for incident in incidents {
+    // The nodes that haven't stopped keep their detector's invariants.
+    invariant state.is_sound() and state.cluster.job == job and state.cluster.members.size == size
+
+    state.step(incident) catch _ { never }  // No true report is refused.
+  }
+
+  state
 }

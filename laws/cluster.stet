@@ -4,7 +4,7 @@
 // one exception is README.md's: a node that has forgotten the job gets no repeats, except of a
 // notice. The observer notes what's really going on from the events alone, whatever the trackers
 // believe.
-part books, tree_debts, ring_token, progress, notices, recruits
+part books, tree_debts, ring_token, progress, notices, recruits, call_offs
 
 import ../core/messages { Action, Control, Job, NodeId, Refusal, Stamp, Token }
 import ../core/ring { Ring, max_balance }
@@ -111,6 +111,30 @@ pub type Event =
   | deliver_control(Control)
   | forget(NodeId)
 
+// The node where it happens.
+pub fn Event.node(self) -> NodeId {
+  match self {
+    :start(id) | :send_work(id, _) | :go_idle(id) | :forget(id) => id
+    :deliver_work(stamp) => stamp.to
+    :deliver_control(control) => control.to
+  }
+}
+
+// No other node has changed, or has sent or received work. This one hasn't lost the news.
+pub spec fn happens_at(id: NodeId, before: Cluster, after: Cluster) -> Bool {
+  after.job == before.job
+    and after.members.size == before.members.size
+    and (every other, member in before.members {
+      (other == id or identical(after.members[other], member))
+        and if has_heard(member) { has_heard(after.members[other]) }
+    })
+    and every stamp: Stamp {
+      (if after.sent.has(stamp) != before.sent.has(stamp) {
+        stamp.from == id and after.in_transit.has(stamp)
+      }) and if before.in_transit.has(stamp) { stamp.to == id or after.in_transit.has(stamp) }
+    }
+}
+
 fn Cluster.has_forgotten(self, id: NodeId) -> Bool {
   id < @members.size and @members[id].has_forgotten
 }
@@ -133,6 +157,7 @@ pub fn Cluster.is_first_delivery(self, event: Event) -> Bool {
 pub fn Cluster.step(edit self, event: Event) fails Refusal {
   proved require @is_sound()
   claim @is_sound(), @announcements >= old @announcements
+  claim happens_at(event.node(), old self, self)
   claim comes_nearer(old self, self, Int((old self).is_first_delivery(event)))
   claim if old @announcements > 0 {
     resends_nothing(old self, self)

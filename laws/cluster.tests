@@ -29,3 +29,24 @@ test "the model runs a job to its end, and lets nodes forget it while notices ar
   expect cluster.announcements == 1 and was_forgotten_early
   expect cluster.members.all(member => member.has_forgotten and member.tracker.is_blank())
 }
+
+test "the model stops every node after a call-off or a restart, and lets them forget" {
+  job = each(Job.from_node("crawl", 0), Job.everywhere("search", 3))
+  var state = StoppableCluster { cluster: Cluster.new(job, 3) }
+  stamp = Stamp { job, from: 0, to: 1, serial: 0 }
+  events: List<Event> = [:start(0), :send_work(0, 1), :deliver_work(stamp), :send_work(1, 2)]
+  for event in events { state.step(:event(event)) }
+
+  state.step(each(Incident.call_off(2), Incident.restart(2)))
+  state.step(:event(:deliver_work(Stamp { ..stamp, from: 1, to: 2 })))
+  expect state.stopped.size == 1 and state.is_cut_short and state.undelivered.size == 2
+
+  while not state.undelivered.is_empty() {
+    state.step(:deliver_notice(state.undelivered.key_at(0)))
+  }
+
+  expect state.stopped.count((_, tracker) => tracker.is_called_off()) == 3
+
+  for id in 0..3 { state.step(:event(:forget(id))) }
+  expect state.stopped.all((_, tracker) => tracker.is_blank())
+}

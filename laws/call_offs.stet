@@ -1,0 +1,188 @@
+// A whole cluster that runs one job, which any of its nodes may call off.
+//
+// A node that has stopped sends nothing but call-off notices. So to the others' detectors it looks
+// like a node to which nothing more ever happens, and a Cluster already allows for that. Such a
+// node stays in `cluster` as it was just before it stopped, and its real tracker goes on in
+// `stopped`.
+part of cluster
+
+pub data StoppableCluster {
+  cluster: Cluster,
+  // Each node that has ever been told to stop, even if it has forgotten the job since.
+  stopped: Map<NodeId, Tracker> = Map(),
+  notices: Set<Control> = Set(),
+  // The call-off notices that haven't arrived since they were last sent.
+  undelivered: Set<Control> = Set(),
+  // Whether a node was busy or had yet to start when it stopped, or has dropped work that it had
+  // never accepted.
+  is_cut_short: Bool = false,
+}
+
+// A node that restarts calls the job off before it does anything else, as README.md says.
+pub type Incident = event(Event) | call_off(NodeId) | restart(NodeId) | deliver_notice(Control)
+
+// A node that has stopped keeps only that fact, or nothing if it has forgotten.
+spec fn StoppableCluster.stopped_keep_no_counts(self) -> Bool {
+  every id, tracker in @stopped {
+    id < @cluster.members.size
+      and (identical(tracker, Tracker.ended(@cluster.job, id, :called_off))
+        or identical(tracker, Tracker.new(@cluster.job, id)))
+  }
+}
+
+spec fn Cluster.is_call_off(self, control: Control) -> Bool {
+  control.job == @job
+    and control.signal is :called_off
+    and control.from < @members.size
+    and control.from != control.to
+}
+
+// What a node left undone when it stopped is still there in `cluster`, and always will be.
+spec fn StoppableCluster.is_stuck(self) -> Bool {
+  (any id, member in @cluster.members {
+    @stopped.has(id) and (member.is_busy or member.must_start)
+  }) or any stamp: Stamp { @cluster.in_transit.has(stamp) and @stopped.has(stamp.to) }
+}
+
+pub spec fn StoppableCluster.is_sound(self) -> Bool {
+  @cluster.is_sound()
+    and @stopped_keep_no_counts()
+    and (every notice in @notices { @cluster.is_call_off(notice) })
+    and if @is_cut_short { @is_stuck() }
+}
+
+// Makes the incident happen, unless it's impossible.
+pub fn StoppableCluster.step(edit self, incident: Incident) fails Refusal {
+  proved require @is_sound()
+  claim succeeds, carries_on(old self, self)
+
+  size = @cluster.members.size
+  match incident {
+    :event(event) => if @stopped.has(event.node()) {
+      @after_stop(event)
+    } else {
+      @before_stop(event)
+    }
+    :call_off(id) => if id < size { @call_off(id) }
+    :restart(id) => if id < size { @restart(id) }
+    :deliver_notice(notice) => if @notices.has(notice) and notice.to < size {
+      @deliver_notice(notice)
+    }
+  }
+}
+
+pub spec fn carries_on(before: StoppableCluster, after: StoppableCluster) -> Bool {
+  after.is_sound()
+    and after.cluster.job == before.cluster.job
+    and after.cluster.members.size == before.cluster.members.size
+}
+
+fn StoppableCluster.before_stop(edit self, event: Event) fails Refusal {
+  proved require @is_sound() and not @stopped.has(event.node())
+  claim succeeds, carries_on(old self, self)
+
+  @cluster.step(event)
+}
+
+// Once such a node has forgotten the job, only notices come to it.
+fn StoppableCluster.after_stop(edit self, event: Event) fails Refusal {
+  proved require @is_sound() and @stopped.has(event.node())
+  claim succeeds, carries_on(old self, self)
+
+  var tracker = @stopped[event.node()]
+  match event {
+    :start(_) | :send_work(_, _) => {}  // Its user has been told to stop.
+    :deliver_work(stamp) => if @cluster.sent.has(stamp) and tracker.is_called_off() {
+      :called_off(actions) = tracker.receive_work(stamp) else never
+      if @cluster.in_transit.has(stamp) { @is_cut_short = true }
+      @post(actions)
+    }
+    :go_idle(_) => @post(tracker.go_idle())
+    :deliver_control(control) => if @cluster.controls.has(control)
+        and (tracker.is_called_off() or control.signal is :finished) {
+      @post(tracker.receive_control(control))
+    }
+    :forget(_) => tracker.forget()
+  }
+
+  @stopped[event.node()] = tracker
+}
+
+fn StoppableCluster.call_off(edit self, id: NodeId) fails Refusal {
+  proved require @is_sound() and id < @cluster.members.size
+  claim succeeds, carries_on(old self, self)
+
+  var tracker = @tracker_of(id)
+  actions = tracker.call_off()
+  @obey(id, tracker, actions)
+}
+
+fn StoppableCluster.restart(edit self, id: NodeId) fails Refusal {
+  proved require @is_sound() and id < @cluster.members.size
+  claim succeeds, carries_on(old self, self)
+
+  var tracker = Tracker.new(@cluster.job, id)
+  actions = tracker.call_off()
+  @obey(id, tracker, actions)
+}
+
+fn StoppableCluster.deliver_notice(edit self, notice: Control) fails Refusal {
+  proved require @is_sound() and @notices.has(notice) and notice.to < @cluster.members.size
+  claim succeeds, carries_on(old self, self)
+
+  var tracker = @tracker_of(notice.to)
+  actions = tracker.receive_control(notice)
+  @undelivered.swap_remove(notice)
+  @obey(notice.to, tracker, actions)
+}
+
+fn StoppableCluster.tracker_of(self, id: NodeId) -> Tracker {
+  proved require id < @cluster.members.size
+
+  @stopped.get(id) else @cluster.members[id].tracker
+}
+
+// Acts on a node's answer to a call-off. Unless the node is told to stop, its tracker is as it was.
+fn StoppableCluster.obey(edit self, id: NodeId, take tracker: Tracker, actions: [Action]) {
+  proved require id < @cluster.members.size and @cluster.only_calls_off(actions)
+  proved require actions.has(:stop(@cluster.job)) or identical(tracker, @tracker_of(id))
+
+  if actions.has(:stop(@cluster.job)) {
+    member = @cluster.members[id]
+    if member.is_busy or member.must_start { @is_cut_short = true }
+    @stopped[id] = tracker
+  }
+
+  @post(actions)
+}
+
+spec fn Cluster.only_calls_off(self, actions: [Action]) -> Bool {
+  every action in actions {
+    action is :stop(_) or (action is :send(control) and @is_call_off(control))
+  }
+}
+
+fn StoppableCluster.post(edit self, actions: [Action]) {
+  // So no acknowledgment, token or announcement is kept from `cluster`.
+  proved require @cluster.only_calls_off(actions)
+  claim identical(self, StoppableCluster {
+    ..old self,
+    notices: @notices,
+    undelivered: @undelivered,
+  })
+
+  claim every notice: Control {
+    @notices.has(notice) == ((old @notices).has(notice) or actions.has(:send(notice)))
+  }
+
+  claim every notice: Control {
+    @undelivered.has(notice) == ((old @undelivered).has(notice) or actions.has(:send(notice)))
+  }
+
+  for action in actions {
+    if action is :send(notice) {
+      @notices.add(notice)
+      @undelivered.add(notice)
+    }
+  }
+}
