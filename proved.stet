@@ -1,8 +1,8 @@
 // The package's main rules, proved of a whole cluster. Users can't import this file.
 import ./core/messages { Control, Job }
 import ./laws/cluster {
-  Cluster, Event, Incident, StoppableCluster, everyone_hears, fits, has_heard, is_untouched,
-  never_stalls, notices_are_few,
+  Cluster, Event, Incident, StoppableCluster, everyone_hears, everyone_learns, fits, has_heard,
+  is_untouched, never_stalls, notices_are_few,
 }
 
 // The cluster after any events whatever, including nodes that forget the job, so long as nobody
@@ -126,12 +126,57 @@ pub fn run_with_call_offs(job: Job, size: Size, incidents: [Incident]) -> Stoppa
 
   claim every _, tracker in result.stopped { not tracker.is_finished() }
 
+  // Whichever other nodes are down, each node of a ring hears, and so does a tree's origin.
+  claim every id in 0..size {
+    if not result.stopped.is_empty() and job.starts_at(id) and result.has_its_notices(id) {
+      result.has_learned(id)
+    }
+  }
+
+  // In a tree, so does each node to which a stopped one sent work, or whose work it accepted.
+  claim every stamp in result.cluster.sent {
+    if job.origin is :node(_)
+        and result.knew_its_peers(stamp.from)
+        and result.has_its_notices(stamp.to) {
+      result.has_learned(stamp.to)
+    }
+  }
+
+  claim every stamp in result.cluster.sent {
+    if job.origin is :node(_)
+        and result.knew_its_peers(stamp.to)
+        and result.has_its_notices(stamp.from) {
+      result.has_learned(stamp.from) or result.cluster.in_transit.has(stamp)
+    }
+  }
+
+  // So does each node whose work has come to a stopped one, even one that has restarted.
+  claim every stamp in result.dropped {
+    if result.has_its_notices(stamp.from) { result.has_learned(stamp.from) }
+  }
+
+  // If no node is down or has restarted, all that took part learn an ending, even in a close
+  // finish.
+  claim if not result.stopped.is_empty()
+      and result.restarted.is_empty()
+      and result.is_all_delivered() {
+    every id in 0..size {
+      if result.cluster.took_part(id) { result.has_learned(id) }
+    }
+  }
+
   var state = StoppableCluster { cluster: Cluster.new(job, size) }
   for incident in incidents {
     // The nodes that haven't stopped keep their detector's invariants.
     invariant state.is_sound() and state.cluster.job == job and state.cluster.members.size == size
 
     state.step(incident) catch _ { never }  // No true report is refused.
+  }
+
+  proof if not state.stopped.is_empty()
+      and state.restarted.is_empty()
+      and state.is_all_delivered() {
+    everyone_learns(state)
   }
 
   state

@@ -1,6 +1,6 @@
 // All that one node knows about one job. Trackers share nothing, which keeps jobs apart.
 import ./ledger { Ledger }
-import ./messages { Action, Arrival, Control, Job, NodeId, Refusal, Signal, Stamp }
+import ./messages { Action, Arrival, Control, Job, NodeCount, NodeId, Refusal, Signal, Stamp }
 import ./ring { Ring }
 import ./tree { Debt, Tree }
 
@@ -120,6 +120,10 @@ pub fn Tracker.receive_control(edit self, control: Control) -> List<Action> fail
     only_winds_down(old self, self, result) and @is_active == old @is_active
   }
 
+  claim if succeeds and control.signal is :called_off {
+    stops_unless_ended(old self, self, control.from, result)
+  }
+
   @check_address(control.from, control.to)
   if control.signal is :finished { return @receive_notice(control.from) }
   if control.signal is :called_off { return @receive_call_off(control.from) }
@@ -143,6 +147,8 @@ pub fn Tracker.receive_control(edit self, control: Control) -> List<Action> fail
 
 // Any other node may be down, so the caller itself tells each node where the job starts.
 pub fn Tracker.call_off(edit self) -> List<Action> fails Refusal {
+  claim if succeeds { stops_unless_ended(old self, self, none, result) }
+
   if not @job.includes(@node) { fail :not_a_member }
   if @ending() is not none { return [] }
   match @job.origin {
@@ -151,10 +157,7 @@ pub fn Tracker.call_off(edit self) -> List<Action> fails Refusal {
       peers.push_unique(origin)
       @stop(peers)
     }
-    :everywhere(node_count) => {
-      size = Size.of(node_count) else panic("a ring has more than 2^56 nodes")
-      @stop(List.filled_by(size, id => id))
-    }
+    :everywhere(node_count) => @stop(whole_ring(node_count))
   }
 }
 
@@ -172,6 +175,8 @@ fn Tracker.receive_notice(edit self, from: NodeId) -> List<Action> fails Refusal
 }
 
 fn Tracker.receive_call_off(edit self, from: NodeId) -> List<Action> fails Refusal {
+  claim if succeeds { stops_unless_ended(old self, self, from, result) }
+
   if from == @node { fail :impossible_message }
   if @ending() is not none { return [] }
 
@@ -247,7 +252,25 @@ fn Tracker.stop(edit self, to_tell: [NodeId]) -> List<Action> {
 }
 
 fn Tracker.call_off_notices(self, peers: [NodeId]) -> List<Action> {
+  claim every control: Control {
+    result.has(:send(control)) == (is_call_off_from(self, control) and peers.has(control.to))
+  }
+
   peers.filter(peer => peer != @node).map(peer => @send(peer, :called_off))
+}
+
+fn whole_ring(node_count: NodeCount) -> List<NodeId> {
+  claim every id: NodeId { result.has(id) == (id < node_count) }
+
+  size = Size.of(node_count) else panic("a ring has more than 2^56 nodes")
+  ids: List<NodeId> = List.filled_by(size, id => id)
+  prove every id: NodeId {
+    if id < size { ids.has(id) }
+  } by {
+    prove if id < size { ids[id] == id }
+  }
+
+  ids
 }
 
 fn next_in_ring(job: Job, node: NodeId) -> NodeId {
@@ -294,6 +317,42 @@ pub spec fn spreads_the_news(before: Tracker, actions: [Action]) -> Bool {
           before.ledger.has_sent(control.to, 0)
         })
   }
+}
+
+// `told_by` is none at the caller.
+spec fn stops_unless_ended(
+  before: Tracker,
+  after: Tracker,
+  told_by: NodeId?,
+  actions: [Action],
+) -> Bool {
+  if before.ending() is not none { return identical(after, before) and actions.is_empty() }
+  identical(after, Tracker.ended(before.job, before.node, :called_off))
+    and actions.has(:stop(before.job))
+    and (every action in actions { action is not :announce(_) })
+    and spreads_the_call_off(before, told_by, actions)
+}
+
+// The only messages are call-off notices. A caller tells each node where the job starts, and a
+// tree's node tells its peers, except the one that told it.
+spec fn spreads_the_call_off(before: Tracker, told_by: NodeId?, actions: [Action]) -> Bool {
+  opaque
+
+  every control: Control {
+    actions.has(:send(control))
+      == (is_call_off_from(before, control)
+        and ((told_by is none and before.job.starts_at(control.to))
+          or (before.detector is :tree(_)
+            and before.ledger.knows(control.to)
+            and told_by != control.to)))
+  }
+}
+
+spec fn is_call_off_from(tracker: Tracker, control: Control) -> Bool {
+  control.job == tracker.job
+    and control.from == tracker.node
+    and control.to != tracker.node
+    and control.signal is :called_off
 }
 
 spec fn is_about(job: Job, action: Action) -> Bool {

@@ -16,6 +16,11 @@ pub data StoppableCluster {
   // Whether a node was busy or had yet to start when it stopped, or has dropped work that it had
   // never accepted.
   is_cut_short: Bool = false,
+  // The work that has come to a node that had stopped, whether or not it was a repeat.
+  dropped: Set<Stamp> = Set(),
+  restarted: Set<NodeId> = Set(),
+  // The latest node that stopped by its own call.
+  caller: NodeId? = none,
 }
 
 // A node that restarts calls the job off before it does anything else, as README.md says.
@@ -47,7 +52,8 @@ spec fn StoppableCluster.is_stuck(self) -> Bool {
 pub spec fn StoppableCluster.is_sound(self) -> Bool {
   @cluster.is_sound()
     and @stopped_keep_no_counts()
-    and (every notice in @notices { @cluster.is_call_off(notice) })
+    and (every notice in @notices { @cluster.is_call_off(notice) and @stopped.has(notice.from) })
+    and @call_off_is_on_its_way()
     and if @is_cut_short { @is_stuck() }
 }
 
@@ -75,6 +81,7 @@ pub spec fn carries_on(before: StoppableCluster, after: StoppableCluster) -> Boo
   after.is_sound()
     and after.cluster.job == before.cluster.job
     and after.cluster.members.size == before.cluster.members.size
+    and every id, _ in before.stopped { after.stopped.has(id) }
 }
 
 fn StoppableCluster.before_stop(edit self, event: Event) fails Refusal {
@@ -95,6 +102,7 @@ fn StoppableCluster.after_stop(edit self, event: Event) fails Refusal {
     :deliver_work(stamp) => if @cluster.sent.has(stamp) and tracker.is_called_off() {
       :called_off(actions) = tracker.receive_work(stamp) else never
       if @cluster.in_transit.has(stamp) { @is_cut_short = true }
+      @dropped.add(stamp)
       @post(actions)
     }
     :go_idle(_) => @post(tracker.go_idle())
@@ -114,7 +122,30 @@ fn StoppableCluster.call_off(edit self, id: NodeId) fails Refusal {
 
   var tracker = @tracker_of(id)
   actions = tracker.call_off()
+  if not actions.is_empty() { @caller = id }
   @obey(id, tracker, actions)
+
+  proof ledger_knows_its_peers(@cluster, id)
+  prove every from: NodeId {
+    every to: NodeId {
+      if (old self).has_told(from, to) { @has_told(from, to) }
+    }
+  }
+
+  prove every peer: NodeId {
+    if not actions.is_empty() and @cluster.job.starts_at(peer) { @has_told(id, peer) }
+  }
+
+  prove every peer: NodeId {
+    if @cluster.job.origin is :node(_)
+        and not (old self).has_learned(id)
+        and @cluster.members[id].tracker.ledger.knows(peer) {
+      @has_told(id, peer)
+    }
+  }
+
+  prove @origins_are_told()
+  prove @peers_are_told()
 }
 
 fn StoppableCluster.restart(edit self, id: NodeId) fails Refusal {
@@ -123,6 +154,8 @@ fn StoppableCluster.restart(edit self, id: NodeId) fails Refusal {
 
   var tracker = Tracker.new(@cluster.job, id)
   actions = tracker.call_off()
+  @restarted.add(id)
+  @caller = id
   @obey(id, tracker, actions)
 }
 
@@ -130,10 +163,41 @@ fn StoppableCluster.deliver_notice(edit self, notice: Control) fails Refusal {
   proved require @is_sound() and @notices.has(notice) and notice.to < @cluster.members.size
   claim succeeds, carries_on(old self, self)
 
+  // The notices run out. One leads to others only in a tree, and only when a node first stops.
+  claim every other in @undelivered {
+    other != notice
+      and ((old @undelivered).has(other)
+        or (@cluster.job.origin is :node(_)
+          and @stopped.has(notice.to)
+          and not (old @stopped).has(notice.to)))
+  }
+
   var tracker = @tracker_of(notice.to)
   actions = tracker.receive_control(notice)
   @undelivered.swap_remove(notice)
   @obey(notice.to, tracker, actions)
+
+  proof ledger_knows_its_peers(@cluster, notice.to)
+  prove @stopped_keep_no_counts()
+  prove if @is_cut_short { @is_stuck() }
+  prove every other in @notices { @cluster.is_call_off(other) and @stopped.has(other.from) }
+  prove @has_learned(notice.to)
+  prove every from: NodeId {
+    every to: NodeId {
+      if (old self).has_told(from, to) { @has_told(from, to) }
+    }
+  }
+
+  prove every peer: NodeId {
+    if @cluster.job.origin is :node(_)
+        and not (old self).has_learned(notice.to)
+        and @cluster.members[notice.to].tracker.ledger.knows(peer) {
+      @has_told(notice.to, peer)
+    }
+  }
+
+  prove @origins_are_told()
+  prove @peers_are_told()
 }
 
 fn StoppableCluster.tracker_of(self, id: NodeId) -> Tracker {
@@ -171,6 +235,7 @@ fn StoppableCluster.post(edit self, actions: [Action]) {
     undelivered: @undelivered,
   })
 
+  claim if actions.is_empty() { identical(self, old self) }
   claim every notice: Control {
     @notices.has(notice) == ((old @notices).has(notice) or actions.has(:send(notice)))
   }

@@ -4,7 +4,7 @@
 // one exception is README.md's: a node that has forgotten the job gets no repeats, except of a
 // notice. The observer notes what's really going on from the events alone, whatever the trackers
 // believe.
-part books, tree_debts, ring_token, progress, notices, recruits, call_offs
+part books, tree_debts, ring_token, progress, notices, recruits, call_offs, who_stops
 
 import ../core/messages { Action, Control, Job, NodeId, Refusal, Stamp, Token }
 import ../core/ring { Ring, max_balance }
