@@ -263,14 +263,7 @@ fn whole_ring(node_count: NodeCount) -> List<NodeId> {
   claim every id: NodeId { result.has(id) == (id < node_count) }
 
   size = Size.of(node_count) else panic("a ring has more than 2^56 nodes")
-  ids: List<NodeId> = List.filled_by(size, id => id)
-  prove every id: NodeId {
-    if id < size { ids.has(id) }
-  } by {
-    prove if id < size { ids[id] == id }
-  }
-
-  ids
+  List.filled_by(size, id => id)
 }
 
 fn next_in_ring(job: Job, node: NodeId) -> NodeId {

@@ -125,6 +125,7 @@ fn StoppableCluster.call_off(edit self, id: NodeId) fails Refusal {
   if not actions.is_empty() { @caller = id }
   @obey(id, tracker, actions)
 
+  // Whoever had been told still has, and so have the nodes that this one must tell.
   proof ledger_knows_its_peers(@cluster, id)
   prove every from: NodeId {
     every to: NodeId {
@@ -177,6 +178,7 @@ fn StoppableCluster.deliver_notice(edit self, notice: Control) fails Refusal {
   @undelivered.swap_remove(notice)
   @obey(notice.to, tracker, actions)
 
+  // The notice has done its job, and this node has told its own peers.
   proof ledger_knows_its_peers(@cluster, notice.to)
   prove @stopped_keep_no_counts()
   prove if @is_cut_short { @is_stuck() }

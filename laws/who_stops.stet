@@ -88,14 +88,6 @@ pub proof fn everyone_learns(state: StoppableCluster) {
     } by {
       recruit_learns(state, id)
     }
-
-    prove every stamp: Stamp {
-      if state.cluster.sent.has(stamp) and state.cluster.in_transit.has(stamp) {
-        state.has_learned(stamp.to)
-      }
-    } by {
-      ending_follows_work(state, stamp)
-    }
   }
 }
 
@@ -119,8 +111,7 @@ proof fn ending_follows_work(state: StoppableCluster, stamp: Stamp) {
     state.restarted.is_empty(),
     state.is_all_delivered(),
     state.cluster.job.origin is :node(_)
-  require state.cluster.sent.has(stamp), state.has_learned(stamp.from)
-  require stamp.serial == 0 or state.cluster.in_transit.has(stamp)
+  require state.cluster.sent.has(stamp), stamp.serial == 0, state.has_learned(stamp.from)
   claim state.has_learned(stamp.to)
 
   Stamp { job, from, to, .. } = stamp
