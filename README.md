@@ -1,7 +1,7 @@
 # termination
 Detects that a job spread across many nodes, such as a crawl or a search, has finished. It isn't enough that every node looks idle, since a message on its way can wake one again.
 
-Each node keeps one `Node`, and reports when it sends work, receives work and runs out of things to do. The reports return actions: control messages for you to deliver, and one announcement for each finished job. The package uses no network, clock or thread of its own.
+Each node keeps one `Node`, and reports when it sends work, receives work and runs out of things to do. The reports return actions: control messages for you to deliver, and one announcement for each finished job. Any node may also call a job off. The package uses no network, clock or thread of its own.
 
 Add it with `stet add DIR scope/termination`, where DIR is this folder.
 
@@ -35,52 +35,92 @@ demo/main.stet is a whole program to start from. Build it with `stet build demo/
 |-|-|
 | `start(job)` | The job begins here. The node is then active in it. |
 | `send_work(job, to)` | Before you send work, while the node is active in the job. Returns a `Stamp` to send with it. |
-| `receive_work(stamp)` | Work has arrived. Returns `:accepted(actions)`, and the node is then active, or `:repeat` for work that it has had before, which you drop. |
+| `receive_work(stamp)` | Work has arrived. Returns `:accepted(actions)`, and the node is then active; `:repeat` for work that it has had before, which you drop; or `:called_off(actions)`, and you drop the work but do the actions. |
 | `go_idle(job)` | The node has nothing of this job queued or running. Returns actions. |
 | `receive_control(control)` | A control message has arrived. Returns actions. |
-| `outstanding()` | Lists the unfinished jobs that this node has met, in no set order: whether it's active, whom it owes and who owes it, or its balance and whether it holds the token. Each prints as a line. It takes time for each unfinished job and each unacknowledged message. |
+| `call_off(job)` | The job should stop, as when a search has its answer or a node is lost. Returns actions. |
+| `outstanding()` | Lists the jobs that this node has met, and that have neither finished nor been called off here, in no set order: whether it's active, whom it owes and who owes it, or its balance and whether it holds the token. Each prints as a line. It takes time for each of those jobs and each unacknowledged message. |
 | `is_finished(job)` | Says whether this node has announced the job, or has heard that it was announced. |
-| `forget(job)` | Drops the small record that a node keeps of a finished job. A node that took part refuses until `is_finished(job)`. |
+| `is_called_off(job)` | Says whether this node has been told to stop the job. That doesn't count as finished. |
+| `forget(job)` | Drops the small record that a node keeps of a job that has ended. A node that took part refuses until `is_finished(job)` or `is_called_off(job)`. |
 
-An action is `:send(control)`, which you deliver to node `control.to`, or `:announce(job)`. `Stamp` and `Control` can be written as JSON or as bytes.
+An action is `:send(control)`, which you deliver to node `control.to`; `:announce(job)`; or `:stop(job)`, on which you drop the job's queued work. `Stamp` and `Control` can be written as JSON or as bytes.
+
+## Calling a job off
+Any node that the job may include can call it off, whether it's active, idle, yet to start or has never met the job. The call does nothing where the job has already finished or been called off.
+
+The job stops at the caller, and at each node that gets a call-off notice, even one that has never met it. Each gets `:stop(job)` once and drops its counts, and the job leaves its view. From then on, work that arrives there is answered `:called_off`, with a notice for its sender unless that's the node itself. `start` and `send_work` are refused as `:called_off`, and going idle and control messages do nothing.
+
+**Who hears.** Once the notices are delivered, except to nodes that are down:
+- In a job that starts everywhere, every node that's up has stopped. The caller returns a notice for each of the others, so its call takes time and memory in proportion to `node_count`.
+- In a job with one origin, the origin has stopped if it's up. So has every node that's linked to a stopped one by work, sent in either direction, through nodes that are up. The sender of work that's still on its way may hear only once it has arrived. A node that a crash or a restart has cut off needs its own call.
+
+**Nodes may differ on how a job ended.** If an idle node calls it off just as it really ends, it may still be announced. Each node keeps the ending that it learned first, so some have it as finished and others as called off. Every node that took part learns one of them, and an announcement still means that all the work was done.
+
+**After a restart,** a node has to call its old jobs off before it takes their messages. A new `Node` can't tell that a job is old, and if it accepts a retry of work, the job can be announced while other nodes are still busy. So save each `Job` durably before your first report about it, keep it until you forget it, and restart like this:
+
+```
+// Do the actions, and only then take messages.
+fn restart(id: NodeId, old_jobs: [Job]) -> (Node, List<Action>) {
+  var node = Node.new(id), actions = List<Action>()
+  for job in old_jobs { actions.append(node.call_off(job)) }
+  (node, actions)
+}
+```
+
+A version of this package without `call_off` can't read a call-off notice, so upgrade every node before you use it. The other messages are unchanged.
 
 ## What's refused
 These reports can't be true, and fail with a `Refusal`:
 - A `start` at a node that isn't one of the job's origins, or has started it already.
 - Work that's sent by an idle node, that comes to a tree's origin before it has started, or that's from the node itself and was never sent.
 - A message that's addressed to another node, or is from or to a node outside the ring.
+- A `call_off` at a node outside the ring, or a call-off notice from the node itself.
 - An acknowledgment of work that this node never sent to that peer, or in a ring.
 - A token in a tree, or one that doesn't come from the node before this one, skips a round or differs from the one that's held. Node 0 only sends tokens that have counted nothing, from round 2 on.
 - A finish notice that comes to the announcer, or to a node that's active or has yet to start. In a tree, one that comes to a node that owes or is owed, or that isn't from another node that sent it work. In a ring, one that isn't from the node before, or that comes before the token has counted all of this node's work.
 
-A node can only judge by what it knows. One that has heard of the finish ignores any properly addressed message of that job, and one that keeps nothing of a job ignores its notices. A forgery that fits the node's counts is believed, so let only your own nodes send messages.
+A node can only judge by what it knows. One that has heard of the finish or has stopped has no counts left, so the only messages that it refuses are those with a wrong address, and a call-off notice from itself. One that keeps nothing of a job ignores its finish notices. A forgery that fits the node's counts is believed, as is a forged call-off, so let only your own nodes send messages.
 
 ## What you have to do
-- **Deliver every message at least once,** even one that a node addresses to itself. Delays, reordering and repeats do no harm, so if in doubt, send it again. A retry of work carries the same stamp, and isn't acknowledged again, so retry control messages too. A message that's lost for good, or a node that crashes, leaves its job unannounced.
+- **Deliver every message at least once,** even one that a node addresses to itself. Delays, reordering and repeats do no harm, so if in doubt, send it again. A retry of work carries the same stamp, and isn't acknowledged again, so retry control messages too. A message that's lost for good, or a node that crashes, leaves its job unannounced, and in the view until you call it off.
 - **Give each job a new name,** also after a node restarts. Otherwise a late message of the old job can get the new one announced early.
-- **Keep a restarted node out of jobs from before.** A new `Node` can't tell that a job is old, so drop those messages yourself, including retries of work. If it accepts one, the job can be announced while other nodes are still busy.
-- **Call `forget` only when no repeat of the job's messages can still arrive.** A node that has forgotten a job may take a late repeat of work or of a token for a new one. The work is then done twice, and the job may stay in that node's view for good. It refuses a repeat of an acknowledgment. Only finish notices may safely come after `forget`, so once this node has heard, you needn't wait for the rest of them. If you can't rule out repeats, don't forget: a finished job takes roughly 100 bytes if its name is short.
+- **Have a restarted node call its old jobs off** before it takes their messages, as shown above.
+- **Call `forget` only when no repeat of the job's messages can still arrive.** A node that has forgotten a job may take a late repeat of work or of a token for a new one. The work is then done twice, and the job may stay in that node's view for good. It refuses a repeat of an acknowledgment. Only finish notices may safely come after `forget`, so once this node has heard, you needn't wait for the rest of them. If you can't rule out repeats, don't forget: a job that has finished or been called off takes roughly 100 bytes if its name is short.
+- **If a job may have been called off, forget it only when none of its messages can still arrive,** not even for the first time, and don't start it afterward. Being told to stop isn't enough, since other nodes go on sending until they hear. Only your network's limits can tell you when that's over. After `forget`:
+  - Late work is accepted and done, and may spread. It, or a late token, may leave the job in the view until you call it off again. If the work is a repeat, its acknowledgment can get the job announced although it was cut short.
+  - A late call-off notice tells the node to stop, even if it had stopped before or had the job as finished. It goes no further, but leaves a record to forget again.
+  - A late acknowledgment is refused, and a late finish notice does nothing.
 - **Don't let the token starve the work.** While every node is idle and work is in transit, the token keeps going round. You may delay it as much as you like.
 
 ## What's proved
-proved.stet and laws/ have these of a whole cluster running the real code, for every order of events, with any message delayed or repeated, and with any node forgetting the job once it has heard of the finish:
+proved.stet and laws/ have these of a whole cluster running the real code, for every order of events, with any message delayed or repeated, and with any node forgetting the job once it has heard of the finish. While nobody calls the job off:
 - A job is never announced while a node is active in it or has yet to start it, or while its work is in transit. No node takes it for finished before it's announced.
 - A job is never announced twice.
 - Once its work has ended and its control messages are delivered, it has been announced. Those messages run out, too: a token needs at most three rounds, and a tree needs the acknowledgments on their way and at most one more for each node.
 - Once the finish notices are delivered as well, every node that took part has heard, and the others keep nothing of the job. The notices run out: a ring needs at most one for each node but node 0, and a tree at most one for each work message.
-- A node that has forgotten the job keeps nothing of it, even if more notices arrive.
+- A node that has forgotten the job keeps nothing of it, even if more finish notices arrive.
 - Each piece of work gets a new stamp, addressed as you asked. It's accepted when it first arrives, and never again.
 - No true report is refused, before the announcement or after it.
 
-Those cover up to a billion nodes and four billion messages of each kind. They assume that you report truthfully, that you don't start a job again, that no node restarts, and that nobody forges a message. They also assume that no repeat of work, an acknowledgment or a token comes to a node that has forgotten the job.
+When any nodes may also call the job off, go down, restart as shown above, or forget the job once they have stopped:
+- If a node was busy or had yet to start when it stopped, or any work was dropped before being accepted, the job is never announced.
+- It's still never announced early or twice, or taken for finished before it's announced. No true report is refused, apart from `start` and `send_work` at a node that has stopped.
+- Once a node has stopped, each of these has learned an ending when the call-off notices for it are delivered: every node of a ring, a tree's origin, and a node whose work has come to a stopped one. In a tree, so has each node that a stopped one sent work or accepted work from, unless that one has restarted or had heard of the finish.
+- Once a node has stopped and all control messages are delivered, every node that took part has learned an ending, if none has restarted.
+- The call-off notices run out: one leads to others only in a tree, and only the first time that its node stops.
+
+Those cover up to a billion nodes and four billion messages of each kind. They assume that you report truthfully, that you don't start a job again, that no node restarts in any other way, and that nobody forges a message. They also assume that no repeat of work, an acknowledgment or a token comes to a node that has forgotten the job, nor even a first copy if that node had stopped.
 
 These are proved of each node, for any input:
-- A report about one job changes no other job, and its answer depends on no other job.
+- A report about one job, even one that calls it off, changes no other job, and its answer depends on no other job.
 - A report that's refused changes nothing.
-- Each report under "What's refused" is refused, and so is forgetting a job that's unfinished at that node.
-- No control message, even a forged one, makes a node drop a debt without its acknowledgment.
+- Each report under "What's refused" is refused, and so is forgetting a job that's under way at that node.
+- No control message, even a forged one, makes a node drop a debt without its acknowledgment, except a call-off notice that stops it.
+- A call or a call-off notice that isn't refused stops a job that hasn't ended there, and nothing else does. Until it forgets the job, the node is told to stop at most once, keeps the ending that it learned first, and never has both.
+- A node that has stopped answers as "Calling a job off" says. Until it forgets the job, it never acknowledges, passes the token or announces.
 
 ## What's only tested
-The view that `outstanding` gives, and the JSON and byte forms. A random network in tests/network.tests runs several jobs at once, lets nodes forget them, and compares each node's whole view with an observer's after every step.
+The view that `outstanding` gives, and the JSON and byte forms. A random network in tests/network.tests runs several jobs at once, lets nodes forget them, and compares each node's whole view with an observer's after every step. Another in tests/crashes.tests calls jobs off while nodes crash and restart, and sees that they leave the view.
 
-These are checked at run time: counts can't overflow, which would take more than 2^56 messages, and a token whose balance is beyond 2^62 is refused.
+These are checked at run time: counts can't overflow, which would take more than 2^56 messages; calling off a ring of more than 2^56 nodes panics; and a token whose balance is beyond 2^62 is refused.

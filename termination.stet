@@ -1,8 +1,8 @@
 // Detects that a job spread across many nodes has finished.
 //
 // Each node keeps one Node, and reports to it when it sends work, receives work and runs out of
-// things to do. The reports return the control messages to send and the jobs to announce. The
-// package itself never touches a network or a clock.
+// things to do. The reports return the control messages to send and the jobs to announce. Any
+// node may also call a job off. The package itself never touches a network or a clock.
 
 pub module
 

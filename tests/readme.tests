@@ -1,5 +1,5 @@
-// The example in README.md.
-import termination { Job, Node }
+// The examples in README.md.
+import termination { Action, Job, Node, NodeId }
 
 test "a crawl on two nodes" {
   var home = Node.new(0), helper = Node.new(1)
@@ -12,4 +12,24 @@ test "a crawl on two nodes" {
   expect helper.receive_work(stamp) == :accepted([])
   [:send(ack)] = helper.go_idle(crawl) else panic("the helper owes an acknowledgment")
   expect home.receive_control(ack).has(:announce(crawl))
+}
+
+// Do the actions, and only then take messages.
+fn restart(id: NodeId, old_jobs: [Job]) -> (Node, List<Action>) {
+  var node = Node.new(id), actions = List<Action>()
+  for job in old_jobs { actions.append(node.call_off(job)) }
+  (node, actions)
+}
+
+test "a restarted node takes no work of its old jobs" {
+  var home = Node.new(0)
+  crawl = Job.from_node("crawl", origin: 0)
+  home.start(crawl)
+  stamp = home.send_work(crawl, to: 1)
+
+  (node, actions) = restart(1, [crawl])
+  var helper = node
+  expect helper.receive_work(stamp) is :called_off(_)
+  [:stop(_), :send(notice)] = actions else panic("the origin has to hear")
+  expect home.receive_control(notice) == [:stop(crawl)]
 }
