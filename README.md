@@ -90,7 +90,7 @@ A node can only judge by what it knows. One that has heard of the finish or has 
 - **If a job may have been called off, forget it only when none of its messages can still arrive,** not even for the first time, and don't start it afterward. Being told to stop isn't enough, since other nodes go on sending until they hear. Only your network's limits can tell you when that's over. After `forget`:
   - Late work is accepted and done, and may spread. It, or a late token, may leave the job in the view until you call it off again. If the work is a repeat, its acknowledgment can get the job announced although it was cut short.
   - A late call-off notice tells the node to stop, even if it had stopped before or had the job as finished. It goes no further, but leaves a record to forget again.
-  - A late acknowledgment is refused, and a late finish notice does nothing.
+  - A late acknowledgment is refused, and so is late work at a tree's origin. A late finish notice does nothing.
 - **Don't let the token starve the work.** While every node is idle and work is in transit, the token keeps going round. You may delay it as much as you like.
 
 ## What's proved

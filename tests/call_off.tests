@@ -195,3 +195,18 @@ test "after forget, a late notice stops the node again, and goes no further" {
   nodes[1].forget(job)
   expect nodes[1].receive_control(notice(job, 2, 1)) == [:stop(job)]
 }
+
+test "after forget, late work is taken for new, except at the origin" {
+  var nodes = searching(2, [(0, 1)])
+  outward = nodes[0].send_work(search, 1)
+  homeward = nodes[1].send_work(search, 0)
+  expect call_off(edit nodes, search, caller: 0) == [0, 1]
+  for edit node in nodes { node.forget(search) }
+
+  expect nodes[0].receive_work(homeward) fails :not_started
+  expect nodes[1].receive_work(outward) == :accepted([])
+  ack = only_control(nodes[1].go_idle(search))
+  expect nodes[0].receive_control(ack) fails :impossible_message
+  expect nodes[1].outstanding().size == 1
+  expect call_off(edit nodes, search, caller: 1) == [0, 1]
+}
