@@ -1,15 +1,14 @@
 # Notes
 
 ## Open questions
-SPEC.md leaves these open. Each has the answer that the package assumes.
+Each has the answer that the package assumes. The first comes from a clash between a ticket and SPEC.md, and SPEC.md leaves the others open.
 
-- **What may the network do?** It may delay, reorder and repeat any message, but it delivers each at least once. A message that's lost for good, or a node that crashes, leaves its job unannounced, and in the view until it's called off.
+- **Is every repeat in a job with one origin acknowledged?** All but one kind, though the ticket on retries asks for all. A node holds back the acknowledgment of the work that brought it into the tree until it's idle and all of its own work is acknowledged, and until then a repeat of that work carries no actions. Acknowledging it would break rule 1: origin 0 sends work to 1 and goes idle, a retry arrives while 1 is busy, and its acknowledgment has 0 announce the job. Rule 14 holds all the same, since the sender goes on retrying. To quiet those retries would take a new message that only means "received".
+- **What may the network do?** It may delay, reorder and repeat any message, but it delivers each at least once, except that it may lose an acknowledgment whose work is retried. Any other message that's lost for good, or a node that crashes, leaves its job unannounced, and in the view until it's called off.
 - **Who hears the announcement?** One node: the origin, or node 0 for a job that starts everywhere.
 - **What is "everywhere"?** Nodes 0 to n - 1, where n is part of the job's identity. Such a job can't run on a subset, or gain nodes.
 - **Which false reports are refused?** Those that README.md lists, which contradict what the node itself knows. A forgery that fits its counts is believed.
 - **Whose view of what's outstanding?** Each node's own. No node knows the whole state without more messages.
-- **Does a node where the job has ended refuse a call-off notice from itself?** Yes. Such a node ignores any other properly addressed control message, but it needs no counts to know that this one is false. Either way, nothing changes.
-- **What if a caller crashes before its notices have left?** The nodes that don't hear need another call. In a ring, only the caller sends notices. The alternative is for each node to pass them on to all, which takes about n² messages in place of n.
 
 ## Rules that must always hold
 1. A job is never announced while a node is busy with it, or some of its work is still on its way.
@@ -24,8 +23,11 @@ SPEC.md leaves these open. Each has the answer that the package assumes.
 10. A node that has stopped accepts none of the job's work, and never acknowledges, passes the token or announces.
 11. Once the call-off notices are delivered to the nodes that are up, these have stopped if they're up, unless they learned of the finish first: every node of a ring, a tree's origin, and each node that's linked to a stopped one by work in either direction, unless a restart has cut that link.
 12. All of these hold when a node forgets a job as README.md allows, even while finish notices are on their way.
+13. A repeat is never accepted as new work, and changes nothing at the node that gets it.
+14. In a job with one origin that nobody calls off, lost acknowledgments can't stall it: if each piece of work is retried until an acknowledgment of it arrives, the job is announced once its work has ended.
 
 ## Other rules
+- In a job with one origin, a repeat of work carries one acknowledgment for its sender, equal to the first, unless the node is still holding that back. It carries no actions in a job that starts everywhere, or at a node that has the job as finished.
 - `go_idle` on a node that's idle already, or has never met the job, does nothing.
 - Work or the token may reach a node before it starts a job that starts everywhere. The work is accepted, and the token waits.
 - After the announcement, a notice goes round the ring, or from each node of a tree to those that it sent work, so that they drop their counts. A notice is a control message, and not a second announcement.
@@ -36,5 +38,6 @@ SPEC.md leaves these open. Each has the answer that the package assumes.
 - In a line of the view, each control character or direction mark of the job's name prints as U+FFFD. `job.name` itself is unchanged.
 - `:stop` comes first in its list of actions, before the notices.
 - The caller sends a call-off notice to every other node of a ring, or to a tree's origin. In a tree, each node that stops also sends one to those that it has sent work or accepted work from, except the one that told it.
+- In a ring, only the caller sends notices. If it crashes before they have left, the nodes that don't hear need another call.
 - At a node that has stopped, `start` and `send_work` are refused as `:called_off`, even if another reason applies too. Misaddressed work is still refused as misaddressed.
 - At a node that has stopped, a repeat of work is answered `:called_off` too, with a notice each time.
