@@ -63,8 +63,8 @@ pub data Token { round: Int, balance: Int, is_quiet: Bool }
 pub type Action = send(Control) | announce(Job) | stop(Job)
 
 // Work that's accepted is to be done. A repeat has been accepted before, and is to be dropped. So
-// is work whose job has been called off, though its actions are still to be done.
-pub type Arrival = accepted(List<Action>) | repeat | called_off(List<Action>)
+// is work whose job has been called off. In each case, the actions are to be done.
+pub type Arrival = accepted(List<Action>) | repeat(List<Action>) | called_off(List<Action>)
 
 // Why a report was refused. A report that's refused changes nothing.
 pub type Refusal =

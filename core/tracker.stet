@@ -92,7 +92,10 @@ pub fn Tracker.receive_work(edit self, stamp: Stamp) -> Arrival fails Refusal {
   if @detector is :tree(_) and @awaits_start() { fail :not_started }
 
   // A job only finishes once all of its work has arrived.
-  if @is_finished() or @ledger.has_received(stamp.from, stamp.serial) { return :repeat }
+  if @is_finished() or @ledger.has_received(stamp.from, stamp.serial) {
+    return :repeat(@acknowledge_again(stamp))
+  }
+
   if stamp.from == @node and not @ledger.has_sent(@node, stamp.serial) { fail :impossible_message }
 
   var pays_now = false
@@ -165,6 +168,14 @@ pub fn Tracker.call_off(edit self) -> List<Action> fails Refusal {
 pub fn Tracker.forget(edit self) fails Refusal {
   if @ending() is none and not @is_blank() { fail :not_finished }
   self = Tracker.new(@job, @node)
+}
+
+// The first acknowledgment may have been lost. But one that's still held back has to wait, or the
+// job could be announced while this node, or one that it sent work, is busy.
+fn Tracker.acknowledge_again(self, stamp: Stamp) -> List<Action> {
+  :tree(tree) = @detector else return []
+  if tree.holds_back(Debt { peer: stamp.from, serial: stamp.serial }) { return [] }
+  [@send(stamp.from, :ack(stamp.serial))]
 }
 
 fn Tracker.receive_notice(edit self, from: NodeId) -> List<Action> fails Refusal {

@@ -26,6 +26,10 @@ pub fn Tree.receive_work(edit self, debt: Debt) -> Bool {
   false
 }
 
+// Whether this is the debt that keeps the node in the tree. It has paid for all other work that it
+// has accepted.
+pub fn Tree.holds_back(self, debt: Debt) -> Bool { @place == :child(debt) }
+
 // Returns whether the debt was still unpaid.
 pub fn Tree.receive_ack(edit self, debt: Debt) -> Bool { @unpaid.swap_remove(debt) }
 

@@ -31,7 +31,7 @@ fn Worker.receive(edit self, body: Str, edit network: List<Packet>) {
   match json.decode<Message>(body) {
     :control(control) => @perform(@node.receive_control(control), edit network)
     :visit(visit) => match @node.receive_work(visit.stamp) {
-      :repeat => {}
+      :repeat(actions) => @perform(actions, edit network)      // Drop it, and acknowledge it again.
       :called_off(actions) => @perform(actions, edit network)  // Drop it, and tell its sender.
       :accepted(actions) => {
         @perform(actions, edit network)

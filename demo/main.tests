@@ -11,3 +11,17 @@ test "each job is announced once, after all of its pages have been visited" {
   expect events.size == page_count + 1
   expect events.find_where(line => line.contains("announces")) == page_count
 }
+
+test "a worker acknowledges a retry, and doesn't visit its page again"
+    with Console = FakeStdout.new() {
+  crawl = Job.from_node("crawl", 0)
+  var home = Node.new(0), worker = Worker { node: Node.new(1) }
+  home.start(crawl)
+  body = json.encode(Message.visit(Visit { stamp: home.send_work(crawl, 1), page: 7 }))
+
+  var lost = List<Packet>(), network = List<Packet>()
+  worker.receive(body, edit lost)
+  worker.receive(body, edit network)
+  expect lost.size == 1 and network == lost
+  expect Console.out.utf8_lossy() == "worker 1 visits page 7 for crawl\n"
+}

@@ -4,7 +4,8 @@ part of termination
 
 spec fn actions_of(answer: Answer) -> [Action] {
   match answer {
-    :actions(actions) | :arrival(:accepted(actions)) | :arrival(:called_off(actions)) => actions
+    :actions(actions) => actions
+    :arrival(:accepted(actions) | :repeat(actions) | :called_off(actions)) => actions
     else => []
   }
 }

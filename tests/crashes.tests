@@ -98,7 +98,10 @@ fn Run.receive(edit self, edit nodes: List<Node>, stamp: Stamp) {
       @active.add(stamp.to)
       @perform(stamp.to, actions)
     }
-    :repeat => expect not is_first and not @stopped.has(stamp.to)
+    :repeat(actions) => {
+      expect not is_first and not @stopped.has(stamp.to)
+      @perform(stamp.to, actions)
+    }
     :called_off(actions) => {
       expect @stopped.has(stamp.to) and actions.size == Int(stamp.from != stamp.to)
       if is_first { @is_cut_short = true }

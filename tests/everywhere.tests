@@ -91,7 +91,7 @@ test "repeated work doesn't stand in for work that's still in transit" {
   arrives_twice = nodes[0].send_work(search, 1)
   _ = nodes[0].send_work(search, 1)
   expect nodes[1].receive_work(arrives_twice) == :accepted([])
-  expect nodes[1].receive_work(arrives_twice) == :repeat
+  expect nodes[1].receive_work(arrives_twice) == :repeat([])
 
   idle = nodes[0].go_idle(search) + nodes[1].go_idle(search) + nodes[2].go_idle(search)
   expect not deliver(edit nodes, idle).has(:announce(search))

@@ -1,4 +1,4 @@
-import termination { Action, Control, Job, Node }
+import termination { Action, Control, Job, Node, Stamp }
 
 import ./helpers { cluster, deliver, only_control }
 
@@ -33,7 +33,7 @@ test "a finished job can't be started again, or woken by late repeats" {
   job = each(crawl, search)
   var nodes = after_running(job)
   expect nodes[0].start(job) fails :already_started
-  expect nodes[1].receive_work(termination.Stamp { job, from: 0, to: 1, serial: 0 }) == :repeat
+  expect nodes[1].receive_work(Stamp { job, from: 0, to: 1, serial: 0 }) == :repeat([])
   expect nodes[1].receive_control(Control { job, from: 0, to: 1, signal: :finished }) == []
 }
 

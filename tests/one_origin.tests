@@ -66,16 +66,16 @@ test "a node that has left the tree is woken again, and its old acknowledgment d
   expect nodes[0].receive_control(last_ack) == []
 }
 
-test "repeated work is neither acknowledged nor done again" {
+test "repeated work isn't done again, and isn't acknowledged before its time" {
   var nodes = cluster(2)
   nodes[0].start(crawl)
   work = nodes[0].send_work(crawl, 1)
   _ = nodes[0].go_idle(crawl)
   expect nodes[1].receive_work(work) == :accepted([])
-  expect nodes[1].receive_work(work) == :repeat
+  expect nodes[1].receive_work(work) == :repeat([])
 
   ack = only_control(nodes[1].go_idle(crawl))
-  expect nodes[1].receive_work(work) == :repeat
+  expect nodes[1].receive_work(work) == :repeat([:send(ack)])
   expect nodes[1].send_work(crawl, 0) fails :not_active
   expect nodes[0].receive_control(ack) == [:announce(crawl), notice]
 }
