@@ -1,6 +1,7 @@
 // Runs several jobs at once over a network that delays, reorders and repeats messages, and holds
 // the nodes to what an observer who sees everything knows. Nodes forget a job as soon as they like,
-// even while its notices are on their way.
+// even while its notices are on their way. In some jobs it also loses acknowledgments, and only a
+// retry of the work brings one back.
 import random
 import termination {
   Action, Control, Counts, Job, Node, Outstanding, RingCounts, Stamp, TreeCounts,
@@ -12,12 +13,15 @@ import ./helpers { cluster }
 type Run {
   job: Job,
   alone: List<Node>,
+  is_lossy: Bool,
   to_start: Set<Int>,
   active: Set<Int> = Set(),
   work: List<Stamp> = [],
   in_transit: Set<Stamp> = Set(),
   controls: Set<Control> = Set(),
   undelivered: Set<Control> = Set(),
+  // The undelivered acknowledgments that the network has no copy of.
+  lost: Set<Control> = Set(),
   announcements: Int = 0,
   // The nodes that have started the job, or had its work or its token.
   met: Set<Int> = Set(),
@@ -25,13 +29,17 @@ type Run {
   forgotten: Set<Int> = Set(),
 }
 
-fn Run.new(job: Job, size: Size) -> Run {
+fn Run.new(job: Job, size: Size, is_lossy: Bool = false) -> Run {
   starters: List<Int> = match job.origin {
     :node(origin) => [origin]
     :everywhere(node_count) => List.filled_by(node_count, id => id)
   }
 
-  Run { job, alone: cluster(size), to_start: Set.of(starters) }
+  Run { job, alone: cluster(size), is_lossy, to_start: Set.of(starters) }
+}
+
+fn ack_of(stamp: Stamp) -> Control {
+  Control { job: stamp.job, from: stamp.to, to: stamp.from, signal: :ack(stamp.serial) }
 }
 
 fn Run.has_ended(self) -> Bool {
@@ -69,7 +77,26 @@ fn Run.receive(edit self, edit nodes: List<Node>, stamp: Stamp) {
     @active.add(stamp.to)
     @met.add(stamp.to)
     @perform(actions)
+  } else if @controls.has(ack_of(stamp)) and not @heard.has(stamp.to) {
+    expect arrival == :repeat([:send(ack_of(stamp))])
+    @lost.swap_remove(ack_of(stamp))
+  } else {
+    expect arrival == :repeat([])
   }
+}
+
+// A sender can't tell what was lost, and so retries all work that it has no acknowledgment of.
+fn Run.retry(edit self, edit nodes: List<Node>) {
+  for stamp in copy @work {
+    ack = ack_of(stamp)
+    if not @controls.has(ack) or @undelivered.has(ack) { @receive(edit nodes, stamp) }
+  }
+}
+
+fn Run.lose_any(edit self, edit rng: random.Rng) {
+  if not @is_lossy { return }
+  control = rng.choice(@undelivered.keys()) else return
+  if control.signal is :ack(_) { @lost.add(control) }
 }
 
 fn Run.go_idle(edit self, edit nodes: List<Node>, id: Int) {
@@ -80,6 +107,8 @@ fn Run.go_idle(edit self, edit nodes: List<Node>, id: Int) {
 }
 
 fn Run.deliver(edit self, edit nodes: List<Node>, control: Control) {
+  if @lost.has(control) { return }
+
   // The only repeat that may come to a node that has forgotten the job is a notice.
   is_repeat = not @undelivered.swap_remove(control)
   if is_repeat and @forgotten.has(control.to) and control.signal is not :finished { return }
@@ -121,6 +150,7 @@ fn Run.perform(edit self, actions: [Action]) {
 }
 
 fn Run.step(edit self, edit nodes: List<Node>, edit rng: random.Rng) {
+  @lose_any(edit rng)
   id = rng.below(nodes.size)
   match rng.below(13) {
     0 | 1 => @start(edit nodes, id)
@@ -159,14 +189,15 @@ fn Run.true_view(self, id: Int) -> Outstanding? {
 
 fn Run.true_debts(self, id: Int) -> TreeCounts {
   var counts = TreeCounts { parent: none, owed_by: Map() }
-  for Stamp { job, from, to, serial } in @work {
-    ack = Control { job, from: to, to: from, signal: :ack(serial) }
+  for stamp in @work {
+    Stamp { from, to, .. } = stamp
+    ack = ack_of(stamp)
     is_acknowledged = @controls.has(ack)
     if from == id and (not is_acknowledged or @undelivered.has(ack)) {
       counts.owed_by.increment(to)
     }
 
-    if to == id and not is_acknowledged and not @in_transit.has(Stamp { job, from, to, serial }) {
+    if to == id and not is_acknowledged and not @in_transit.has(stamp) {
       expect counts.parent is none
       counts.parent = from
     }
@@ -195,7 +226,10 @@ fn Run.wind_down(edit self, edit nodes: List<Node>, edit rng: random.Rng) {
   while rng.choice(@undelivered.keys()) is some(control) {
     expect allowance > 0
     allowance -= 1
+    @lose_any(edit rng)
+    if @lost.has(control) { @retry(edit nodes) }
     @deliver(edit nodes, control)
+    expect not @undelivered.has(control)
     if rng.choice(@controls.keys()) is some(any_sent) { @deliver(edit nodes, any_sent) }
     @forget(edit nodes, rng.below(nodes.size))
     @check_view(nodes)
@@ -215,11 +249,12 @@ test "concurrent jobs are each announced once, after their work has ended" (
   var runs: List<Run> = [
     Run(Job.from_node("a", 0), size),
     Run(Job.from_node(if size > 1 { "a" } else { "b" }, size - 1), size),
+    Run(Job.from_node("lossy", 0), size, is_lossy: true),
     Run(Job.everywhere("a", size), size),
     Run(Job.everywhere("b", size), size),
   ]
 
-  for _ in 0..rng.below(800) {
+  for _ in 0..rng.below(1000) {
     edit run = runs[rng.below(runs.size)]
     run.step(edit nodes, edit rng)
     run.check_view(nodes)
