@@ -66,7 +66,7 @@ pub fn Node.send_work(edit self, job: Job, to: NodeId) -> Stamp fails Refusal {
 // Reports that work has arrived. Unless it's a repeat, the node is then active in its job.
 pub fn Node.receive_work(edit self, stamp: Stamp) -> Arrival fails Refusal {
   claim changes_only(stamp.job, old self, self)
-  claim if fails { identical(self, old self) }
+  claim if fails or result is :repeat(_) { identical(self, old self) }
 
   @track(stamp.job, (edit tracker) => tracker.receive_work(stamp))
 }

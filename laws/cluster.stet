@@ -4,9 +4,9 @@
 // one exception is README.md's: a node that has forgotten the job gets no repeats, except of a
 // notice. The observer notes what's really going on from the events alone, whatever the trackers
 // believe.
-part books, tree_debts, ring_token, progress, notices, recruits, call_offs, who_stops
+part books, tree_debts, ring_token, progress, notices, recruits, retries, call_offs, who_stops
 
-import ../core/messages { Action, Control, Job, NodeId, Refusal, Stamp, Token }
+import ../core/messages { Action, Arrival, Control, Job, NodeId, Refusal, Stamp, Token }
 import ../core/ring { Ring, max_balance }
 import ../core/tracker { Tracker, spreads_the_news }
 import ../core/tree { Debt, Place }
@@ -57,7 +57,7 @@ pub fn fits(job: Job, size: Int) -> Bool {
 pub fn Cluster.new(job: Job, size: Size) -> Cluster {
   require fits(job, size)
   claim result.job == job and result.members.size == size and result.announcements == 0
-  claim result.is_running() and result.has_a_history()
+  claim result.is_running() and result.has_a_history() and result.acks_are_sent()
 
   var members = List<Member>()
   for id in 0..size {
@@ -89,7 +89,9 @@ spec fn Cluster.is_running(self) -> Bool {
     and if @job.origin is :node(_) { @is_a_tree() } else { @is_a_ring() }
 }
 
-pub spec fn Cluster.is_sound(self) -> Bool { (@is_running() or @is_over()) and @has_a_history() }
+pub spec fn Cluster.is_sound(self) -> Bool {
+  (@is_running() or @is_over()) and @has_a_history() and @acks_are_sent()
+}
 
 // If the work has ended and the job hasn't been announced, a control message is on its way.
 pub proof fn never_stalls(cluster: Cluster) {
@@ -197,7 +199,7 @@ fn Cluster.start(edit self, id: NodeId) fails Refusal {
     and @has_a_history()
     and id < @members.size
     and @members[id].must_start
-  claim succeeds, @is_running(), @has_a_history()
+  claim succeeds, @is_running(), @has_a_history(), keeps_paying(old self, self)
 
   edit member = @members[id]
   member.tracker.start()
@@ -211,7 +213,7 @@ fn Cluster.send_work(edit self, from: NodeId, to: NodeId) -> Stamp fails Refusal
     and from < @members.size
     and to < @members.size
     and @members[from].is_busy
-  claim succeeds, @is_running(), @has_a_history()
+  claim succeeds, @is_running(), @has_a_history(), keeps_paying(old self, self)
 
   // The observer knows work only by its stamp. So that has to be for the node that was asked for,
   // and one that no other work has had.
@@ -246,8 +248,7 @@ fn Cluster.send_work(edit self, from: NodeId, to: NodeId) -> Stamp fails Refusal
   stamp
 }
 
-// Returns whether the node accepted the work.
-fn Cluster.deliver_work(edit self, stamp: Stamp) -> Bool fails Refusal {
+fn Cluster.deliver_work(edit self, stamp: Stamp) -> Arrival fails Refusal {
   proved require @is_sound() and @work_may_arrive(stamp)
   claim succeeds,
     if old @announcements == 0 {
@@ -256,11 +257,23 @@ fn Cluster.deliver_work(edit self, stamp: Stamp) -> Bool fails Refusal {
       @is_over() and resends_nothing(old self, self)
     }
 
-  claim @has_a_history()
+  claim @has_a_history(), @acks_are_sent()
 
   // Work is accepted the first time that it arrives, and never again.
-  claim if succeeds { result == (old @in_transit).has(stamp) }
+  claim if succeeds { (result is :accepted(_)) == (old @in_transit).has(stamp) }
   claim comes_nearer(old self, self, 0)
+
+  // A repeat changes nothing, and at most sends a copy of a message that has been sent before. The
+  // network may deliver that at any time anyway, so there's nothing to perform.
+  claim if succeeds and not (old @in_transit).has(stamp) {
+    identical(self, old self)
+      and result is :repeat(actions)
+      and if @controls.has(ack_of(stamp)) and not has_heard(@members[stamp.to]) {
+        actions == [:send(ack_of(stamp))]
+      } else {
+        actions.is_empty()
+      }
+  }
 
   was_outside = @members[stamp.to].tracker.detector is :tree(tree) and tree.place is :outside
   arrival = @members[stamp.to].tracker.receive_work(stamp)
@@ -294,7 +307,7 @@ fn Cluster.deliver_work(edit self, stamp: Stamp) -> Bool fails Refusal {
     prove @token_is_not_fooled()
   }
 
-  arrival is :accepted(_)
+  arrival
 }
 
 fn Cluster.go_idle(edit self, id: NodeId) {
@@ -305,7 +318,7 @@ fn Cluster.go_idle(edit self, id: NodeId) {
     identical(self, old self)
   }
 
-  claim changes_one_node(old self, self, id)
+  claim changes_one_node(old self, self, id), keeps_paying(old self, self)
   claim if is_untouched((old @members)[id], @job, id) { is_untouched(@members[id], @job, id) }
   claim comes_nearer(old self, self, 0)
 
@@ -358,7 +371,7 @@ fn Cluster.go_idle(edit self, id: NodeId) {
 fn Cluster.deliver_ack(edit self, control: Control) fails Refusal {
   proved require @job.origin is :node(_) and @is_running() and @controls.has(control)
   claim succeeds, @is_running() or @is_over()
-  claim changes_one_node(old self, self, control.to)
+  claim changes_one_node(old self, self, control.to), keeps_paying(old self, self)
   claim comes_nearer(old self, self, Int((old @undelivered).has(control)))
 
   proof only_the_root_is_left(self)
@@ -395,7 +408,7 @@ fn Cluster.deliver_ack(edit self, control: Control) fails Refusal {
 fn Cluster.deliver_token(edit self, control: Control) fails Refusal {
   proved require @job.origin is :everywhere(_) and @is_running() and @controls.has(control)
   claim succeeds, @is_running() or @is_over()
-  claim changes_one_node(old self, self, control.to)
+  claim changes_one_node(old self, self, control.to), keeps_paying(old self, self)
   claim comes_nearer(old self, self, Int((old @undelivered).has(control)))
 
   spec is_first = @undelivered.has(control)
@@ -426,7 +439,7 @@ fn Cluster.deliver_token(edit self, control: Control) fails Refusal {
 fn Cluster.deliver_late_control(edit self, control: Control) fails Refusal {
   proved require @is_over() and @control_may_arrive(control)
   claim succeeds, @is_over(), resends_nothing(old self, self), @has_arrived(control)
-  claim changes_one_node(old self, self, control.to)
+  claim changes_one_node(old self, self, control.to), keeps_paying(old self, self)
 
   spec is_news = control.signal is :finished and not has_heard(@members[control.to])
   prove if is_news and @job.origin is :node(_) {
@@ -449,6 +462,7 @@ fn Cluster.forget(edit self, id: NodeId) fails Refusal {
   proved require @is_over() and id < @members.size and @members[id].tracker.is_finished()
   claim succeeds, @is_over(), resends_nothing(old self, self)
   claim changes_one_node(old self, self, id), is_untouched(@members[id], @job, id)
+  claim keeps_paying(old self, self)
 
   @members[id].tracker.forget()
   @members[id].has_forgotten = true
