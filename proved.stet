@@ -1,8 +1,8 @@
 // The package's main rules, proved of a whole cluster. Users can't import this file.
 import ./core/messages { Control, Job }
 import ./laws/cluster {
-  Cluster, Event, Incident, StoppableCluster, everyone_hears, everyone_learns, fits, has_heard,
-  is_untouched, never_stalls, notices_are_few,
+  Cluster, Event, Incident, StoppableCluster, ack_of, an_ack_is_missing, everyone_hears,
+  everyone_learns, fits, has_heard, is_untouched, never_stalls, notices_are_few,
 }
 
 // The cluster after any events whatever, including nodes that forget the job, so long as nobody
@@ -75,6 +75,49 @@ pub fn wind_down(edit cluster: Cluster, events: [Event]) -> Int {
   }
 
   deliveries
+}
+
+// Carries on a run of a job with one origin, whose work has ended. Every acknowledgment is lost,
+// now and later, unless it answers a retry. In each round, the senders retry all the work that they
+// have no acknowledgment of. A retry that's lost, or whose answer is, leaves the cluster as it was.
+pub fn retry_lost_acks(edit cluster: Cluster) {
+  proved require cluster.is_sound() and cluster.has_ended() and cluster.job.origin is :node(_)
+  claim cluster.announcements == 1
+
+  rounds = cluster.undelivered.size + cluster.members.size
+  for round in 0..rounds {
+    invariant cluster.is_sound() and cluster.has_ended() and cluster.job == old cluster.job
+    invariant cluster.announcements > 0 or cluster.deliveries_left() <= rounds - round
+
+    if cluster.announcements == 0 { retry_all(edit cluster) }
+  }
+
+  proof if cluster.announcements == 0 { never_stalls(cluster) }
+}
+
+fn retry_all(edit cluster: Cluster) {
+  proved require cluster.is_sound() and cluster.has_ended() and cluster.job.origin is :node(_)
+  proved require cluster.announcements == 0
+  claim cluster.is_sound() and cluster.has_ended() and cluster.job == old cluster.job
+  claim cluster.announcements > 0 or cluster.deliveries_left() < (old cluster).deliveries_left()
+
+  proof an_ack_is_missing(cluster)
+  work = cluster.sent.keys()
+  for at, stamp in work {
+    invariant cluster.is_sound() and cluster.has_ended() and cluster.job == old cluster.job
+    invariant every sent in work { cluster.sent.has(sent) }
+
+    // Nothing changes until a retry brings an acknowledgment that was lost.
+    invariant cluster.announcements > 0
+      or cluster.deliveries_left() < (old cluster).deliveries_left()
+      or (identical(cluster, old cluster)
+        and every tried in work[..at] { not cluster.undelivered.has(ack_of(tried)) })
+
+    if cluster.announcements > 0 { break }
+    if cluster.awaits_ack(stamp) {
+      cluster.retry(stamp) catch _ { never }
+    }
+  }
 }
 
 // Carries on a run whose job has been announced, and counts the control messages that arrive for

@@ -30,6 +30,22 @@ test "the model runs a job to its end, and lets nodes forget it while notices ar
   expect cluster.members.all(member => member.has_forgotten and member.tracker.is_blank())
 }
 
+test "the model's retries bring back lost acknowledgments, from the leaves up" {
+  job = Job.from_node("crawl", 0)
+  upper = Stamp { job, from: 0, to: 1, serial: 0 }
+  lower = Stamp { job, from: 1, to: 2, serial: 0 }
+  var cluster = Cluster.new(job, 3)
+  cluster.take_steps([:start(0), :send_work(0, 1), :deliver_work(upper), :send_work(1, 2)])
+  cluster.take_steps([:deliver_work(lower), :go_idle(0), :go_idle(1), :go_idle(2)])
+
+  cluster.retry(upper)
+  expect cluster.awaits_ack(upper) and cluster.awaits_ack(lower)
+  cluster.retry(lower)
+  expect cluster.awaits_ack(upper) and not cluster.awaits_ack(lower) and cluster.announcements == 0
+  cluster.retry(upper)
+  expect not cluster.awaits_ack(upper) and cluster.announcements == 1
+}
+
 test "the model stops every node after a call-off or a restart, and lets them forget" {
   job = each(Job.from_node("crawl", 0), Job.everywhere("search", 3))
   var state = StoppableCluster { cluster: Cluster.new(job, 3) }
