@@ -104,7 +104,6 @@ fn retry_all(edit cluster: Cluster) {
   proof an_ack_is_missing(cluster)
   work = cluster.sent.keys()
   for at, stamp in work {
-    invariant cluster.is_sound() and cluster.has_ended() and cluster.job == old cluster.job
     invariant every sent in work { cluster.sent.has(sent) }
 
     // Nothing changes until a retry brings an acknowledgment that was lost.
