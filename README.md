@@ -35,7 +35,7 @@ demo/main.stet is a whole program to start from. Build it with `stet build demo/
 |-|-|
 | `start(job)` | The job begins here. The node is then active in it. |
 | `send_work(job, to)` | Before you send work, while the node is active in the job. Returns a `Stamp` to send with it. |
-| `receive_work(stamp)` | Work has arrived. Returns `:accepted(actions)`, and the node is then active; `:repeat` for work that it has had before, which you drop; or `:called_off(actions)`, and you drop the work but do the actions. |
+| `receive_work(stamp)` | Work has arrived. Returns `:accepted(actions)`, and the node is then active; `:repeat(actions)` for work that it has had before, which you drop; or `:called_off(actions)`, and you drop the work too. Do the actions in each case. |
 | `go_idle(job)` | The node has nothing of this job queued or running. Returns actions. |
 | `receive_control(control)` | A control message has arrived. Returns actions. |
 | `call_off(job)` | The job should stop, as when a search has its answer or a node is lost. Returns actions. |
@@ -45,6 +45,16 @@ demo/main.stet is a whole program to start from. Build it with `stet build demo/
 | `forget(job)` | Drops the small record that a node keeps of a job that has ended. A node that took part refuses until `is_finished(job)` or `is_called_off(job)`. |
 
 An action is `:send(control)`, which you deliver to node `control.to`; `:announce(job)`; or `:stop(job)`, on which you drop the job's queued work. `Stamp` and `Control` can be written as JSON or as bytes.
+
+## Retrying work
+In a job with one origin, you may retry work in place of its acknowledgment. Send it again, with the same stamp, until an acknowledgment of it arrives or the job ends at its sender. That's the control message from `stamp.to` to `stamp.from` whose `job` is `stamp.job` and whose `signal` is `:ack(stamp.serial)`. Tokens, finish notices and call-off notices still need retries of their own.
+
+The receiver answers `:repeat`, with a copy of the acknowledgment for you to deliver. It has no actions in these cases:
+- **The acknowledgment isn't due yet.** The work that brings a node into the tree is only acknowledged once that node is idle and all of its own work has been acknowledged. Any sooner, and the job could be announced while it's still running. That may take as long as the job does, so keep retrying, and don't take the silence for a crash.
+- The job starts everywhere, and so has no acknowledgments.
+- The node has the job as finished.
+
+A node that has stopped answers `:called_off`. Older versions of this package don't acknowledge a repeat, so go on retrying acknowledgments until every node is upgraded.
 
 ## Calling a job off
 Any node that the job may include can call it off, whether it's active, idle, yet to start or has never met the job. The call does nothing where the job has already finished or been called off.
@@ -83,10 +93,10 @@ These reports can't be true, and fail with a `Refusal`:
 A node can only judge by what it knows. One that has heard of the finish or has stopped has no counts left, so the only messages that it refuses are those with a wrong address, and a call-off notice from itself. One that keeps nothing of a job ignores its finish notices. A forgery that fits the node's counts is believed, as is a forged call-off, so let only your own nodes send messages.
 
 ## What you have to do
-- **Deliver every message at least once,** even one that a node addresses to itself. Delays, reordering and repeats do no harm, so if in doubt, send it again. A retry of work carries the same stamp, and isn't acknowledged again, so retry control messages too. A message that's lost for good, or a node that crashes, leaves its job unannounced, and in the view until you call it off.
+- **Deliver every message at least once,** even one that a node addresses to itself. Delays, reordering and repeats do no harm, so if in doubt, send it again. Only an acknowledgment may be lost, if you retry its work as shown above. Any other message that's lost for good, or a node that crashes, leaves its job unannounced, and in the view until you call it off.
 - **Give each job a new name,** also after a node restarts. Otherwise a late message of the old job can get the new one announced early.
 - **Have a restarted node call its old jobs off** before it takes their messages, as shown above.
-- **Call `forget` only when no repeat of the job's messages can still arrive.** A node that has forgotten a job may take a late repeat of work or of a token for a new one. The work is then done twice, and the job may stay in that node's view for good. It refuses a repeat of an acknowledgment. Only finish notices may safely come after `forget`, so once this node has heard, you needn't wait for the rest of them. If you can't rule out repeats, don't forget: a job that has finished or been called off takes roughly 100 bytes if its name is short.
+- **Call `forget` only when no repeat of the job's messages can still arrive.** A node that has forgotten a job may take a late repeat of work or of a token for a new one. The work is then done twice, and the job may stay in that node's view for good. It refuses a repeat of an acknowledgment, and a retry of its own work that's still on its way to another node can bring one back. Only finish notices may safely come after `forget`, so once this node has heard, you needn't wait for the rest of them. If you can't rule out repeats, don't forget: a job that has finished or been called off takes roughly 100 bytes if its name is short.
 - **If a job may have been called off, forget it only when none of its messages can still arrive,** not even for the first time, and don't start it afterward. Being told to stop isn't enough, since other nodes go on sending until they hear. Only your network's limits can tell you when that's over. After `forget`:
   - Late work is accepted and done, and may spread. It, or a late token, may leave the job in the view until you call it off again. If the work is a repeat, its acknowledgment can get the job announced although it was cut short.
   - A late call-off notice tells the node to stop, even if it had stopped before or had the job as finished. It goes no further, but leaves a record to forget again.
@@ -97,10 +107,12 @@ A node can only judge by what it knows. One that has heard of the finish or has 
 proved.stet and laws/ have these of a whole cluster running the real code, for every order of events, with any message delayed or repeated, and with any node forgetting the job once it has heard of the finish. While nobody calls the job off:
 - A job is never announced while a node is active in it or has yet to start it, or while its work is in transit. No node takes it for finished before it's announced.
 - A job is never announced twice.
-- Once its work has ended and its control messages are delivered, it has been announced. Those messages run out, too: a token needs at most three rounds, and a tree needs the acknowledgments on their way and at most one more for each node.
+- Once its work has ended and its control messages are delivered, it has been announced. Those messages run out, too: a token needs at most three rounds, and a tree needs the acknowledgments on their way and at most one more for each node, not counting copies.
+- In a job with one origin, lost acknowledgments can't stall it. Once its work has ended, retrying the work that has no acknowledgment gets it announced, even if the only acknowledgments that arrive are the answers to those retries.
 - Once the finish notices are delivered as well, every node that took part has heard, and the others keep nothing of the job. The notices run out: a ring needs at most one for each node but node 0, and a tree at most one for each work message.
 - A node that has forgotten the job keeps nothing of it, even if more finish notices arrive.
 - Each piece of work gets a new stamp, addressed as you asked. It's accepted when it first arrives, and never again.
+- A repeat carries a copy of the work's acknowledgment if that has been sent before and the node hasn't heard of the finish, and otherwise nothing. In a tree, it has been sent for all accepted work except the piece that holds a node in the tree.
 - No true report is refused, before the announcement or after it.
 
 When any nodes may also call the job off, go down, restart as shown above, or forget the job once they have stopped:
@@ -114,13 +126,13 @@ Those cover up to a billion nodes and four billion messages of each kind. They a
 
 These are proved of each node, for any input:
 - A report about one job, even one that calls it off, changes no other job, and its answer depends on no other job.
-- A report that's refused changes nothing.
+- A report that's refused changes nothing, and nor does work that's answered `:repeat`.
 - Each report under "What's refused" is refused, and so is forgetting a job that's under way at that node.
 - No control message, even a forged one, makes a node drop a debt without its acknowledgment, except a call-off notice that stops it.
 - A call or a call-off notice that isn't refused stops a job that hasn't ended there, and nothing else does. Until it forgets the job, the node is told to stop at most once, keeps the ending that it learned first, and never has both.
 - A node that has stopped answers as "Calling a job off" says. Until it forgets the job, it never acknowledges, passes the token or announces.
 
 ## What's only tested
-The view that `outstanding` gives, and the JSON and byte forms. A random network in tests/network.tests runs several jobs at once, lets nodes forget them, and compares each node's whole view with an observer's after every step. Another in tests/crashes.tests calls jobs off while nodes crash and restart, and sees that they leave the view.
+The view that `outstanding` gives, and the JSON and byte forms. A random network in tests/network.tests runs several jobs at once, loses acknowledgments, lets nodes forget jobs, and compares each node's whole view with an observer's after every step. Another in tests/crashes.tests calls jobs off while nodes crash and restart, and sees that they leave the view.
 
 These are checked at run time: counts can't overflow, which would take more than 2^56 messages; calling off a ring of more than 2^56 nodes panics; and a token whose balance is beyond 2^62 is refused.
