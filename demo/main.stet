@@ -12,7 +12,7 @@ const worker_count = 3
 // The pages that each page links to. Nothing links to page 0 or page 8.
 const links: List<List<Size>> = [[1, 2], [3, 4], [4, 5], [6], [6, 1], [7], [2], [], [7]]
 
-data Visit { stamp: Stamp, page: Size }
+data Visit { stamp: Stamp, page: Size } where page < links.size
 
 type Message = visit(Visit) | control(Control)
 Message is Json

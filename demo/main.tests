@@ -25,3 +25,11 @@ test "a worker acknowledges a retry, and doesn't visit its page again"
   expect lost.size == 1 and network == lost
   expect Console.out.utf8_lossy() == "worker 1 visits page 7 for crawl\n"
 }
+
+test "a worker refuses a page that the site doesn't have, before it accepts the work" {
+  var worker = Worker { node: Node.new(1) }, network = List<Packet>()
+  stamp = `{"job":{"name":"","origin":{"node":0}},"from":0,"to":1,"serial":0}`
+  body = `{"visit":{"stamp":` + stamp + `,"page":63}}`
+  with Console = FakeStdout.new() { expect worker.receive(body, edit network) fails }
+  expect worker.node.outstanding() == [] and network == []
+}
