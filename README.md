@@ -104,32 +104,39 @@ A node can only judge by what it knows. One that has heard of the finish or has 
 - **Don't let the token starve the work.** While every node is idle and work is in transit, the token keeps going round. You may delay it as much as you like.
 
 ## What's proved
-proved.stet and laws/ have these of a whole cluster running the real code, for every order of events, with any message delayed or repeated, and with any node forgetting the job once it has heard of the finish. While nobody calls the job off:
+The proofs are in proved.stet and laws/. The first two lists are about a whole cluster running the real code, with events in any order, and with messages delayed or repeated. They cover up to a billion nodes and four billion messages of each kind, and assume that:
+- You report truthfully, you never reuse a job's name, and nobody forges a message.
+- A node that restarts calls its old jobs off first, as shown above.
+- A node forgets a job only once it has heard of the finish or has stopped, and **none of the job's work, acknowledgments or tokens come to it afterward.** A late retry breaks this.
+
+**While nobody calls the job off:**
 - A job is never announced while a node is active in it or has yet to start it, or while its work is in transit. No node takes it for finished before it's announced.
 - A job is never announced twice.
-- Once its work has ended and its control messages are delivered, it has been announced. Those messages run out, too: a token needs at most three rounds, and a tree needs the acknowledgments on their way and at most one more for each node, not counting copies.
-- In a job with one origin, lost acknowledgments can't stall it. Once its work has ended, retrying the work that has no acknowledgment gets it announced, even if the only acknowledgments that arrive are the answers to those retries.
-- Once the finish notices are delivered as well, every node that took part has heard, and the others keep nothing of the job. The notices run out: a ring needs at most one for each node but node 0, and a tree at most one for each work message.
+- Once its work has ended and its control messages are delivered, it has been announced. From the end of the work, a token needs at most three rounds. A tree needs the acknowledgments on their way, and at most one more for each node, not counting copies.
+- In a job with one origin, lost acknowledgments can't stall it. Once its work has ended, it's announced if the senders keep retrying all unacknowledged work, and those retries and their answers get through. One piece may need many retries.
+- Once the finish notices are delivered as well, every node that took part has heard, and the others keep nothing of the job. A ring needs at most one notice for each node but node 0, and a tree at most one for each piece of work.
 - A node that has forgotten the job keeps nothing of it, even if more finish notices arrive.
 - Each piece of work gets a new stamp, addressed as you asked. It's accepted when it first arrives, and never again.
-- A repeat carries a copy of the work's acknowledgment if that has been sent before and the node hasn't heard of the finish, and otherwise nothing. In a tree, it has been sent for all accepted work except the piece that holds a node in the tree.
+- A repeat carries a copy of the work's acknowledgment if the node has already sent that and hasn't heard of the finish. Otherwise it carries nothing. A node in a tree holds back at most one acknowledgment, for the work that brought it in.
 - No true report is refused, before the announcement or after it.
 
-When any nodes may also call the job off, go down, restart as shown above, or forget the job once they have stopped:
+**When nodes may also call the job off, go down or restart:**
 - If a node was busy or had yet to start when it stopped, or any work was dropped before being accepted, the job is never announced.
 - It's still never announced early or twice, or taken for finished before it's announced. No true report is refused, apart from `start` and `send_work` at a node that has stopped.
-- Once a node has stopped, each of these has learned an ending when the call-off notices for it are delivered: every node of a ring, a tree's origin, and a node whose work has come to a stopped one. In a tree, so has each node that a stopped one sent work or accepted work from, unless that one has restarted or had heard of the finish.
-- Once a node has stopped and all control messages are delivered, every node that took part has learned an ending, if none has restarted.
-- The call-off notices run out: one leads to others only in a tree, and only the first time that its node stops.
+- Once any node has stopped, each node below learns that the job was called off or has finished, if it gets every call-off notice that's meant for it. If a node goes down before its notices have left, their receivers may never hear.
+  - Every node of a ring, and a tree's origin.
+  - A node whose work has come to a stopped one.
+  - In a tree, each node that a stopped one had sent work to or accepted work from, unless the stopped one has restarted or had heard of the finish.
+- If no node is down or has restarted, a call-off leaves none out: once all control messages are delivered, every node that took part has learned one of those two endings.
+- The call-off notices run out once work stops arriving. One leads to others only in a tree, and only the first time that its receiver stops. But work that comes to a stopped node brings its sender a notice each time, even if it's a retry.
 
-Those cover up to a billion nodes and four billion messages of each kind. They assume that you report truthfully, that you don't start a job again, that no node restarts in any other way, and that nobody forges a message. They also assume that no repeat of work, an acknowledgment or a token comes to a node that has forgotten the job, nor even a first copy if that node had stopped.
-
-These are proved of each node, for any input:
+**At each node, for any input:**
 - A report about one job, even one that calls it off, changes no other job, and its answer depends on no other job.
 - A report that's refused changes nothing, and nor does work that's answered `:repeat`.
-- Each report under "What's refused" is refused, and so is forgetting a job that's under way at that node.
-- No control message, even a forged one, makes a node drop a debt without its acknowledgment, except a call-off notice that stops it.
-- A call or a call-off notice that isn't refused stops a job that hasn't ended there, and nothing else does. Until it forgets the job, the node is told to stop at most once, keeps the ending that it learned first, and never has both.
+- Each report under "What's refused" is refused, with the exceptions given there. So is forgetting a job that's under way at that node.
+- No control message, even a forged one, makes a node skip an acknowledgment that it owes, or stop waiting for one that hasn't come, except a call-off notice that stops it.
+- A `call_off` or a call-off notice that isn't refused stops a job that hasn't ended there, and nothing else does.
+- Until it forgets the job or restarts, a node is told to stop at most once, and keeps only the ending that it learned first. After a restart, the jobs that it calls off count as called off there, even those that had finished.
 - A node that has stopped answers as "Calling a job off" says. Until it forgets the job, it never acknowledges, passes the token or announces.
 
 ## What's only tested
