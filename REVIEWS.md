@@ -29,3 +29,26 @@ Each rule has a claim behind it, but README.md's words could mislead in four pla
 - It didn't say that a node that goes down is assumed to have sent its notices (gap 4).
 - A node keeps its first ending only until it restarts (gap 5).
 - It didn't say that work may need many retries, or that each one that comes to a stopped node brings another notice.
+
+## 2027-01-07, a second look at the same code
+**No bug found.** I looked where the review above didn't, and didn't go over what's called proved again.
+
+### What I tried
+`stet release` passes in a scratch clone. I did the rest from a separate program that imports the package.
+
+- **Known answers, and mixed versions.** 60,000 crawls of random graphs on 1 to 7 nodes, with messages reordered and repeated. In two runs of three, each node ran today's version or an older one (f708cf9 or a5f9a8f), and they talked in the byte form. In the others, a tree's work and acknowledgments were lost and retried. Four more crawls each reached about 240,000 pages on 100 nodes. Each job was announced once, with just the reachable pages visited, and left every view.
+- **Two tasks sharing one `Node`,** in 400 runs. See gap 8.
+- **Every Unicode character in a job's name,** through the view and a stamp's JSON and byte forms. Each read back unchanged, and each control character and direction mark was replaced in the view.
+- **Messages that look nearly right.** A missing or doubled field, two signals in one, a fractional serial, two messages joined, and a stamp's bytes read as a control message or the other way round: none is read.
+- **A node that lives long.** Ten million jobs started, finished and forgotten, and twenty million pieces of work in one job, each took under 3 s and 15 MB. These took under 1 s each: two million refusals in a job with up to a million debts, a million views after a million debts or jobs had drained, and a million jobs that differ only in their origin or in the middle of a long name.
+
+### More gaps for the owner to decide
+I saw each of these happen. The numbers go on from those above, and node 0 is again the origin.
+
+8. **Tasks that share a `Node` can get a job announced early.** 0 sends two pieces of work to 1, and goes idle. A task at 1 finishes the first, sees nothing queued or running, and waits on something before it calls `go_idle`. Meanwhile another task accepts the second. Node 0 then announces while that work is running, as it did in 33 of 200 runs with random waits. With the test and `go_idle` in one step, it did in none of 200. The late report is false, so no rule is broken, but README.md doesn't warn of this.
+9. **A copy of a `Node` loses work without warning.** 0 starts a job, and two workers each get a copy of its `Node`, which the compiler allows. Each sends different work to 1, and the stamps are equal. The second piece gets `:repeat([])` and is dropped, and the job is announced with it undone. README.md only says that each node keeps one `Node`.
+10. **Work that's been stamped can't be taken back.** 0 stamps work for 1, and can't reach it. Node 2 refuses that stamp. With a new stamp 2 does the work, but 0 is still owed 1 by node 1, so the job can only be called off. README.md says that a lost message stalls its job, but not what else it costs:
+    - The receiver keeps a record of every later piece from that sender. With the first of twenty million missing, the run above took 562 MB.
+    - In a ring, the token goes round until the job is called off. I stopped at 500,000 rounds, with the nodes' lines saying only "idle, balance 1" and "idle, balance 0".
+11. **The view's lines hide a disagreement about the ring's size.** Node 0 starts `Job.everywhere("s", 3)`, node 1 starts `Job.everywhere("s", 2)`, and both go idle. Neither job ends, as NOTES.md says. Node 0 prints "s: idle, balance 0" and "s: not started, balance 0, holds the token", with nothing to say why there are two. A line leaves out the job's origin or size.
+12. **A `Node` can't be saved.** It has no JSON or byte form, so even a planned restart, such as for an upgrade, has to call off every job that's under way there. A user can't pass the view to `json.encode` either, and so needs a type of their own to gather all the nodes' counts in one place.
