@@ -12,6 +12,37 @@ test "each job is announced once, after all of its pages have been visited" {
   expect events.find_where(line => line.contains("announces")) == page_count
 }
 
+test "the demo prints its crawls in a known order" {
+  var stdout = FakeStdout.new()
+  _ = with Console = edit stdout, Log = FakeLog.new() { main() }
+  expect stdout.out.utf8_lossy().trim_end() == """
+    worker 0 visits page 0 for crawl
+    worker 0 visits page 0 for sweep
+    worker 2 visits page 8 for sweep
+    every worker is idle, but messages are still on their way:
+      worker 0, crawl: idle, is owed 1 by node 1, is owed 1 by node 2
+      worker 0, sweep: idle, balance 2
+      worker 1, sweep: idle, balance 0
+      worker 2, sweep: idle, balance 1
+    worker 1 visits page 7 for sweep
+    worker 1 visits page 1 for sweep
+    worker 0 visits page 3 for sweep
+    worker 1 visits page 1 for crawl
+    worker 0 visits page 3 for crawl
+    worker 0 visits page 6 for crawl
+    worker 2 visits page 2 for crawl
+    worker 1 visits page 4 for crawl
+    worker 2 visits page 5 for crawl
+    worker 0 visits page 6 for sweep
+    worker 1 visits page 4 for sweep
+    worker 2 visits page 2 for sweep
+    worker 2 visits page 5 for sweep
+    worker 1 visits page 7 for crawl
+    worker 0 announces that crawl has finished
+    worker 0 announces that sweep has finished
+    """
+}
+
 test "a worker acknowledges a retry, and doesn't visit its page again"
     with Console = FakeStdout.new() {
   crawl = Job.from_node("crawl", 0)
