@@ -3,6 +3,8 @@ Detects that a job spread across many nodes, such as a crawl or a search, has fi
 
 Each node keeps one `Node`, and reports when it sends work, receives work and runs out of things to do. The reports return actions: control messages for you to deliver, and one announcement for each finished job. Any node may also call a job off. The package uses no network, clock or thread of its own.
 
+A program that copies a `Node` doesn't build, since the copies would give different work the same stamp. For the same reason, give each worker that has a `Node` of its own a different id.
+
 Add it with `stet add DIR scope/termination`, where DIR is this folder.
 
 ```
@@ -141,5 +143,7 @@ The proofs are in proved.stet and laws/. The first two lists are about a whole c
 
 ## What's only tested
 The view that `outstanding` gives, and the JSON and byte forms. A random network in tests/network.tests runs several jobs at once, loses acknowledgments, lets nodes forget jobs, and compares each node's whole view with an observer's after every step. Another in tests/crashes.tests calls jobs off while nodes crash and restart, and sees that they leave the view.
+
+test/copied_node.sh sees that the compiler refuses a program that copies a `Node`.
 
 These are checked at run time: counts can't overflow, which would take more than 2^56 messages; calling off a ring of more than 2^56 nodes panics; and a token whose balance is beyond 2^62 is refused.

@@ -32,7 +32,13 @@ pub type TreeCounts = outstanding.TreeCounts
 pub type RingCounts = outstanding.RingCounts
 
 // One node's detector, for any number of jobs. A job has a tracker only until it ends here.
-pub type Node { pub readonly id: NodeId, trackers: Map<Job, Tracker>, endings: Map<Job, Ending> }
+//
+// It can't be copied, since two copies would give different work the same stamp.
+pub unique type Node {
+  pub readonly id: NodeId,
+  trackers: Map<Job, Tracker>,
+  endings: Map<Job, Ending>,
+}
   claim every job, tracker in @trackers {
     tracker.job == job and tracker.node == @id and tracker.ending() is none
   }
