@@ -1,0 +1,106 @@
+// Tasks that share node 1, while node 0 watches for the announcement.
+import tasks
+import termination { Action, Arrival, Control, Job, Node, NodeId, Refusal, Stamp }
+
+// `pieces` counts each job's work that's queued or running.
+type Worker { node: Node, pieces: Map<Job, Int> = Map() }
+
+shared port Work = Worker { start, receive_work, count, go_idle, send_work, receive_control }
+
+fn Worker.start(edit self, job: Job) fails Refusal { @node.start(job) }
+
+fn Worker.receive_work(edit self, stamp: Stamp) -> Arrival fails Refusal {
+  @node.receive_work(stamp)
+}
+
+fn Worker.count(edit self, job: Job, change: Int) -> Int {
+  @pieces.get_or_insert(job, 0) += change
+  @pieces[job]
+}
+
+fn Worker.go_idle(edit self, job: Job) -> List<Action> { @node.go_idle(job) }
+
+fn Worker.send_work(edit self, job: Job, to: NodeId) -> Stamp fails Refusal {
+  @node.send_work(job, to)
+}
+
+fn Worker.receive_control(edit self, control: Control) -> List<Action> fails Refusal {
+  @node.receive_control(control)
+}
+
+// README.md doesn't rule out the waits in these two.
+fn receive_work(stamp: Stamp) -> Arrival {
+  arrival = Work.receive_work(stamp)
+  _ = tasks.sleep(2ms)
+  if arrival is :accepted(_) { _ = Work.count(stamp.job, 1) }
+  arrival
+}
+
+fn finish_piece(job: Job) -> List<Action> {
+  if Work.count(job, -1) > 0 { return [] }
+  _ = tasks.sleep(2ms)
+  Work.go_idle(job)
+}
+
+// Node 0. For each announcement, it notes how many of the job's pieces had been done by then.
+type Watcher { node: Node, done: Map<Job, Int> = Map(), announced: List<(Job, Int)> = [] }
+
+shared port Home = Watcher { hand_out, receive_control, note_done, announcements }
+
+// Starts the job, stamps this many pieces for node 1, and goes idle.
+fn Watcher.hand_out(edit self, job: Job, count: Size) -> List<Stamp> fails Refusal {
+  @node.start(job)
+  stamps = List.filled_by(count, _ => @node.send_work(job, 1))
+  expect @node.go_idle(job) == []
+  stamps
+}
+
+fn Watcher.receive_control(edit self, control: Control) -> List<Action> fails Refusal {
+  actions = @node.receive_control(control)
+  job = control.job
+  if actions.has(:announce(job)) { @announced.push((job, @done.get(job) else 0)) }
+  actions
+}
+
+fn Watcher.note_done(edit self, job: Job) { @done.increment(job) }
+
+fn Watcher.announcements(self) -> List<(Job, Int)> { @announced }
+
+// Carries control messages between the two nodes, until none is left.
+fn carry(take actions: List<Action>) {
+  while actions.pop() is some(action) {
+    :send(control) = action else continue
+    _ = tasks.sleep(1ms)
+    actions.append(
+      if control.to == 0 { Home.receive_control(control) } else { Work.receive_control(control) }
+    )
+  }
+}
+
+fn do_piece(job: Job, takes: Duration) {
+  _ = tasks.sleep(takes)
+  Home.note_done(job)
+  carry(finish_piece(job))
+}
+
+fn handle(stamp: Stamp, arrives: Duration, takes: Duration) {
+  _ = tasks.sleep(arrives)
+  match receive_work(stamp) {
+    :accepted(actions) => {
+      carry(actions)
+      do_piece(stamp.job, takes)
+    }
+    :repeat(actions) | :called_off(actions) => carry(actions)
+  }
+}
+
+const crawl = Job.from_node("crawl", 0)
+
+with Home = Watcher { node: Node.new(0) }, Work = Worker { node: Node.new(1) }
+
+test "a job is announced after both pieces, whenever the second arrives" {
+  stamps = Home.hand_out(crawl, 2)
+  second_arrives = 1ms * each(0..30)
+  _ = tasks.all(() => handle(stamps[0], 5ms, 10ms), () => handle(stamps[1], second_arrives, 10ms))
+  expect Home.announcements() == [(crawl, 2)]
+}
