@@ -28,7 +28,13 @@ fn Worker.receive_control(edit self, control: Control) -> List<Action> fails Ref
   @node.receive_control(control)
 }
 
-// README.md doesn't rule out the waits in these two.
+// README.md doesn't rule out the waits in these three.
+fn start(job: Job) {
+  Work.start(job)
+  _ = tasks.sleep(2ms)
+  _ = Work.count(job, 1)
+}
+
 fn receive_work(stamp: Stamp) -> Arrival {
   arrival = Work.receive_work(stamp)
   _ = tasks.sleep(2ms)
@@ -95,6 +101,7 @@ fn handle(stamp: Stamp, arrives: Duration, takes: Duration) {
 }
 
 const crawl = Job.from_node("crawl", 0)
+const sweep = Job.everywhere("sweep", 2)
 
 with Home = Watcher { node: Node.new(0) }, Work = Worker { node: Node.new(1) }
 
@@ -103,4 +110,41 @@ test "a job is announced after both pieces, whenever the second arrives" {
   second_arrives = 1ms * each(0..30)
   _ = tasks.all(() => handle(stamps[0], 5ms, 10ms), () => handle(stamps[1], second_arrives, 10ms))
   expect Home.announcements() == [(crawl, 2)]
+}
+
+type Millis = Int where 0 <= it <= 12
+
+// A piece of work arrives twice, and is done by the task that it comes to first.
+data Piece { arrives: Millis, arrives_again: Millis, takes: Millis }
+
+fn run_job(job: Job, pieces: [Piece]) {
+  stamps = Home.hand_out(job, pieces.size)
+  tasks.map_index(2 * pieces.size, at => {
+    piece = pieces[at / 2]
+    arrives = if at % 2 == 0 { piece.arrives } else { piece.arrives_again }
+    handle(stamps[at / 2], 1ms * arrives, 1ms * piece.takes)
+  })
+}
+
+test "however tasks overlap, each job is announced once, after all of its work" (
+  first: Piece,
+  others: List<Piece>,
+  starts: Millis,
+) {
+  pieces = [first] + others
+  _ = simulate(
+    only: [],
+    () => tasks.all(
+      () => run_job(crawl, pieces),
+      () => run_job(sweep, pieces),
+      () => {
+        _ = tasks.sleep(1ms * starts)
+        start(sweep)
+        do_piece(sweep, 3ms)
+      },
+    ),
+  )
+
+  announced = Home.announcements().sorted_by(((job, _)) => job.name)
+  expect announced == [(crawl, pieces.size), (sweep, pieces.size + 1)]
 }
