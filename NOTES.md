@@ -26,6 +26,7 @@ Each has the answer that the package assumes. The first comes from a clash betwe
 13. A repeat is never accepted as new work, and changes nothing at the node that gets it.
 14. In a job with one origin that nobody calls off, lost acknowledgments can't stall it: if each piece of work is retried until an acknowledgment of it arrives, the job is announced once its work has ended.
 15. A program that copies a node doesn't build.
+16. Rules 1 to 3 hold when tasks share a node as README.md shows: accepting work and counting it as queued are one step, and so are finding nothing left and going idle.
 
 ## Other rules
 - In a job with one origin, a repeat of work carries one acknowledgment for its sender, equal to the first, unless the node is still holding that back. It carries no actions in a job that starts everywhere, or at a node that has the job as finished.

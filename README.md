@@ -48,6 +48,47 @@ demo/main.stet is a whole program to start from. Build it with `stet build demo/
 
 An action is `:send(control)`, which you deliver to node `control.to`; `:announce(job)`; or `:stop(job)`, on which you drop the job's queued work. `Stamp` and `Control` can be written as JSON or as bytes.
 
+## Tasks that share a node
+**Accepting work and counting it as queued are one step, and so are finding nothing left and going idle.** If another task can run in the middle of either, the node may go idle while it has work, and the job may be announced early. The package can't tell. So keep the node and the count behind one port:
+
+```
+// `pieces` counts each job's work that's queued or running.
+type Worker { node: Node, pieces: Map<Job, Int> = Map() }
+
+// No other task runs during a call of this port, so each method is one step.
+shared port Work = Worker { start, receive_work, finish_piece, send_work, receive_control }
+
+// Starting a job counts as one piece of its work.
+fn Worker.start(edit self, job: Job) fails Refusal {
+  @node.start(job)
+  @pieces.increment(job)
+}
+
+fn Worker.receive_work(edit self, stamp: Stamp) -> Arrival fails Refusal {
+  arrival = @node.receive_work(stamp)
+  if arrival is :accepted(_) { @pieces.increment(stamp.job) }
+  arrival
+}
+
+// Call this once for each piece, when it's done or you've dropped it on `:stop`.
+fn Worker.finish_piece(edit self, job: Job) -> List<Action> {
+  @pieces[job] -= 1
+  if @pieces[job] > 0 { return [] }
+  @pieces.swap_remove(job)
+  @node.go_idle(job)
+}
+
+fn Worker.send_work(edit self, job: Job, to: NodeId) -> Stamp fails Refusal {
+  @node.send_work(job, to)
+}
+
+fn Worker.receive_control(edit self, control: Control) -> List<Action> fails Refusal {
+  @node.receive_control(control)
+}
+```
+
+Provide it around the tasks, as in `with Work = Worker { node: Node.new(id) } { … }`, and write `locked port` if they run on several cores. A task may wait as it likes between calls, so do the work and the actions there.
+
 ## Retrying work
 In a job with one origin, you may retry work in place of its acknowledgment. Send it again, with the same stamp, until an acknowledgment of it arrives or the job ends at its sender. That's the control message from `stamp.to` to `stamp.from` whose `job` is `stamp.job` and whose `signal` is `:ack(stamp.serial)`. Tokens, finish notices and call-off notices still need retries of their own.
 
@@ -96,6 +137,7 @@ A node can only judge by what it knows. One that has heard of the finish or has 
 
 ## What you have to do
 - **Deliver every message at least once,** even one that a node addresses to itself. Delays, reordering and repeats do no harm, so if in doubt, send it again. Only an acknowledgment may be lost, if you retry its work as shown above. Any other message that's lost for good, or a node that crashes, leaves its job unannounced, and in the view until you call it off.
+- **If tasks share a node, keep the rule in "Tasks that share a node".**
 - **Give each job a new name,** also after a node restarts. Otherwise a late message of the old job can get the new one announced early.
 - **Have a restarted node call its old jobs off** before it takes their messages, as shown above.
 - **Call `forget` only when no repeat of the job's messages can still arrive.** A node that has forgotten a job may take a late repeat of work or of a token for a new one. The work is then done twice, and the job may stay in that node's view for good. It refuses a repeat of an acknowledgment, and a retry of its own work that's still on its way to another node can bring one back. Only finish notices may safely come after `forget`, so once this node has heard, you needn't wait for the rest of them. If you can't rule out repeats, don't forget: a job that has finished or been called off takes roughly 100 bytes if its name is short.
@@ -144,6 +186,6 @@ The proofs are in proved.stet and laws/. The first two lists are about a whole c
 ## What's only tested
 The view that `outstanding` gives, and the JSON and byte forms. A random network in tests/network.tests runs several jobs at once, loses acknowledgments, lets nodes forget jobs, and compares each node's whole view with an observer's after every step. Another in tests/crashes.tests calls jobs off while nodes crash and restart, and sees that they leave the view.
 
-test/copied_node.sh sees that the compiler refuses a program that copies a `Node`.
+The `Worker` above is run by tests/shared_node.tests, with tasks that overlap at random. test/copied_node.sh sees that the compiler refuses a program that copies a `Node`.
 
 These are checked at run time: counts can't overflow, which would take more than 2^56 messages; calling off a ring of more than 2^56 nodes panics; and a token whose balance is beyond 2^62 is refused.

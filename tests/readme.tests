@@ -33,3 +33,15 @@ test "a restarted node takes no work of its old jobs" {
   [:stop(_), :send(notice)] = actions else panic("the origin has to hear")
   expect home.receive_control(notice) == [:stop(crawl)]
 }
+
+const readme: [u8] = embed "../README.md"
+const this_file: [u8] = embed "readme.tests"
+const shared_node: [u8] = embed "shared_node.tests"
+
+test "each example in README.md is one that's tested, word for word" {
+  for at, example in readme.utf8_lossy().split_text("```\n").list() {
+    if at % 2 == 0 { continue }
+    code = example.trim_prefix("import scope/termination \{ Job, Node }\n")
+    expect this_file.contains(code) or shared_node.contains(code)
+  }
+}

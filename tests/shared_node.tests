@@ -1,24 +1,32 @@
-// Tasks that share node 1, while node 0 watches for the announcement.
+// Tasks share node 1 through README.md's Worker, while node 0 watches for the announcement.
 import tasks
 import termination { Action, Arrival, Control, Job, Node, NodeId, Refusal, Stamp }
 
 // `pieces` counts each job's work that's queued or running.
 type Worker { node: Node, pieces: Map<Job, Int> = Map() }
 
-shared port Work = Worker { start, receive_work, count, go_idle, send_work, receive_control }
+// No other task runs during a call of this port, so each method is one step.
+shared port Work = Worker { start, receive_work, finish_piece, send_work, receive_control }
 
-fn Worker.start(edit self, job: Job) fails Refusal { @node.start(job) }
+// Starting a job counts as one piece of its work.
+fn Worker.start(edit self, job: Job) fails Refusal {
+  @node.start(job)
+  @pieces.increment(job)
+}
 
 fn Worker.receive_work(edit self, stamp: Stamp) -> Arrival fails Refusal {
-  @node.receive_work(stamp)
+  arrival = @node.receive_work(stamp)
+  if arrival is :accepted(_) { @pieces.increment(stamp.job) }
+  arrival
 }
 
-fn Worker.count(edit self, job: Job, change: Int) -> Int {
-  @pieces.get_or_insert(job, 0) += change
-  @pieces[job]
+// Call this once for each piece, when it's done or you've dropped it on `:stop`.
+fn Worker.finish_piece(edit self, job: Job) -> List<Action> {
+  @pieces[job] -= 1
+  if @pieces[job] > 0 { return [] }
+  @pieces.swap_remove(job)
+  @node.go_idle(job)
 }
-
-fn Worker.go_idle(edit self, job: Job) -> List<Action> { @node.go_idle(job) }
 
 fn Worker.send_work(edit self, job: Job, to: NodeId) -> Stamp fails Refusal {
   @node.send_work(job, to)
@@ -28,37 +36,16 @@ fn Worker.receive_control(edit self, control: Control) -> List<Action> fails Ref
   @node.receive_control(control)
 }
 
-// README.md doesn't rule out the waits in these three.
-fn start(job: Job) {
-  Work.start(job)
-  _ = tasks.sleep(2ms)
-  _ = Work.count(job, 1)
-}
-
-fn receive_work(stamp: Stamp) -> Arrival {
-  arrival = Work.receive_work(stamp)
-  _ = tasks.sleep(2ms)
-  if arrival is :accepted(_) { _ = Work.count(stamp.job, 1) }
-  arrival
-}
-
-fn finish_piece(job: Job) -> List<Action> {
-  if Work.count(job, -1) > 0 { return [] }
-  _ = tasks.sleep(2ms)
-  Work.go_idle(job)
-}
-
 // Node 0. For each announcement, it notes how many of the job's pieces had been done by then.
 type Watcher { node: Node, done: Map<Job, Int> = Map(), announced: List<(Job, Int)> = [] }
 
 shared port Home = Watcher { hand_out, receive_control, note_done, announcements }
 
 // Starts the job, stamps this many pieces for node 1, and goes idle.
-fn Watcher.hand_out(edit self, job: Job, count: Size) -> List<Stamp> fails Refusal {
+fn Watcher.hand_out(edit self, job: Job, count: Size) -> (List<Stamp>, List<Action>) fails Refusal {
   @node.start(job)
   stamps = List.filled_by(count, _ => @node.send_work(job, 1))
-  expect @node.go_idle(job) == []
-  stamps
+  (stamps, @node.go_idle(job))
 }
 
 fn Watcher.receive_control(edit self, control: Control) -> List<Action> fails Refusal {
@@ -86,12 +73,12 @@ fn carry(take actions: List<Action>) {
 fn do_piece(job: Job, takes: Duration) {
   _ = tasks.sleep(takes)
   Home.note_done(job)
-  carry(finish_piece(job))
+  carry(Work.finish_piece(job))
 }
 
 fn handle(stamp: Stamp, arrives: Duration, takes: Duration) {
   _ = tasks.sleep(arrives)
-  match receive_work(stamp) {
+  match Work.receive_work(stamp) {
     :accepted(actions) => {
       carry(actions)
       do_piece(stamp.job, takes)
@@ -106,7 +93,9 @@ const sweep = Job.everywhere("sweep", 2)
 with Home = Watcher { node: Node.new(0) }, Work = Worker { node: Node.new(1) }
 
 test "a job is announced after both pieces, whenever the second arrives" {
-  stamps = Home.hand_out(crawl, 2)
+  (stamps, actions) = Home.hand_out(crawl, 2)
+  expect actions == []
+
   second_arrives = 1ms * each(0..30)
   _ = tasks.all(() => handle(stamps[0], 5ms, 10ms), () => handle(stamps[1], second_arrives, 10ms))
   expect Home.announcements() == [(crawl, 2)]
@@ -118,12 +107,15 @@ type Millis = Int where 0 <= it <= 12
 data Piece { arrives: Millis, arrives_again: Millis, takes: Millis }
 
 fn run_job(job: Job, pieces: [Piece]) {
-  stamps = Home.hand_out(job, pieces.size)
-  tasks.map_index(2 * pieces.size, at => {
-    piece = pieces[at / 2]
-    arrives = if at % 2 == 0 { piece.arrives } else { piece.arrives_again }
-    handle(stamps[at / 2], 1ms * arrives, 1ms * piece.takes)
-  })
+  (stamps, actions) = Home.hand_out(job, pieces.size)
+  _ = tasks.all(
+    () => carry(actions),  // The token may have been waiting for node 0 to start.
+    () => tasks.map_index(2 * pieces.size, at => {
+      piece = pieces[at / 2]
+      arrives = if at % 2 == 0 { piece.arrives } else { piece.arrives_again }
+      handle(stamps[at / 2], 1ms * arrives, 1ms * piece.takes)
+    }),
+  )
 }
 
 test "however tasks overlap, each job is announced once, after all of its work" (
@@ -139,7 +131,7 @@ test "however tasks overlap, each job is announced once, after all of its work" 
       () => run_job(sweep, pieces),
       () => {
         _ = tasks.sleep(1ms * starts)
-        start(sweep)
+        Work.start(sweep)
         do_piece(sweep, 3ms)
       },
     ),
