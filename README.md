@@ -114,7 +114,7 @@ The job stops at the caller, and at each node that gets a call-off notice, even 
 
 ```
 // Do the actions, and only then take messages.
-fn restart(id: NodeId, old_jobs: [Job]) -> (Node, List<Action>) {
+pub fn restart(id: NodeId, old_jobs: [Job]) -> (Node, List<Action>) {
   var node = Node.new(id), actions = List<Action>()
   for job in old_jobs { actions.append(node.call_off(job)) }
   (node, actions)

@@ -1,0 +1,36 @@
+// A ring has at most a million nodes.
+import termination { Control, Job, Node, Signal, Stamp, Token }
+
+test "a ring that's too large is refused, and leaves nothing behind" {
+  job = Job.everywhere("sweep", each(1_000_001, (1 << 56) + 1, 1 << 40, Int.max_value()))
+  var node = Node.new(0)
+  expect node.start(job) fails
+  expect node.call_off(job) fails
+  expect node.receive_work(Stamp { job, from: 1, to: 0, serial: 0 }) fails
+
+  token = Token { round: 1, balance: 0, is_quiet: true }
+  signal = each(Signal.token(token), Signal.called_off, Signal.finished, Signal.ack(0))
+  expect node.receive_control(Control { job, from: 1, to: 0, signal }) fails
+  expect node.go_idle(job) == []
+  expect node.outstanding() == [] and not node.is_called_off(job) and not node.is_finished(job)
+}
+
+test "the largest ring can be called off" {
+  job = Job.everywhere("sweep", 1_000_000)
+  var node = Node.new(0)
+  actions = node.call_off(job)
+  expect actions.size == 1 + 999_999 and actions[0] == :stop(job)
+  for to in 1..actions.size {
+    expect actions[to] == :send(Control { job, from: 0, to, signal: :called_off })
+  }
+}
+
+test "a tree's ids have no such limit" {
+  (origin, helper) = (Int.max_value(), 1_000_001)
+  job = Job.from_node("crawl", origin)
+  var home = Node.new(origin), other = Node.new(helper)
+  home.start(job)
+  expect other.receive_work(home.send_work(job, helper)) == :accepted([])
+  [:stop(_), :send(notice)] = other.call_off(job) else panic("the origin has to hear")
+  expect home.receive_control(notice) == [:stop(job)]
+}
