@@ -8,10 +8,12 @@ pub module
 
 must only panic explicitly
 
-part laws/one_job, laws/stopping
+part laws/one_job, laws/stopping, laws/ring_size
 
+import ./core/ledger { Ledger }
 import ./core/messages
 import ./core/outstanding
+import ./core/ring { Ring }
 import ./core/tracker { Ending, Tracker }
 
 pub type NodeId = messages.NodeId
@@ -98,6 +100,7 @@ pub fn Node.receive_control(edit self, control: Control) -> List<Action> fails R
 pub fn Node.call_off(edit self, job: Job) -> List<Action> fails Refusal {
   claim changes_only(job, old self, self)
   claim if fails { identical(self, old self) }
+  claim never panics
 
   @track(job, (edit tracker) => tracker.call_off())
 }

@@ -1,0 +1,29 @@
+// No job does harm by the size of its ring, which a damaged message may make anything.
+// laws/one_job.stet shows that a Node answers as its Tracker does, and keeps none that's blank.
+part of termination
+
+fn withstands_any_ring(edit tracker: Tracker, report: Report) -> Answer fails Refusal {
+  require report.job() == tracker.job
+
+  // These only panic when a count of messages overflows.
+  claim never panics except [
+    Ledger.send,
+    Ledger.receive,
+    Ring.send_work,
+    Ring.receive_work,
+    Ring.settle,
+  ]
+
+  // A node keeps nothing of a ring that's too large, and has nothing to do for it.
+  claim if tracker.job.origin is :everywhere(node_count)
+      and node_count > 1_000_000
+      and (old tracker).is_blank() {
+    tracker.is_blank() and match report {
+      :go_idle(_) => succeeds and result == :actions([])
+      :is_finished(_) | :is_called_off(_) | :forget(_) => succeeds
+      else => fails
+    }
+  }
+
+  ask_tracker(edit tracker, report)
+}
