@@ -27,6 +27,7 @@ Each has the answer that the package assumes. The first comes from a clash betwe
 14. In a job with one origin that nobody calls off, lost acknowledgments can't stall it: if each piece of work is retried until an acknowledgment of it arrives, the job is announced once its work has ended.
 15. A program that copies a node doesn't build.
 16. Rules 1 to 3 hold when tasks share a node as README.md shows: accepting work and counting it as queued are one step, and so are finding nothing left and going idle.
+17. No saved job keeps a node from restarting, and no report panics because of a ring's size.
 
 ## Other rules
 - In a job with one origin, a repeat of work carries one acknowledgment for its sender, equal to the first, unless the node is still holding that back. It carries no actions in a job that starts everywhere, or at a node that has the job as finished.
@@ -35,6 +36,7 @@ Each has the answer that the package assumes. The first comes from a clash betwe
 - After the announcement, a notice goes round the ring, or from each node of a tree to those that it sent work, so that they drop their counts. A notice is a control message, and not a second announcement.
 - Starting a job twice at one node is refused, even after it has finished, until it's forgotten.
 - `forget` refuses a job that has neither finished nor been called off at that node, and does nothing for one that it has never met.
+- A ring of more than 1,000,000 nodes is refused as `:ring_too_large`, unless the report is also misaddressed or made outside the ring. Its `Job` can still be made, and read from a message. Sending its work is refused as `:not_active`, and going idle in it or forgetting it does nothing.
 - Nodes that disagree about `node_count` are running different jobs, and neither is announced until all of its own nodes have started it.
 - A node is listed as idle in a tree's job until the notice comes, even if it owes nothing and is owed nothing.
 - In a line of the view, each control character or direction mark of the job's name prints as U+FFFD. `job.name` itself is unchanged.

@@ -30,7 +30,7 @@ demo/main.stet is a whole program to start from. Build it with `stet build demo/
 | Job | Who starts it | Who announces it | How |
 |-|-|-|-|
 | `Job.from_node(name, origin)` | The origin. Any node may then be sent its work. | The origin | A tree of unpaid acknowledgments (Dijkstra and Scholten) |
-| `Job.everywhere(name, node_count)` | Each of the nodes 0 to `node_count - 1`, even one with nothing to do | Node 0 | A counting token that goes round the nodes (Safra) |
+| `Job.everywhere(name, node_count)` | Each of the nodes 0 to `node_count - 1`, even one with nothing to do. There may be up to 1,000,000. | Node 0 | A counting token that goes round the nodes (Safra) |
 
 ## A node's calls
 | Call | When to make it, and what it returns |
@@ -116,7 +116,11 @@ The job stops at the caller, and at each node that gets a call-off notice, even 
 // Do the actions, and only then take messages.
 pub fn restart(id: NodeId, old_jobs: [Job]) -> (Node, List<Action>) {
   var node = Node.new(id), actions = List<Action>()
-  for job in old_jobs { actions.append(node.call_off(job)) }
+  for job in old_jobs {
+    // A job that's refused came from a stray message. This node was never in it.
+    actions.append(node.call_off(job) catch _ { continue })
+  }
+
   (node, actions)
 }
 ```
@@ -128,6 +132,7 @@ These reports can't be true, and fail with a `Refusal`:
 - A `start` at a node that isn't one of the job's origins, or has started it already.
 - Work that's sent by an idle node, that comes to a tree's origin before it has started, or that's from the node itself and was never sent.
 - A message that's addressed to another node, or is from or to a node outside the ring.
+- A `start`, a `call_off`, work or a control message of a ring that has more than 1,000,000 nodes. A tree's ids have no such limit.
 - A `call_off` at a node outside the ring, or a call-off notice from the node itself.
 - An acknowledgment of work that this node never sent to that peer, or in a ring.
 - A token in a tree, or one that doesn't come from the node before this one, skips a round or differs from the one that's held. Node 0 only sends tokens that have counted nothing, from round 2 on.
@@ -148,7 +153,7 @@ A node can only judge by what it knows. One that has heard of the finish or has 
 - **Don't let the token starve the work.** While every node is idle and work is in transit, the token keeps going round. You may delay it as much as you like.
 
 ## What's proved
-The proofs are in proved.stet and laws/. The first two lists are about a whole cluster running the real code, with events in any order, and with messages delayed or repeated. They cover up to a billion nodes and four billion messages of each kind, and assume that:
+The proofs are in proved.stet and laws/. The first two lists are about a whole cluster running the real code, with events in any order, and with messages delayed or repeated. They cover a ring of any size that's allowed, a tree of up to a billion nodes, and four billion messages of each kind, and assume that:
 - You report truthfully, you never reuse a job's name, and nobody forges a message.
 - A node that restarts calls its old jobs off first, as shown above.
 - A node forgets a job only once it has heard of the finish or has stopped, and **none of the job's work, acknowledgments or tokens come to it afterward.** A late retry breaks this.
@@ -178,6 +183,7 @@ The proofs are in proved.stet and laws/. The first two lists are about a whole c
 - A report about one job, even one that calls it off, changes no other job, and its answer depends on no other job.
 - A report that's refused changes nothing, and nor does work that's answered `:repeat`.
 - Each report under "What's refused" is refused, with the exceptions given there. So is forgetting a job that's under way at that node.
+- A node keeps nothing of a ring that's too large. `call_off` never panics, and no other report does unless a count of messages overflows.
 - No control message, even a forged one, makes a node skip an acknowledgment that it owes, or stop waiting for one that hasn't come, except a call-off notice that stops it.
 - A `call_off` or a call-off notice that isn't refused stops a job that hasn't ended there, and nothing else does.
 - Until it forgets the job or restarts, a node is told to stop at most once, and keeps only the ending that it learned first. After a restart, the jobs that it calls off count as called off there, even those that had finished.
@@ -186,6 +192,6 @@ The proofs are in proved.stet and laws/. The first two lists are about a whole c
 ## What's only tested
 The view that `outstanding` gives, and the JSON and byte forms. A random network in tests/network.tests runs several jobs at once, loses acknowledgments, lets nodes forget jobs, and compares each node's whole view with an observer's after every step. Another in tests/crashes.tests calls jobs off while nodes crash and restart, and sees that they leave the view.
 
-The `Worker` above is run by tests/shared_node.tests, with tasks that overlap at random. test/copied_node.sh sees that the compiler refuses a program that copies a `Node`.
+The `restart` above is run by tests/restarts.tests, with saved jobs of every kind, and the `Worker` by tests/shared_node.tests, with tasks that overlap at random. test/copied_node.sh sees that the compiler refuses a program that copies a `Node`.
 
-These are checked at run time: counts can't overflow, which would take more than 2^56 messages; calling off a ring of more than 2^56 nodes panics; and a token whose balance is beyond 2^62 is refused.
+These are checked at run time: counts can't overflow, which would take more than 2^56 messages, and a token whose balance is beyond 2^62 is refused.

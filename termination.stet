@@ -10,10 +10,10 @@ must only panic explicitly
 
 part laws/one_job, laws/stopping, laws/ring_size
 
-import ./core/ledger { Ledger }
+import ./core/ledger
 import ./core/messages
 import ./core/outstanding
-import ./core/ring { Ring }
+import ./core/ring
 import ./core/tracker { Ending, Tracker }
 
 pub type NodeId = messages.NodeId

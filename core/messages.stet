@@ -6,6 +6,9 @@ pub type NodeId = Int where it >= 0
 pub type Serial = Size
 pub type NodeCount = Int where it >= 1
 
+// Calling a ring off takes a notice for each of its nodes, and a damaged message may name any size.
+pub const max_ring_size = 1_000_000
+
 // A job is identified by all of its fields, so two origins may use the same name.
 pub data Job { name: Text, origin: Origin }
 pub Job is Json, Bytes
@@ -15,7 +18,8 @@ pub type Origin = node(NodeId) | everywhere(NodeCount)
 // A job that begins at one node, and spreads to whichever nodes are sent its work.
 pub fn Job.from_node(name: Str, origin: NodeId) -> Job { Job { name, origin: :node(origin) } }
 
-// A job that begins at each of the nodes 0 to node_count - 1, and stays among them.
+// A job that begins at each of the nodes 0 to node_count - 1, and stays among them. Nodes refuse
+// one that has more than a million.
 pub fn Job.everywhere(name: Str, node_count: NodeCount) -> Job {
   Job { name, origin: :everywhere(node_count) }
 }
@@ -77,6 +81,7 @@ pub type Refusal =
   | wrong_node
   | impossible_message
   | called_off
+  | ring_too_large
 
 Refusal is Shown {
   fn text(self) -> Text {
@@ -90,6 +95,8 @@ Refusal is Shown {
       :wrong_node => "the message is addressed to another node"
       :impossible_message => "no node of this job could have sent the message"
       :called_off => "the job has been called off"
+      :ring_too_large =>
+        "a job that starts everywhere has at most {max_ring_size.with_commas()} nodes"
     }
   }
 }

@@ -1,6 +1,8 @@
 // All that one node knows about one job. Trackers share nothing, which keeps jobs apart.
 import ./ledger { Ledger }
-import ./messages { Action, Arrival, Control, Job, NodeCount, NodeId, Refusal, Signal, Stamp }
+import ./messages {
+  Action, Arrival, Control, Job, NodeCount, NodeId, Refusal, Signal, Stamp, max_ring_size,
+}
 import ./ring { Ring }
 import ./tree { Debt, Tree }
 
@@ -65,6 +67,7 @@ pub fn Tracker.awaits_start(self) -> Bool { @job.starts_at(@node) and not @has_s
 pub fn Tracker.start(edit self) fails Refusal {
   if @is_called_off() { fail :called_off }
   if not @job.starts_at(@node) { fail :not_an_origin }
+  @check_ring_size()
   if @has_started { fail :already_started }
   @has_started = true
   @is_active = true
@@ -153,6 +156,7 @@ pub fn Tracker.call_off(edit self) -> List<Action> fails Refusal {
   claim if succeeds { stops_unless_ended(old self, self, none, result) }
 
   if not @job.includes(@node) { fail :not_a_member }
+  @check_ring_size()
   if @ending() is not none { return [] }
   match @job.origin {
     :node(origin) => {
@@ -211,6 +215,11 @@ fn Tracker.could_hear_from(self, peer: NodeId) -> Bool {
 fn Tracker.check_address(self, from: NodeId, to: NodeId) fails Refusal {
   if to != @node { fail :wrong_node }
   if not @job.includes(from) or not @job.includes(to) { fail :not_a_member }
+  @check_ring_size()
+}
+
+fn Tracker.check_ring_size(self) fails Refusal {
+  if @job.origin is :everywhere(node_count) and node_count > max_ring_size { fail :ring_too_large }
 }
 
 // Lets the detector move on, if the node has nothing left to do.
@@ -271,10 +280,10 @@ fn Tracker.call_off_notices(self, peers: [NodeId]) -> List<Action> {
 }
 
 fn whole_ring(node_count: NodeCount) -> List<NodeId> {
+  proved require node_count <= max_ring_size
   claim every id: NodeId { result.has(id) == (id < node_count) }
 
-  size = Size.of(node_count) else panic("a ring has more than 2^56 nodes")
-  List.filled_by(size, id => id)
+  List.filled_by(node_count, id => id)
 }
 
 fn next_in_ring(job: Job, node: NodeId) -> NodeId {

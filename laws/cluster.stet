@@ -45,12 +45,11 @@ pub spec fn Cluster.has_ended(self) -> Bool {
     and every stamp: Stamp { not @in_transit.has(stamp) }
 }
 
-// Whether the job can run on a cluster of this size. The limit on a ring keeps every real token
-// within max_balance.
+// Whether the job can run on a cluster of this size.
 pub fn fits(job: Job, size: Int) -> Bool {
   match job.origin {
     :node(origin) => origin < size
-    :everywhere(node_count) => node_count == size and size <= 1 << 30
+    :everywhere(node_count) => node_count == size and size <= 1_000_000
   }
 }
 

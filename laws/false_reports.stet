@@ -10,6 +10,10 @@ spec fn is_misaddressed(tracker: Tracker, from: NodeId, to: NodeId) -> Bool {
     or (tracker.job.origin is :everywhere(node_count) and max(from, to) >= node_count)
 }
 
+spec fn is_too_large(job: Job) -> Bool {
+  job.origin is :everywhere(node_count) and node_count > 1_000_000
+}
+
 spec fn comes_round(job: Job, from: NodeId, to: NodeId) -> Bool {
   job.origin is :everywhere(node_count) and (to == from - 1 or (from == 0 and to == node_count - 1))
 }
@@ -41,7 +45,7 @@ spec fn is_false_notice(tracker: Tracker, from: NodeId) -> Bool {
 // A node that has finished or stopped has no counts left to judge by.
 spec fn is_false_control(tracker: Tracker, control: Control) -> Bool {
   Control { job, from, to, signal } = control
-  if is_misaddressed(tracker, from, to) { return true }
+  if is_misaddressed(tracker, from, to) or is_too_large(tracker.job) { return true }
   if tracker.detector is :ended(_) and signal is not :called_off { return false }
   match signal {
     :ack(serial) => job.origin is :everywhere(_) or serial >= tracker.ledger.sent_to(from)
@@ -53,7 +57,7 @@ spec fn is_false_control(tracker: Tracker, control: Control) -> Bool {
 }
 
 spec fn is_false_work(tracker: Tracker, stamp: Stamp) -> Bool {
-  if is_misaddressed(tracker, stamp.from, stamp.to) { return true }
+  if is_misaddressed(tracker, stamp.from, stamp.to) or is_too_large(tracker.job) { return true }
   if tracker.job.origin == :node(tracker.node) and not tracker.has_started { return true }
   stamp.from == stamp.to
     and tracker.detector is not :ended(_)
@@ -111,7 +115,7 @@ pub fn judges_work(edit tracker: Tracker, stamp: Stamp) -> Arrival fails Refusal
 
 pub fn judges_start(edit tracker: Tracker) fails Refusal {
   claim fails
-    == (old tracker.has_started or match tracker.job.origin {
+    == (old tracker.has_started or is_too_large(tracker.job) or match tracker.job.origin {
       :node(origin) => tracker.node != origin
       :everywhere(node_count) => tracker.node >= node_count
     })
@@ -128,7 +132,9 @@ pub fn judges_send(edit tracker: Tracker, to: NodeId) -> Stamp fails Refusal {
 }
 
 pub fn judges_call_off(edit tracker: Tracker) -> List<Action> fails Refusal {
-  claim fails == (tracker.job.origin is :everywhere(node_count) and tracker.node >= node_count)
+  claim fails
+    == (is_too_large(tracker.job)
+      or (tracker.job.origin is :everywhere(node_count) and tracker.node >= node_count))
 
   tracker.call_off()
 }

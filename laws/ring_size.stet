@@ -7,17 +7,15 @@ fn withstands_any_ring(edit tracker: Tracker, report: Report) -> Answer fails Re
 
   // These only panic when a count of messages overflows.
   claim never panics except [
-    Ledger.send,
-    Ledger.receive,
-    Ring.send_work,
-    Ring.receive_work,
-    Ring.settle,
+    ledger.Ledger.send,
+    ledger.Serials.add,
+    ring.Ring.send_work,
+    ring.Ring.receive_work,
+    ring.Ring.settle,
   ]
 
   // A node keeps nothing of a ring that's too large, and has nothing to do for it.
-  claim if tracker.job.origin is :everywhere(node_count)
-      and node_count > 1_000_000
-      and (old tracker).is_blank() {
+  claim if is_too_large(tracker.job) and (old tracker).is_blank() {
     tracker.is_blank() and match report {
       :go_idle(_) => succeeds and result == :actions([])
       :is_finished(_) | :is_called_off(_) | :forget(_) => succeeds
@@ -26,4 +24,8 @@ fn withstands_any_ring(edit tracker: Tracker, report: Report) -> Answer fails Re
   }
 
   ask_tracker(edit tracker, report)
+}
+
+fn is_too_large(job: Job) -> Bool {
+  job.origin is :everywhere(node_count) and node_count > 1_000_000
 }

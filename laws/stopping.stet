@@ -36,6 +36,7 @@ fn stops_once(edit tracker: Tracker, report: Report) -> Answer fails Refusal {
 
 fn stays_silent(edit tracker: Tracker, report: Report) -> Answer fails Refusal {
   require tracker.is_called_off(), report.job() == tracker.job
+  require not is_too_large(tracker.job)  // No node ever stops such a job.
   claim match report {
     :start(_) | :send_work(_, _) => fails :called_off
     :receive_work(stamp) => if is_for(tracker, stamp.from, stamp.to) {

@@ -17,7 +17,11 @@ test "a crawl on two nodes" {
 // Do the actions, and only then take messages.
 pub fn restart(id: NodeId, old_jobs: [Job]) -> (Node, List<Action>) {
   var node = Node.new(id), actions = List<Action>()
-  for job in old_jobs { actions.append(node.call_off(job)) }
+  for job in old_jobs {
+    // A job that's refused came from a stray message. This node was never in it.
+    actions.append(node.call_off(job) catch _ { continue })
+  }
+
   (node, actions)
 }
 

@@ -4,13 +4,13 @@ import termination { Control, Job, Node, Signal, Stamp, Token }
 test "a ring that's too large is refused, and leaves nothing behind" {
   job = Job.everywhere("sweep", each(1_000_001, (1 << 56) + 1, 1 << 40, Int.max_value()))
   var node = Node.new(0)
-  expect node.start(job) fails
-  expect node.call_off(job) fails
-  expect node.receive_work(Stamp { job, from: 1, to: 0, serial: 0 }) fails
+  expect node.start(job) fails :ring_too_large
+  expect node.call_off(job) fails :ring_too_large
+  expect node.receive_work(Stamp { job, from: 1, to: 0, serial: 0 }) fails :ring_too_large
 
   token = Token { round: 1, balance: 0, is_quiet: true }
   signal = each(Signal.token(token), Signal.called_off, Signal.finished, Signal.ack(0))
-  expect node.receive_control(Control { job, from: 1, to: 0, signal }) fails
+  expect node.receive_control(Control { job, from: 1, to: 0, signal }) fails :ring_too_large
   expect node.go_idle(job) == []
   expect node.outstanding() == [] and not node.is_called_off(job) and not node.is_finished(job)
 }
