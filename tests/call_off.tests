@@ -137,6 +137,33 @@ test "a restarted node that calls its old job off doesn't get it announced" {
   expect call_off(edit nodes, search, caller: 2) == [2]
 }
 
+test "a node that a restart has cut off hears when its acknowledgment arrives" {
+  var nodes = searching(3, [(0, 1), (1, 2)])
+  nodes[1] = Node.new(1)
+  stop = nodes[1].call_off(search)
+  expect deliver(edit nodes, stop) == [:stop(search), :stop(search)]
+  expect has_stopped(nodes[0], search)
+
+  ack = only_control(nodes[2].go_idle(search))
+  expect nodes[1].receive_control(ack) == [:send(notice(search, 1, 2))]
+  expect nodes[2].receive_control(notice(search, 1, 2)) == [:stop(search)]
+  expect nodes[1].receive_control(ack) == [:send(notice(search, 1, 2))]
+  expect nodes[2].receive_control(notice(search, 1, 2)) == []
+  expect nodes.all(node => has_stopped(node, search))
+}
+
+test "a node whose notice never left hears when its token arrives" {
+  var nodes = cluster(3)
+  for edit node in nodes { node.start(sweep) }
+  expect nodes[0].call_off(sweep).has(:send(notice(sweep, 0, 1)))
+  expect nodes[1].receive_control(notice(sweep, 0, 1)) == [:stop(sweep)]
+
+  token = only_control(nodes[2].go_idle(sweep))
+  expect nodes[1].receive_control(token) == [:send(notice(sweep, 1, 2))]
+  expect nodes[2].receive_control(notice(sweep, 1, 2)) == [:stop(sweep)]
+  expect has_stopped(nodes[2], sweep)
+}
+
 test "in a close finish, the origin keeps the ending that it learns first" {
   var nodes = searching(2, [(0, 1)])
   expect nodes[0].go_idle(search) == []
