@@ -197,6 +197,11 @@ pub fn run_with_call_offs(job: Job, size: Size, incidents: [Incident]) -> Stoppa
     if result.has_its_notices(stamp.from) { result.has_learned(stamp.from) }
   }
 
+  // And so does each node whose acknowledgment or token has.
+  claim every control in result.dropped_controls {
+    if result.has_its_notices(control.from) { result.has_learned(control.from) }
+  }
+
   // If no node is down or has restarted, all that took part learn an ending, even in a close
   // finish.
   claim if not result.stopped.is_empty()

@@ -18,6 +18,8 @@ pub data StoppableCluster {
   is_cut_short: Bool = false,
   // The work that has come to a node that had stopped, whether or not it was a repeat.
   dropped: Set<Stamp> = Set(),
+  // The acknowledgments and tokens that have come to such a node.
+  dropped_controls: Set<Control> = Set(),
   restarted: Set<NodeId> = Set(),
   // The latest node that stopped by its own call.
   caller: NodeId? = none,
@@ -108,6 +110,7 @@ fn StoppableCluster.after_stop(edit self, event: Event) fails Refusal {
     :go_idle(_) => @post(tracker.go_idle())
     :deliver_control(control) => if @cluster.controls.has(control)
         and (tracker.is_called_off() or control.signal is :finished) {
+      if control.signal is :ack(_) | :token(_) { @dropped_controls.add(control) }
       @post(tracker.receive_control(control))
     }
     :forget(_) => tracker.forget()

@@ -49,7 +49,8 @@ spec fn StoppableCluster.peers_are_told(self) -> Bool {
 spec fn StoppableCluster.call_off_is_on_its_way(self) -> Bool {
   @origins_are_told()
     and @peers_are_told()
-    and every stamp in @dropped { @has_told(stamp.to, stamp.from) }
+    and (every stamp in @dropped { @has_told(stamp.to, stamp.from) })
+    and every control in @dropped_controls { @has_told(control.to, control.from) }
 }
 
 // Until it hears of the finish, a node knows whom it has sent work and whose work it has accepted.

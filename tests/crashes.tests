@@ -18,6 +18,8 @@ type Run {
   stopped: Set<Int> = Set(),
   down: Set<Int> = Set(),
   restarted: Set<Int> = Set(),
+  // The nodes whose work, acknowledgment or token has come to a stopped one.
+  turned_away: Set<Int> = Set(),
   is_announced: Bool = false,
   // Whether some of the job's work will never be done.
   is_cut_short: Bool = false,
@@ -91,6 +93,7 @@ fn Run.restart(edit self, edit node: Node) {
 
 fn Run.receive(edit self, edit nodes: List<Node>, stamp: Stamp) {
   if @down.has(stamp.to) { return }
+  if @stopped.has(stamp.to) { @turned_away.add(stamp.from) }
   is_first = @in_transit.swap_remove(stamp)
   match nodes[stamp.to].receive_work(stamp) {
     :accepted(actions) => {
@@ -112,6 +115,8 @@ fn Run.receive(edit self, edit nodes: List<Node>, stamp: Stamp) {
 
 fn Run.deliver(edit self, edit nodes: List<Node>, control: Control) {
   if @down.has(control.to) { return }
+  is_turned_away = @stopped.has(control.to) and control.signal is :ack(_) | :token(_)
+  if is_turned_away { @turned_away.add(control.from) }
   actions = nodes[control.to].receive_control(control)
   if @has_learned(control.to) {
     expect actions == []
@@ -168,7 +173,8 @@ fn Run.wind_down(edit self, edit nodes: List<Node>, edit rng: random.Rng) {
   @check_nodes(nodes)
   if @stopped.is_empty() { return }
   for id in 0..nodes.size {
-    if @job.starts_at(id) and not @down.has(id) { expect @has_learned(id) }
+    must_hear = @job.starts_at(id) or @turned_away.has(id)
+    if must_hear and not @down.has(id) { expect @has_learned(id) }
   }
 
   for stamp in @work {
