@@ -28,6 +28,7 @@ Each has the answer that the package assumes. The first comes from a clash betwe
 15. A program that copies a node doesn't build.
 16. Rules 1 to 3 hold when tasks share a node as README.md shows: accepting work and counting it as queued are one step, and so are finding nothing left and going idle.
 17. No saved job keeps a node from restarting, and no report panics because of a ring's size.
+18. A node whose acknowledgment or token comes to a stopped one learns an ending once the notices are delivered, and the notices still run out.
 
 ## Other rules
 - In a job with one origin, a repeat of work carries one acknowledgment for its sender, equal to the first, unless the node is still holding that back. It carries no actions in a job that starts everywhere, or at a node that has the job as finished.
@@ -42,6 +43,6 @@ Each has the answer that the package assumes. The first comes from a clash betwe
 - In a line of the view, each control character or direction mark of the job's name prints as U+FFFD. `job.name` itself is unchanged.
 - `:stop` comes first in its list of actions, before the notices.
 - The caller sends a call-off notice to every other node of a ring, or to a tree's origin. In a tree, each node that stops also sends one to those that it has sent work or accepted work from, except the one that told it.
-- In a ring, only the caller sends notices. If it crashes before they have left, the nodes that don't hear need another call.
+- In a ring, only the caller sends notices. If it crashes before they have left, a node hears only if its work or token comes to one that has stopped, and otherwise needs its own call.
 - At a node that has stopped, `start` and `send_work` are refused as `:called_off`, even if another reason applies too. Misaddressed work is still refused as misaddressed.
-- At a node that has stopped, a repeat of work is answered `:called_off` too, with a notice each time.
+- At a node that has stopped, a repeat of work is answered `:called_off` too, with a notice each time. Each repeat of an acknowledgment or a token gets a notice as well, and so does one that the job couldn't have sent, such as a token in a tree.

@@ -102,11 +102,14 @@ A node that has stopped answers `:called_off`. Older versions of this package do
 ## Calling a job off
 Any node that the job may include can call it off, whether it's active, idle, yet to start or has never met the job. The call does nothing where the job has already finished or been called off.
 
-The job stops at the caller, and at each node that gets a call-off notice, even one that has never met it. Each gets `:stop(job)` once and drops its counts, and the job leaves its view. From then on, work that arrives there is answered `:called_off`, with a notice for its sender unless that's the node itself. `start` and `send_work` are refused as `:called_off`, and going idle and control messages do nothing.
+The job stops at the caller, and at each node that gets a call-off notice, even one that has never met it. Each gets `:stop(job)` once and drops its counts, and the job leaves its view. From then on, work that arrives there is answered `:called_off`, with a notice for its sender unless that's the node itself. An acknowledgment or a token gets such a notice too. `start` and `send_work` are refused as `:called_off`, and going idle and notices of either kind do nothing.
 
 **Who hears.** Once the notices are delivered, except to nodes that are down:
 - In a job that starts everywhere, every node that's up has stopped. The caller returns a notice for each of the others, so its call takes time and memory in proportion to `node_count`.
-- In a job with one origin, the origin has stopped if it's up. So has every node that's linked to a stopped one by work, sent in either direction, through nodes that are up. The sender of work that's still on its way may hear only once it has arrived. A node that a crash or a restart has cut off needs its own call.
+- In a job with one origin, the origin has stopped if it's up. So has every node that's linked to a stopped one by work, sent in either direction, through nodes that are up. The sender of work that's still on its way may hear only once it has arrived.
+- In either, so has each node whose work, acknowledgment or token has come to a stopped one, even one that has restarted.
+
+**A node that's cut off, and sends nothing more, needs its own call.** A crash or a restart can cut it off, and it then hears only if one of its messages comes to a node that has stopped. An idle node that has been counted or has paid its debts sends none, and nor does one that's waiting for a node that's down.
 
 **Nodes may differ on how a job ended.** If an idle node calls it off just as it really ends, it may still be announced. Each node keeps the ending that it learned first, so some have it as finished and others as called off. Every node that took part learns one of them, and an announcement still means that all the work was done.
 
@@ -146,7 +149,7 @@ A node can only judge by what it knows. One that has heard of the finish or has 
 - **Give each job a new name,** also after a node restarts. Otherwise a late message of the old job can get the new one announced early.
 - **Have a restarted node call its old jobs off** before it takes their messages, as shown above.
 - **Call `forget` only when no repeat of the job's messages can still arrive.** A node that has forgotten a job may take a late repeat of work or of a token for a new one. The work is then done twice, and the job may stay in that node's view for good. It refuses a repeat of an acknowledgment, and a retry of its own work that's still on its way to another node can bring one back. Only finish notices may safely come after `forget`, so once this node has heard, you needn't wait for the rest of them. If you can't rule out repeats, don't forget: a job that has finished or been called off takes roughly 100 bytes if its name is short.
-- **If a job may have been called off, forget it only when none of its messages can still arrive,** not even for the first time, and don't start it afterward. Being told to stop isn't enough, since other nodes go on sending until they hear. Only your network's limits can tell you when that's over. After `forget`:
+- **If a job may have been called off, forget it only when none of its messages can still arrive,** not even for the first time, and don't start it afterward. Being told to stop isn't enough, since other nodes go on sending until they hear, and a stopped one answers this node's late messages with notices. Only your network's limits can tell you when that's over. After `forget`:
   - Late work is accepted and done, and may spread. It, or a late token, may leave the job in the view until you call it off again. If the work is a repeat, its acknowledgment can get the job announced although it was cut short.
   - A late call-off notice tells the node to stop, even if it had stopped before or had the job as finished. It goes no further, but leaves a record to forget again.
   - A late acknowledgment is refused, and so is late work at a tree's origin. A late finish notice does nothing.
@@ -174,10 +177,10 @@ The proofs are in proved.stet and laws/. The first two lists are about a whole c
 - It's still never announced early or twice, or taken for finished before it's announced. No true report is refused, apart from `start` and `send_work` at a node that has stopped.
 - Once any node has stopped, each node below learns that the job was called off or has finished, if it gets every call-off notice that's meant for it. If a node goes down before its notices have left, their receivers may never hear.
   - Every node of a ring, and a tree's origin.
-  - A node whose work has come to a stopped one.
+  - A node whose work, acknowledgment or token has come to a stopped one.
   - In a tree, each node that a stopped one had sent work to or accepted work from, unless the stopped one has restarted or had heard of the finish.
 - If no node is down or has restarted, a call-off leaves none out: once all control messages are delivered, every node that took part has learned one of those two endings.
-- The call-off notices run out once work stops arriving. One leads to others only in a tree, and only the first time that its receiver stops. But work that comes to a stopped node brings its sender a notice each time, even if it's a retry.
+- The call-off notices run out once work, acknowledgments and tokens stop arriving. A notice leads to none of those, and to other notices only in a tree, the first time that its receiver stops. But each of those that comes to a stopped node brings its sender a notice, even if it's a repeat.
 
 **At each node, for any input:**
 - A report about one job, even one that calls it off, changes no other job, and its answer depends on no other job.

@@ -133,6 +133,9 @@ pub fn Tracker.receive_control(edit self, control: Control) -> List<Action> fail
   @check_address(control.from, control.to)
   if control.signal is :finished { return @receive_notice(control.from) }
   if control.signal is :called_off { return @receive_call_off(control.from) }
+
+  // A crash or a restart may have kept the news from the sender.
+  if @is_called_off() { return @call_off_notices([control.from]) }
   match edit @detector {
     :tree(tree) => {
       :ack(serial) = control.signal else fail :impossible_message

@@ -40,13 +40,16 @@ fn stays_silent(edit tracker: Tracker, report: Report) -> Answer fails Refusal {
   claim match report {
     :start(_) | :send_work(_, _) => fails :called_off
     :receive_work(stamp) => if is_for(tracker, stamp.from, stamp.to) {
-      succeeds and result is :arrival(:called_off(actions)) and tells_the_sender(stamp, actions)
+      succeeds and result is :arrival(:called_off(actions)) and tells(tracker, stamp.from, actions)
     } else {
       fails
     }
     :receive_control(control) => if is_for(tracker, control.from, control.to)
         and not (control.signal is :called_off and control.from == control.to) {
-      succeeds and result == :actions([])
+      succeeds and result is :actions(actions) and match control.signal {
+        :ack(_) | :token(_) => tells(tracker, control.from, actions)
+        :finished | :called_off => actions.is_empty()
+      }
     } else {
       fails
     }
@@ -64,7 +67,7 @@ spec fn is_for(tracker: Tracker, from: NodeId, to: NodeId) -> Bool {
   to == tracker.node and tracker.job.includes(from) and tracker.job.includes(to)
 }
 
-spec fn tells_the_sender(stamp: Stamp, actions: [Action]) -> Bool {
-  notice = Control { job: stamp.job, from: stamp.to, to: stamp.from, signal: :called_off }
-  if stamp.from == stamp.to { actions.is_empty() } else { actions == [:send(notice)] }
+spec fn tells(tracker: Tracker, sender: NodeId, actions: [Action]) -> Bool {
+  notice = Control { job: tracker.job, from: tracker.node, to: sender, signal: :called_off }
+  if sender == tracker.node { actions.is_empty() } else { actions == [:send(notice)] }
 }

@@ -133,7 +133,7 @@ test "a restarted node that calls its old job off doesn't get it announced" {
   expect has_stopped(nodes[0], search) and nodes[2].outstanding()[0].is_active
 
   ack = only_control(nodes[2].go_idle(search))
-  expect nodes[1].receive_control(ack) == []
+  expect nodes[1].receive_control(ack) == [:send(notice(search, 1, 2))]
   expect call_off(edit nodes, search, caller: 2) == [2]
 }
 

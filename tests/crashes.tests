@@ -118,7 +118,10 @@ fn Run.deliver(edit self, edit nodes: List<Node>, control: Control) {
   is_turned_away = @stopped.has(control.to) and control.signal is :ack(_) | :token(_)
   if is_turned_away { @turned_away.add(control.from) }
   actions = nodes[control.to].receive_control(control)
-  if @has_learned(control.to) {
+  if is_turned_away and control.from != control.to {
+    notice = Control { job: @job, from: control.to, to: control.from, signal: :called_off }
+    expect actions == [:send(notice)]
+  } else if @has_learned(control.to) {
     expect actions == []
   } else if control.signal is :called_off {
     expect actions[0] == :stop(@job)

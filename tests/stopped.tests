@@ -61,13 +61,25 @@ test "a node that has stopped can't start the job or send its work" {
   expect node.send_work(job, each(0..4)) fails :called_off
 }
 
-test "a node that has stopped does nothing when it goes idle or gets a control message" {
+test "a node that has stopped does nothing when it goes idle or gets a notice" {
+  job = each(crawl, search)
+  var node = stopped_node(job)
+  signal = each(Signal.finished, Signal.called_off)
+  expect node.go_idle(job) == []
+  expect node.receive_control(Control { job, from: 1, to: node.id, signal }) == []
+  expect node.is_called_off(job) and not node.is_finished(job) and node.outstanding() == []
+}
+
+test "a node that has stopped answers an acknowledgment or a token with a notice for its sender" {
   job = each(crawl, search)
   var node = stopped_node(job)
   token = Token { round: 1, balance: 0, is_quiet: true }
-  signal = each(Signal.ack(0), Signal.token(token), Signal.finished, Signal.called_off)
-  expect node.go_idle(job) == []
-  expect node.receive_control(Control { job, from: 1, to: node.id, signal }) == []
+  control = Control { job, from: 1, to: node.id, signal: each(Signal.ack(0), Signal.token(token)) }
+  notice = Control { job, from: node.id, to: 1, signal: :called_off }
+  expect node.receive_control(control) == [:send(notice)]
+  expect node.receive_control(Control { ..control, from: node.id }) == []
+  expect node.receive_control(Control { ..control, to: 1 }) fails :wrong_node
+  expect node.receive_control(Control { ..control, job: search, from: 3 }) fails :not_a_member
   expect node.is_called_off(job) and not node.is_finished(job) and node.outstanding() == []
 }
 
