@@ -4,6 +4,7 @@ import random
 import termination { Action, Control, Job, Node, Stamp }
 
 import ./helpers { cluster }
+import ./readme { restart }
 
 // What's really going on in one job.
 type Run {
@@ -83,12 +84,34 @@ fn Run.call_off(edit self, edit node: Node) {
   @perform(node.id, actions)
 }
 
-// The node has lost all that it knew, and does as README.md says.
-fn Run.restart(edit self, edit node: Node) {
-  @restarted.add(node.id)
-  @finished.swap_remove(node.id)
-  @stopped.swap_remove(node.id)
-  @call_off(edit node)
+// The node has lost all that it knew, except a finish that it had saved.
+fn Run.restart(edit self, id: Int, is_saved: Bool, actions: [Action]) {
+  if not is_saved {
+    @restarted.add(id)
+    @finished.swap_remove(id)
+    @stopped.swap_remove(id)
+    expect actions[0] == :stop(@job)
+  }
+
+  @perform(id, actions)
+}
+
+fn job_of(action: Action) -> Job {
+  match action {
+    :send(control) => control.job
+    :announce(job) | :stop(job) => job
+  }
+}
+
+// Restarts the node as README.md shows. It has saved most of its finishes.
+fn restart_node(edit node: Node, edit runs: List<Run>, edit rng: random.Rng) {
+  jobs = runs.map(run => run.job)
+  saved = Set.of(jobs.filter(job => node.is_finished(job) and rng.below(4) > 0))
+  (restarted, actions) = restart(node.id, jobs)
+  node = restarted
+  for edit run in runs {
+    run.restart(node.id, saved.has(run.job), actions.filter(action => job_of(action) == run.job))
+  }
 }
 
 fn Run.receive(edit self, edit nodes: List<Node>, stamp: Stamp) {
@@ -207,10 +230,10 @@ test "a job that's called off stops wherever it should, and never looks done" (
     if runs[0].down.has(id) { continue }
     match rng.below(300) {
       0 => for edit run in runs { run.down.add(id) }
-      1 => {
-        nodes[id] = Node.new(id)
-        for edit run in runs { run.restart(edit nodes[id]) }
-      }
+      1 => restart_node(edit nodes[id], edit runs, edit rng)
+      // A restart after a finish would be rare by chance alone.
+      2..=20 if runs.any(run => run.finished.has(id)) =>
+        restart_node(edit nodes[id], edit runs, edit rng)
       else => for edit run in runs { run.step(edit nodes, id, edit rng) }
     }
 
