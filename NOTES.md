@@ -19,7 +19,7 @@ Each has the answer that the package assumes. The first comes from a clash betwe
 6. A report that's refused changes nothing. No true report is refused, except starting a job or sending its work at a node that has stopped.
 7. After the announcement, every node that took part learns that the job has finished, or else that it was called off. Notices of both kinds run out.
 8. Calling off never makes a job look done. If a node was busy with it or had yet to start it when it stopped, or any of its work was dropped before being accepted, it's never announced.
-9. Until it forgets the job, a node is told to stop at most once, and keeps the ending that it learned first. It never has the job as both finished and called off.
+9. Until it forgets the job, a node is told to stop at most once, and keeps the ending that it learned first. It never has the job as both finished and called off. A restart keeps a finish only if it was saved and is restored. One that wasn't saved ends as called off, and each restart tells the node to stop again the jobs that it calls off.
 10. A node that has stopped accepts none of the job's work, and never acknowledges, passes the token or announces.
 11. Once the call-off notices are delivered to the nodes that are up, these have stopped if they're up, unless they learned of the finish first: every node of a ring, a tree's origin, and each node that's linked to a stopped one by work in either direction, unless a restart has cut that link.
 12. All of these hold when a node forgets a job as README.md allows, even while finish notices are on their way.
@@ -29,6 +29,7 @@ Each has the answer that the package assumes. The first comes from a clash betwe
 16. Rules 1 to 3 hold when tasks share a node as README.md shows: accepting work and counting it as queued are one step, and so are finding nothing left and going idle.
 17. No saved job keeps a node from restarting, and no report panics because of a ring's size.
 18. A node whose acknowledgment or token comes to a stopped one learns an ending once the notices are delivered, and the notices still run out.
+19. A finish that's restored stays a finish, and is never announced again.
 
 ## Other rules
 - In a job with one origin, a repeat of work carries one acknowledgment for its sender, equal to the first, unless the node is still holding that back. It carries no actions in a job that starts everywhere, or at a node that has the job as finished.
@@ -38,6 +39,7 @@ Each has the answer that the package assumes. The first comes from a clash betwe
 - Starting a job twice at one node is refused, even after it has finished, until it's forgotten.
 - `forget` refuses a job that has neither finished nor been called off at that node, and does nothing for one that it has never met.
 - A ring of more than 1,000,000 nodes is refused as `:ring_too_large`, unless the report is also misaddressed or made outside the ring. Its `Job` can still be made, and read from a message. Sending its work is refused as `:not_active`, and going idle in it or forgetting it does nothing.
+- `restore_finish` is refused as `:not_finished` wherever the job is in the node's view, even if the node is idle, as `:called_off` where it has stopped, and as `:not_a_member` outside the ring.
 - Nodes that disagree about `node_count` are running different jobs, and neither is announced until all of its own nodes have started it.
 - A node is listed as idle in a tree's job until the notice comes, even if it owes nothing and is owed nothing.
 - In a line of the view, each control character or direction mark of the job's name prints as U+FFFD. `job.name` itself is unchanged.

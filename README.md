@@ -41,8 +41,9 @@ demo/main.stet is a whole program to start from. Build it with `stet build demo/
 | `go_idle(job)` | The node has nothing of this job queued or running. Returns actions. |
 | `receive_control(control)` | A control message has arrived. Returns actions. |
 | `call_off(job)` | The job should stop, as when a search has its answer or a node is lost. Returns actions. |
+| `restore_finish(job)` | After a restart, for a job that you saved as finished at this node. Returns actions. |
 | `outstanding()` | Lists the jobs that this node has met, and that have neither finished nor been called off here, in no set order: whether it's active, whom it owes and who owes it, or its balance and whether it holds the token. Each prints as a line. It takes time for each of those jobs and each unacknowledged message. |
-| `is_finished(job)` | Says whether this node has announced the job, or has heard that it was announced. |
+| `is_finished(job)` | Says whether this node has announced the job, has heard that it was announced, or has restored that. |
 | `is_called_off(job)` | Says whether this node has been told to stop the job. That doesn't count as finished. |
 | `forget(job)` | Drops the small record that a node keeps of a job that has ended. A node that took part refuses until `is_finished(job)` or `is_called_off(job)`. |
 
@@ -111,43 +112,53 @@ The job stops at the caller, and at each node that gets a call-off notice, even 
 
 **A node that's cut off, and sends nothing more, needs its own call.** A crash or a restart can cut it off, and it then hears only if one of its messages comes to a node that has stopped. An idle node that has been counted or has paid its debts sends none, and nor does one that's waiting for a node that's down.
 
-**Nodes may differ on how a job ended.** If an idle node calls it off just as it really ends, it may still be announced. Each node keeps the ending that it learned first, so some have it as finished and others as called off. Every node that took part learns one of them, and an announcement still means that all the work was done.
+**Nodes may differ on how a job ended.** If an idle node calls it off just as it really ends, it may still be announced. Each node keeps the ending that it learned first, unless it restarts without having saved a finish. So some have it as finished and others as called off. Every node that took part learns one of them, and an announcement still means that all the work was done.
 
-**After a restart,** a node has to call its old jobs off before it takes their messages. A new `Node` can't tell that a job is old, and if it accepts a retry of work, the job can be announced while other nodes are still busy. So save each `Job` durably before your first report about it, keep it until you forget it, and restart like this:
+A version of this package without `call_off` can't read a call-off notice, so upgrade every node before you use it. The other messages are unchanged.
+
+## Restarting
+After a restart, a node has to end its old jobs before it takes their messages. A new `Node` can't tell that a job is old, and if it accepts a retry of work, the job can be announced while other nodes are still busy. So save each `Job` durably before your first report about it, save that it has finished once `is_finished(job)`, keep both until you forget it, and restart like this:
 
 ```
-// Do the actions, and only then take messages.
-pub fn restart(id: NodeId, old_jobs: [Job]) -> (Node, List<Action>) {
+// Do the actions, and only then take messages. `finished` has the old jobs whose finish you saved.
+pub fn restart(id: NodeId, old_jobs: [Job], finished: Set<Job>) -> (Node, List<Action>) {
   var node = Node.new(id), actions = List<Action>()
   for job in old_jobs {
-    // A job that's refused came from a stray message. This node was never in it.
-    actions.append(node.call_off(job) catch _ { continue })
+    {
+      actions.append(if finished.has(job) { node.restore_finish(job) } else { node.call_off(job) })
+    } catch _ {
+      // A job that's refused came from a stray message. This node was never in it.
+    }
   }
 
   (node, actions)
 }
 ```
 
-A version of this package without `call_off` can't read a call-off notice, so upgrade every node before you use it. The other messages are unchanged.
+After `restore_finish`, the node treats the job just as it did after the finish. It announces nothing, so deal with `:announce` before you save the finish, or as part of that. It returns no actions, except that in a ring it returns its finish notice again, if it had one to send. It does nothing where the job has already finished.
+
+- **A finish that wasn't saved still ends as called off,** even at the node that announced it.
+- **A tree's finish notices aren't sent again.** If a node goes down before they have left, those that it sent work keep the job in their views, and need their own `call_off`.
 
 ## What's refused
 These reports can't be true, and fail with a `Refusal`:
 - A `start` at a node that isn't one of the job's origins, or has started it already.
 - Work that's sent by an idle node, that comes to a tree's origin before it has started, or that's from the node itself and was never sent.
 - A message that's addressed to another node, or is from or to a node outside the ring.
-- A `start`, a `call_off`, work or a control message of a ring that has more than 1,000,000 nodes. A tree's ids have no such limit.
+- A `start`, a `call_off`, a `restore_finish`, work or a control message of a ring that has more than 1,000,000 nodes. A tree's ids have no such limit.
 - A `call_off` at a node outside the ring, or a call-off notice from the node itself.
+- A `restore_finish` at a node outside the ring, or where the job is under way or has been called off.
 - An acknowledgment of work that this node never sent to that peer, or in a ring.
 - A token in a tree, or one that doesn't come from the node before this one, skips a round or differs from the one that's held. Node 0 only sends tokens that have counted nothing, from round 2 on.
 - A finish notice that comes to the announcer, or to a node that's active or has yet to start. In a tree, one that comes to a node that owes or is owed, or that isn't from another node that sent it work. In a ring, one that isn't from the node before, or that comes before the token has counted all of this node's work.
 
-A node can only judge by what it knows. One that has heard of the finish or has stopped has no counts left, so the only messages that it refuses are those with a wrong address, and a call-off notice from itself. One that keeps nothing of a job ignores its finish notices. A forgery that fits the node's counts is believed, as is a forged call-off, so let only your own nodes send messages.
+A node can only judge by what it knows. One that has heard of the finish or has stopped has no counts left, so the only messages that it refuses are those with a wrong address, and a call-off notice from itself. One that keeps nothing of a job ignores its finish notices. A forgery that fits the node's counts is believed, as is a forged call-off, so let only your own nodes send messages. A `restore_finish` is believed at a node that keeps nothing of the job.
 
 ## What you have to do
 - **Deliver every message at least once,** even one that a node addresses to itself. Delays, reordering and repeats do no harm, so if in doubt, send it again. Only an acknowledgment may be lost, if you retry its work as shown above. Any other message that's lost for good, or a node that crashes, leaves its job unannounced, and in the view until you call it off.
 - **If tasks share a node, keep the rule in "Tasks that share a node".**
 - **Give each job a new name,** also after a node restarts. Otherwise a late message of the old job can get the new one announced early.
-- **Have a restarted node call its old jobs off** before it takes their messages, as shown above.
+- **Have a restarted node restore each old job's finish, or else call it off,** before it takes their messages, as shown above.
 - **Call `forget` only when no repeat of the job's messages can still arrive.** A node that has forgotten a job may take a late repeat of work or of a token for a new one. The work is then done twice, and the job may stay in that node's view for good. It refuses a repeat of an acknowledgment, and a retry of its own work that's still on its way to another node can bring one back. Only finish notices may safely come after `forget`, so once this node has heard, you needn't wait for the rest of them. If you can't rule out repeats, don't forget: a job that has finished or been called off takes roughly 100 bytes if its name is short.
 - **If a job may have been called off, forget it only when none of its messages can still arrive,** not even for the first time, and don't start it afterward. Being told to stop isn't enough, since other nodes go on sending until they hear, and a stopped one answers this node's late messages with notices. Only your network's limits can tell you when that's over. After `forget`:
   - Late work is accepted and done, and may spread. It, or a late token, may leave the job in the view until you call it off again. If the work is a repeat, its acknowledgment can get the job announced although it was cut short.

@@ -105,6 +105,17 @@ pub fn Node.call_off(edit self, job: Job) -> List<Action> fails Refusal {
   @track(job, (edit tracker) => tracker.call_off())
 }
 
+// Reports, after a restart, that the job had finished at this node. The node then treats it as it
+// did before, and doesn't announce it again. It does nothing if the job has finished here already,
+// and is refused if it's under way or has been called off.
+pub fn Node.restore_finish(edit self, job: Job) -> List<Action> fails Refusal {
+  claim changes_only(job, old self, self)
+  claim if fails { identical(self, old self) }
+  claim never panics
+
+  @track(job, (edit tracker) => tracker.restore_finish())
+}
+
 // What's outstanding here, for each job that this node has met and doesn't know to have finished or
 // been called off. The jobs come in no set order.
 pub fn Node.outstanding(self) -> List<Outstanding> {
@@ -114,7 +125,7 @@ pub fn Node.outstanding(self) -> List<Outstanding> {
   @trackers.map((_, tracker) => outstanding.of(tracker))
 }
 
-// Whether this node has announced the job, or has heard that it was announced.
+// Whether this node has announced the job, has heard that it was announced, or has restored that.
 pub fn Node.is_finished(self, job: Job) -> Bool { @endings.get(job) is some(:finished) }
 
 // Whether this node has been told to stop the job. Such a job doesn't count as finished.

@@ -171,6 +171,17 @@ pub fn Tracker.call_off(edit self) -> List<Action> fails Refusal {
   }
 }
 
+// A restart has lost the ledger, so only a ring's node still knows whom to pass the news on to.
+pub fn Tracker.restore_finish(edit self) -> List<Action> fails Refusal {
+  if not @job.includes(@node) { fail :not_a_member }
+  @check_ring_size()
+  if @is_finished() { return [] }
+  if @is_called_off() { fail :called_off }
+  if not @is_blank() { fail :not_finished }
+  @has_started = @job.starts_at(@node)  // The job couldn't have finished otherwise.
+  @close()
+}
+
 // Leaves the tracker blank, unless that would lose the counts of a job that may still be running.
 pub fn Tracker.forget(edit self) fails Refusal {
   if @ending() is none and not @is_blank() { fail :not_finished }

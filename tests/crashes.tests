@@ -107,7 +107,7 @@ fn job_of(action: Action) -> Job {
 fn restart_node(edit node: Node, edit runs: List<Run>, edit rng: random.Rng) {
   jobs = runs.map(run => run.job)
   saved = Set.of(jobs.filter(job => node.is_finished(job) and rng.below(4) > 0))
-  (restarted, actions) = restart(node.id, jobs)
+  (restarted, actions) = restart(node.id, jobs, finished: saved)
   node = restarted
   for edit run in runs {
     run.restart(node.id, saved.has(run.job), actions.filter(action => job_of(action) == run.job))

@@ -14,12 +14,15 @@ test "a crawl on two nodes" {
   expect home.receive_control(ack).has(:announce(crawl))
 }
 
-// Do the actions, and only then take messages.
-pub fn restart(id: NodeId, old_jobs: [Job]) -> (Node, List<Action>) {
+// Do the actions, and only then take messages. `finished` has the old jobs whose finish you saved.
+pub fn restart(id: NodeId, old_jobs: [Job], finished: Set<Job>) -> (Node, List<Action>) {
   var node = Node.new(id), actions = List<Action>()
   for job in old_jobs {
-    // A job that's refused came from a stray message. This node was never in it.
-    actions.append(node.call_off(job) catch _ { continue })
+    {
+      actions.append(if finished.has(job) { node.restore_finish(job) } else { node.call_off(job) })
+    } catch _ {
+      // A job that's refused came from a stray message. This node was never in it.
+    }
   }
 
   (node, actions)
@@ -31,7 +34,7 @@ test "a restarted node takes no work of its old jobs" {
   home.start(crawl)
   stamp = home.send_work(crawl, to: 1)
 
-  (node, actions) = restart(1, [crawl])
+  (node, actions) = restart(1, [crawl], finished: Set())
   var helper = node
   expect helper.receive_work(stamp) is :called_off(_)
   [:stop(_), :send(notice)] = actions else panic("the origin has to hear")

@@ -10,7 +10,7 @@ const sweep = Job.everywhere("sweep", 3)
 test "a restart passes over the jobs that are refused" {
   small = Job.everywhere("small", 2)
   huge = Job.everywhere("huge", (1 << 56) + 1)
-  (node, actions) = restart(5, [small, huge, crawl])
+  (node, actions) = restart(5, [small, huge, crawl], finished: Set())
 
   notice = Control { job: crawl, from: 5, to: 0, signal: :called_off }
   expect actions == [:stop(crawl), :send(notice)]
@@ -32,15 +32,22 @@ fn SavedJob.job(self) -> Job {
   }
 }
 
-test "a node restarts whatever it saved, and stops each job that it could be in" (
+test "a node restarts whatever it saved, and ends each job that it could be in" (
   id: Few,
-  saved: List<SavedJob>,
+  unfinished: List<SavedJob>,
+  finished: List<SavedJob>,
 ) {
-  (node, actions) = restart(id, saved.map(entry => entry.job()))
+  saved = unfinished + finished
+  finishes = Set.of(finished.map(entry => entry.job()))
+  (node, actions) = restart(id, saved.map(entry => entry.job()), finishes)
   for entry in saved {
+    job = entry.job()
     is_real = entry is :tree(_) or (entry is :ring(node_count) and id < node_count)
-    expect node.is_called_off(entry.job()) == is_real
-    expect actions.count(action => action == :stop(entry.job())) == Int(is_real)
+    must_stop = is_real and not finishes.has(job)
+    expect node.is_finished(job) == (is_real and finishes.has(job))
+    expect node.is_called_off(job) == must_stop
+    expect actions.count(action => action == :stop(job)) == Int(must_stop)
+    expect not actions.has(:announce(job))
   }
 
   expect node.outstanding() == []
@@ -48,7 +55,8 @@ test "a node restarts whatever it saved, and stops each job that it could be in"
 
 // Restarts a node that has saved all that README.md says to of its one job.
 fn restart_in_place(edit node: Node, job: Job) -> List<Action> {
-  (restarted, actions) = restart(node.id, [job])
+  (restarted, actions) =
+    restart(node.id, [job], finished: Set.of(if node.is_finished(job) { [job] } else { [] }))
   node = restarted
   actions
 }
@@ -108,5 +116,46 @@ test "a ring that has finished stays finished after a restart, and sends its not
     expect nodes[notice.to].receive_control(notice) == []
   }
 
+  for edit node in nodes { expect node.restore_finish(sweep) == [] }
   expect nodes.all(node => has_finished(node, sweep))
+}
+
+test "a ring's restored finish makes up for a notice that never left" {
+  (started, token) = swept()
+  var nodes = started
+  expect deliver(edit nodes, token, limit: 2) == [:announce(sweep), finish_notice(0, 2)]
+
+  again = restart_in_place(edit nodes[0], sweep)
+  expect deliver(edit nodes, again) == []
+  expect nodes.all(node => has_finished(node, sweep))
+}
+
+test "a finish that wasn't saved ends as called off" {
+  var home = Node.new(0)
+  home.start(crawl)
+  expect home.go_idle(crawl) == [:announce(crawl)]
+
+  (node, actions) = restart(0, [crawl], finished: Set())
+  expect actions == [:stop(crawl)] and node.is_called_off(crawl) and not node.is_finished(crawl)
+}
+
+test "a finish can't be restored outside the ring" {
+  var node = Node.new(3)
+  expect node.restore_finish(sweep) fails :not_a_member
+  expect not node.is_finished(sweep) and node.outstanding() == []
+}
+
+test "a finish can't be restored where the job is under way or called off" {
+  job = each(crawl, sweep)
+  var node = Node.new(0)
+  node.start(job)
+  _ = node.send_work(job, 1)
+  if each(false, true) { _ = node.go_idle(job) }
+  before = node.outstanding()
+  expect node.restore_finish(job) fails :not_finished
+  expect node.outstanding() == before and not node.is_finished(job)
+
+  _ = node.call_off(job)
+  expect node.restore_finish(job) fails :called_off
+  expect node.is_called_off(job) and not node.is_finished(job)
 }

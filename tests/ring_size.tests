@@ -6,6 +6,7 @@ test "a ring that's too large is refused, and leaves nothing behind" {
   var node = Node.new(0)
   expect node.start(job) fails :ring_too_large
   expect node.call_off(job) fails :ring_too_large
+  expect node.restore_finish(job) fails :ring_too_large
   expect node.receive_work(Stamp { job, from: 1, to: 0, serial: 0 }) fails :ring_too_large
 
   token = Token { round: 1, balance: 0, is_quiet: true }
