@@ -169,10 +169,10 @@ A node can only judge by what it knows. One that has heard of the finish or has 
 ## What's proved
 The proofs are in proved.stet and laws/. The first two lists are about a whole cluster running the real code, with events in any order, and with messages delayed or repeated. They cover a ring of any size that's allowed, a tree of up to a billion nodes, and four billion messages of each kind, and assume that:
 - You report truthfully, you never reuse a job's name, and nobody forges a message.
-- A node that restarts calls its old jobs off first, as shown above.
+- A node that restarts first restores each old job's finish or calls it off, as shown above. It only restores a finish that it really had.
 - A node forgets a job only once it has heard of the finish or has stopped, and **none of the job's work, acknowledgments or tokens come to it afterward.** A late retry breaks this.
 
-**While nobody calls the job off:**
+**While nobody calls the job off or restarts:**
 - A job is never announced while a node is active in it or has yet to start it, or while its work is in transit. No node takes it for finished before it's announced.
 - A job is never announced twice.
 - Once its work has ended and its control messages are delivered, it has been announced. From the end of the work, a token needs at most three rounds. A tree needs the acknowledgments on their way, and at most one more for each node, not counting copies.
@@ -197,10 +197,11 @@ The proofs are in proved.stet and laws/. The first two lists are about a whole c
 - A report about one job, even one that calls it off, changes no other job, and its answer depends on no other job.
 - A report that's refused changes nothing, and nor does work that's answered `:repeat`.
 - Each report under "What's refused" is refused, with the exceptions given there. So is forgetting a job that's under way at that node.
-- A node keeps nothing of a ring that's too large. `call_off` never panics, and no other report does unless a count of messages overflows.
+- A node keeps nothing of a ring that's too large. `call_off` and `restore_finish` never panic, and no other report does unless a count of messages overflows.
 - No control message, even a forged one, makes a node skip an acknowledgment that it owes, or stop waiting for one that hasn't come, except a call-off notice that stops it.
 - A `call_off` or a call-off notice that isn't refused stops a job that hasn't ended there, and nothing else does.
-- Until it forgets the job or restarts, a node is told to stop at most once, and keeps only the ending that it learned first. After a restart, the jobs that it calls off count as called off there, even those that had finished.
+- Until it forgets the job or restarts, a node is told to stop at most once, and keeps only the ending that it learned first. After a restart, the jobs that it calls off count as called off there, even those whose finish wasn't saved.
+- A `restore_finish` is refused only as "What's refused" says. Otherwise it leaves the node just as the finish did, and returns only what "Restarting" says. Until the node forgets the job or restarts, it stays finished, and no report about it returns any action, so it's never announced again.
 - A node that has stopped answers as "Calling a job off" says. Until it forgets the job, it never acknowledges, passes the token or announces.
 
 ## What's only tested

@@ -150,8 +150,8 @@ pub fn spread_the_news(edit cluster: Cluster, events: [Event]) -> Int {
   deliveries
 }
 
-// Like `run`, but any node may also call the job off, or restart and call it off. A node that's
-// down is one to which nothing more happens.
+// Like `run`, but any node may also call the job off, or restart and either call it off or restore
+// its finish. A node that's down is one to which nothing more happens.
 pub fn run_with_call_offs(job: Job, size: Size, incidents: [Incident]) -> StoppableCluster {
   require fits(job, size)
   claim result.cluster.job == job and result.cluster.members.size == size

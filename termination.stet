@@ -8,7 +8,7 @@ pub module
 
 must only panic explicitly
 
-part laws/one_job, laws/stopping, laws/ring_size
+part laws/one_job, laws/stopping, laws/restoring, laws/ring_size
 
 import ./core/ledger
 import ./core/messages

@@ -25,8 +25,14 @@ pub data StoppableCluster {
   caller: NodeId? = none,
 }
 
-// A node that restarts calls the job off before it does anything else, as README.md says.
-pub type Incident = event(Event) | call_off(NodeId) | restart(NodeId) | deliver_notice(Control)
+// Before it does anything else, a node that restarts calls the job off, or restores a finish that
+// it had saved, as README.md says.
+pub type Incident =
+  | event(Event)
+  | call_off(NodeId)
+  | restart(NodeId)
+  | restart_finished(NodeId)
+  | deliver_notice(Control)
 
 // A node that has stopped keeps only that fact, or nothing if it has forgotten.
 spec fn StoppableCluster.stopped_keep_no_counts(self) -> Bool {
@@ -73,6 +79,9 @@ pub fn StoppableCluster.step(edit self, incident: Incident) fails Refusal {
     }
     :call_off(id) => if id < size { @call_off(id) }
     :restart(id) => if id < size { @restart(id) }
+    :restart_finished(id) => if id < size and @tracker_of(id).is_finished() {
+      @restart_finished(id)
+    }
     :deliver_notice(notice) => if @notices.has(notice) and notice.to < size {
       @deliver_notice(notice)
     }
@@ -161,6 +170,23 @@ fn StoppableCluster.restart(edit self, id: NodeId) fails Refusal {
   @restarted.add(id)
   @caller = id
   @obey(id, tracker, actions)
+}
+
+fn StoppableCluster.restart_finished(edit self, id: NodeId) fails Refusal {
+  proved require @is_sound() and id < @cluster.members.size and @tracker_of(id).is_finished()
+  claim succeeds, carries_on(old self, self)
+
+  @cluster.restore_finish(id)
+}
+
+fn Cluster.restore_finish(edit self, id: NodeId) fails Refusal {
+  proved require @is_sound() and id < @members.size and @members[id].tracker.is_finished()
+  claim succeeds, @is_sound(), happens_at(id, old self, self)
+
+  var tracker = Tracker.new(@job, id)
+  actions = tracker.restore_finish()
+  @members[id].tracker = tracker
+  @perform(actions)
 }
 
 fn StoppableCluster.deliver_notice(edit self, notice: Control) fails Refusal {

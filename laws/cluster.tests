@@ -66,3 +66,19 @@ test "the model stops every node after a call-off or a restart, and lets them fo
   for id in 0..3 { state.step(:event(:forget(id))) }
   expect state.stopped.all((_, tracker) => tracker.is_blank())
 }
+
+test "the model lets a node restore a finish, but only one that it had" {
+  var state = StoppableCluster { cluster: Cluster.new(Job.everywhere("search", 2), 2) }
+  events: List<Event> = [:start(0), :start(1), :go_idle(0), :go_idle(1)]
+  for event in events { state.step(:event(event)) }
+  state.step(:restart_finished(0))
+  expect not state.cluster.members[0].tracker.is_finished()
+
+  while not state.cluster.undelivered.is_empty() {
+    state.step(:event(:deliver_control(state.cluster.undelivered.key_at(0))))
+  }
+
+  state.step(:restart_finished(0))
+  expect state.cluster.undelivered.size == 1 and state.cluster.announcements == 1
+  expect state.cluster.members.all(member => member.tracker.is_finished())
+}

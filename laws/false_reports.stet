@@ -139,6 +139,15 @@ pub fn judges_call_off(edit tracker: Tracker) -> List<Action> fails Refusal {
   tracker.call_off()
 }
 
+pub fn judges_restore(edit tracker: Tracker) -> List<Action> fails Refusal {
+  claim fails
+    == (is_too_large(tracker.job)
+      or (tracker.job.origin is :everywhere(node_count) and tracker.node >= node_count)
+      or not ((old tracker).is_blank() or (old tracker).is_finished()))
+
+  tracker.restore_finish()
+}
+
 pub fn judges_forget(edit tracker: Tracker) fails Refusal {
   claim fails == ((old tracker).detector is not :ended(_) and not (old tracker).is_blank())
 

@@ -9,6 +9,7 @@ type Report =
   | go_idle(Job)
   | receive_control(Control)
   | call_off(Job)
+  | restore_finish(Job)
   | is_finished(Job)
   | is_called_off(Job)
   | forget(Job)
@@ -25,7 +26,7 @@ type Answer =
 fn Report.job(self) -> Job {
   match self {
     :start(job) | :send_work(job, _) | :go_idle(job) | :call_off(job) | :forget(job) => job
-    :is_finished(job) | :is_called_off(job) => job
+    :restore_finish(job) | :is_finished(job) | :is_called_off(job) => job
     :receive_work(stamp) => stamp.job
     :receive_control(control) => control.job
   }
@@ -63,6 +64,7 @@ fn ask_node(edit node: Node, report: Report) -> Answer fails Refusal {
     :go_idle(job) => :actions(node.go_idle(job))
     :receive_control(control) => :actions(node.receive_control(control))
     :call_off(job) => :actions(node.call_off(job))
+    :restore_finish(job) => :actions(node.restore_finish(job))
     :is_finished(job) => :is_finished(node.is_finished(job))
     :is_called_off(job) => :is_called_off(node.is_called_off(job))
     :forget(job) => {
@@ -83,6 +85,7 @@ fn ask_tracker(edit alone: Tracker, report: Report) -> Answer fails Refusal {
     :go_idle(_) => :actions(alone.go_idle())
     :receive_control(control) => :actions(alone.receive_control(control))
     :call_off(_) => :actions(alone.call_off())
+    :restore_finish(_) => :actions(alone.restore_finish())
     :is_finished(_) => :is_finished(alone.is_finished())
     :is_called_off(_) => :is_called_off(alone.is_called_off())
     :forget(_) => {

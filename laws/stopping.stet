@@ -55,6 +55,7 @@ fn stays_silent(edit tracker: Tracker, report: Report) -> Answer fails Refusal {
     }
     :go_idle(_) => succeeds and result == :actions([])
     :call_off(_) => if succeeds { result == :actions([]) }
+    :restore_finish(_) => fails
     :is_finished(_) => succeeds and result == :is_finished(false)
     :is_called_off(_) => succeeds and result == :is_called_off(true)
     :forget(_) => succeeds and tracker.is_blank()
