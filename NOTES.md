@@ -1,9 +1,8 @@
 # Notes
 
 ## Open questions
-Each has the answer that the package assumes. The first comes from a clash between a ticket and SPEC.md, and SPEC.md leaves the others open.
+SPEC.md leaves these open. Each has the answer that the package assumes.
 
-- **Is every repeat in a job with one origin acknowledged?** All but one kind, though the ticket on retries asks for all. A node holds back the acknowledgment of the work that brought it into the tree until it's idle and all of its own work is acknowledged, and until then a repeat of that work carries no actions. Acknowledging it would break rule 1: origin 0 sends work to 1 and goes idle, a retry arrives while 1 is busy, and its acknowledgment has 0 announce the job. Rule 14 holds all the same, since the sender goes on retrying. To quiet those retries would take a new message that only means "received".
 - **What may the network do?** It may delay, reorder and repeat any message, but it delivers each at least once, except that it may lose an acknowledgment whose work is retried. Any other message that's lost for good, or a node that crashes, leaves its job unannounced, and in the view until it's called off.
 - **Who hears the announcement?** One node: the origin, or node 0 for a job that starts everywhere.
 - **What is "everywhere"?** Nodes 0 to n - 1, where n is part of the job's identity. Such a job can't run on a subset, or gain nodes.
@@ -32,7 +31,7 @@ Each has the answer that the package assumes. The first comes from a clash betwe
 19. A finish that's restored stays a finish, and is never announced again.
 
 ## Other rules
-- In a job with one origin, a repeat of work carries one acknowledgment for its sender, equal to the first, unless the node is still holding that back. It carries no actions in a job that starts everywhere, or at a node that has the job as finished.
+- In a job with one origin, a repeat of work carries one acknowledgment for its sender, equal to the first, unless that work holds the node in the tree. Such a piece gets no acknowledgment until it's due, and there's no message that only means "received". A repeat carries no actions in a job that starts everywhere, or at a node that has the job as finished.
 - `go_idle` on a node that's idle already, or has never met the job, does nothing.
 - Work or the token may reach a node before it starts a job that starts everywhere. The work is accepted, and the token waits.
 - After the announcement, a notice goes round the ring, or from each node of a tree to those that it sent work, so that they drop their counts. A notice is a control message, and not a second announcement.
