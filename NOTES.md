@@ -3,6 +3,7 @@
 ## Open questions
 SPEC.md leaves these open. Each has the answer that the package assumes.
 
+- **Should a job's name have a limit?** It has none. Each call-off notice holds a copy of it, so calling off the largest ring takes about 180 MB, and 1 GB more for each 1,000 bytes of the name. README.md's restart holds all of its jobs' notices at once. So a saved ring that's near the limit and has a very long name, or many such rings, can still use up a node's memory, against rule 17. Closing that takes a limit on names, or another form for the actions.
 - **What may the network do?** It may delay, reorder and repeat any message, but it delivers each at least once, except that it may lose an acknowledgment whose work is retried. Any other message that's lost for good, or a node that crashes, leaves its job unannounced, and in the view until it's called off.
 - **Who hears the announcement?** One node: the origin, or node 0 for a job that starts everywhere.
 - **What is "everywhere"?** Nodes 0 to n - 1, where n is part of the job's identity. Such a job can't run on a subset, or gain nodes.

@@ -106,7 +106,7 @@ Any node that the job may include can call it off, whether it's active, idle, ye
 The job stops at the caller, and at each node that gets a call-off notice, even one that has never met it. Each gets `:stop(job)` once and drops its counts, and the job leaves its view. From then on, work that arrives there is answered `:called_off`, with a notice for its sender unless that's the node itself. An acknowledgment or a token gets such a notice too. `start` and `send_work` are refused as `:called_off`, and going idle and notices of either kind do nothing.
 
 **Who hears.** Once the notices are delivered, except to nodes that are down:
-- In a job that starts everywhere, every node that's up has stopped. The caller returns a notice for each of the others, so its call takes time and memory in proportion to `node_count`.
+- In a job that starts everywhere, every node that's up has stopped. The caller returns a notice for each of the others, so its call takes time and memory in proportion to `node_count`. The largest ring takes about 180 MB, and 1 GB more for each 1,000 bytes of the job's name, so limit the size of the messages that you read.
 - In a job with one origin, the origin has stopped if it's up. So has every node that's linked to a stopped one by work, sent in either direction, through nodes that are up. The sender of work that's still on its way may hear only once it has arrived.
 - In either, so has each node whose work, acknowledgment or token has come to a stopped one, even one that has restarted.
 
@@ -207,6 +207,6 @@ The proofs are in proved.stet and laws/. The first two lists are about a whole c
 ## What's only tested
 The view that `outstanding` gives, and the JSON and byte forms. A random network in tests/network.tests runs several jobs at once, loses acknowledgments, lets nodes forget jobs, and compares each node's whole view with an observer's after every step. Another in tests/crashes.tests calls jobs off while nodes crash and restart, and sees that they leave the view.
 
-The `restart` above is run by tests/restarts.tests, with saved jobs of every kind, and the `Worker` by tests/shared_node.tests, with tasks that overlap at random. test/copied_node.sh sees that the compiler refuses a program that copies a `Node`.
+The `restart` above is run by tests/restarts.tests, with saved jobs of every kind, and the `Worker` by tests/shared_node.tests, with tasks that overlap at random. test/copied_node.sh sees that the compiler refuses a program that copies a `Node`, and test/largest_ring.stet runs a ring of a million nodes.
 
 These are checked at run time: counts can't overflow, which would take more than 2^56 messages, and a token whose balance is beyond 2^62 is refused.
