@@ -45,6 +45,6 @@ SPEC.md leaves these open. Each has the answer that the package assumes.
 - In a line of the view, each control character or direction mark of the job's name prints as U+FFFD. `job.name` itself is unchanged.
 - `:stop` comes first in its list of actions, before the notices.
 - The caller sends a call-off notice to every other node of a ring, or to a tree's origin. In a tree, each node that stops also sends one to those that it has sent work or accepted work from, except the one that told it.
-- In a ring, only the caller sends notices. If it crashes before they have left, a node hears only if its work or token comes to one that has stopped, and otherwise needs its own call.
+- In a ring, a node that gets a call-off notice doesn't pass it on. If the caller crashes before its notices have left, a node hears only if its work or token comes to one that has stopped, and otherwise needs its own call.
 - At a node that has stopped, `start` and `send_work` are refused as `:called_off`, even if another reason applies too. Misaddressed work is still refused as misaddressed.
 - At a node that has stopped, a repeat of work is answered `:called_off` too, with a notice each time. Each repeat of an acknowledgment or a token gets a notice as well, and so does one that the job couldn't have sent, such as a token in a tree.

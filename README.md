@@ -152,7 +152,7 @@ These reports can't be true, and fail with a `Refusal`:
 - A token in a tree, or one that doesn't come from the node before this one, skips a round or differs from the one that's held. Node 0 only sends tokens that have counted nothing, from round 2 on.
 - A finish notice that comes to the announcer, or to a node that's active or has yet to start. In a tree, one that comes to a node that owes or is owed, or that isn't from another node that sent it work. In a ring, one that isn't from the node before, or that comes before the token has counted all of this node's work.
 
-A node can only judge by what it knows. One that has heard of the finish or has stopped has no counts left, so the only messages that it refuses are those with a wrong address, and a call-off notice from itself. One that keeps nothing of a job ignores its finish notices. A forgery that fits the node's counts is believed, as is a forged call-off, so let only your own nodes send messages. A `restore_finish` is believed at a node that keeps nothing of the job.
+A node can only judge by what it knows. One that has heard of the finish or has stopped has no counts left, so the only messages that it refuses are those with a wrong address, and a call-off notice from itself. One that keeps nothing of a job ignores its finish notices, unless the ring is too large. A forgery that fits the node's counts is believed, as is a forged call-off, so let only your own nodes send messages. A `restore_finish` is believed at a node that keeps nothing of the job.
 
 ## What you have to do
 - **Deliver every message at least once,** even one that a node addresses to itself. Delays, reordering and repeats do no harm, so if in doubt, send it again. Only an acknowledgment may be lost, if you retry its work as shown above. Any other message that's lost for good, or a node that crashes, leaves its job unannounced, and in the view until you call it off.
@@ -191,7 +191,7 @@ The proofs are in proved.stet and laws/. The first two lists are about a whole c
   - A node whose work, acknowledgment or token has come to a stopped one.
   - In a tree, each node that a stopped one had sent work to or accepted work from, unless the stopped one has restarted or had heard of the finish.
 - If no node is down or has restarted, a call-off leaves none out: once all control messages are delivered, every node that took part has learned one of those two endings.
-- The call-off notices run out once work, acknowledgments and tokens stop arriving. A notice leads to none of those, and to other notices only in a tree, the first time that its receiver stops. But each of those that comes to a stopped node brings its sender a notice, even if it's a repeat.
+- The call-off notices run out once work, acknowledgments and tokens stop arriving. A notice leads to none of those, and to other notices only in a tree, the first time that its receiver stops. But work, an acknowledgment or a token that comes to a stopped node brings its sender a notice, even if it's a repeat.
 
 **At each node, for any input:**
 - A report about one job, even one that calls it off, changes no other job, and its answer depends on no other job.

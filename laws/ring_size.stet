@@ -2,9 +2,7 @@
 // laws/one_job.stet shows that a Node answers as its Tracker does, and keeps none that's blank.
 part of termination
 
-fn withstands_any_ring(edit tracker: Tracker, report: Report) -> Answer fails Refusal {
-  require report.job() == tracker.job
-
+fn withstands_any_job(edit node: Node, report: Report) -> Answer fails Refusal {
   // These only panic when a count of messages overflows.
   claim never panics except [
     ledger.Ledger.send,
@@ -13,6 +11,12 @@ fn withstands_any_ring(edit tracker: Tracker, report: Report) -> Answer fails Re
     ring.Ring.receive_work,
     ring.Ring.settle,
   ]
+
+  ask_node(edit node, report)
+}
+
+fn withstands_any_ring(edit tracker: Tracker, report: Report) -> Answer fails Refusal {
+  require report.job() == tracker.job
 
   // A node keeps nothing of a ring that's too large, and has nothing to do for it.
   claim if is_too_large(tracker.job) and (old tracker).is_blank() {
