@@ -1,7 +1,7 @@
 // How the news that a job is called off spreads.
 import termination { Action, Control, Job, Node, NodeId }
 
-import ./helpers { cluster, deliver, only_control }
+import ./helpers { cluster, deliver, only_control, view_lines }
 
 const search = Job.from_node("search", 0)
 const sweep = Job.everywhere("sweep", 3)
@@ -236,4 +236,19 @@ test "after forget, late work is taken for new, except at the origin" {
   expect nodes[0].receive_control(ack) fails :impossible_message
   expect nodes[1].outstanding().size == 1
   expect call_off(edit nodes, search, caller: 1) == [0, 1]
+}
+
+test "work that never arrives holds its job up until it's called off" {
+  crawl = Job.from_node("crawl", 0)
+  var nodes = cluster(3)
+  nodes[0].start(crawl)
+  _ = nodes[0].send_work(crawl, 1)
+  work = nodes[0].send_work(crawl, 2)
+  expect nodes[0].go_idle(crawl) == []
+  expect nodes[2].receive_work(work) == :accepted([])
+  expect nodes[0].receive_control(only_control(nodes[2].go_idle(crawl))) == []
+
+  expect view_lines(nodes[0]) == ["crawl: idle, is owed 1 by node 1"]
+  expect nodes[0].call_off(crawl)
+    == [:stop(crawl), :send(notice(crawl, 0, 1)), :send(notice(crawl, 0, 2))]
 }

@@ -23,3 +23,6 @@ pub fn deliver(
 
   actions
 }
+
+// They're sorted, since the view has no set order.
+pub fn view_lines(node: Node) -> List<Text> { node.outstanding().map(view => "{view}").sorted() }

@@ -1,7 +1,7 @@
 // Nodes that restart as README.md shows.
 import termination { Action, Control, Job, Node, NodeId }
 
-import ./helpers { cluster, deliver, only_control }
+import ./helpers { cluster, deliver, only_control, view_lines }
 import ./readme { restart }
 
 const crawl = Job.from_node("crawl", 0)
@@ -158,4 +158,36 @@ test "a finish can't be restored where the job is under way or called off" {
   _ = node.call_off(job)
   expect node.restore_finish(job) fails :called_off
   expect node.is_called_off(job) and not node.is_finished(job)
+}
+
+test "a tree's node whose finish notice never left needs its own call" {
+  var nodes = cluster(2)
+  nodes[0].start(crawl)
+  expect nodes[1].receive_work(nodes[0].send_work(crawl, 1)) == :accepted([])
+  expect nodes[0].go_idle(crawl) == []
+  expect nodes[0].receive_control(only_control(nodes[1].go_idle(crawl))).has(:announce(crawl))
+
+  expect restart_in_place(edit nodes[0], crawl) == []
+  expect view_lines(nodes[1]) == ["crawl: idle"]
+
+  to_origin = Control { job: crawl, from: 1, to: 0, signal: :called_off }
+  expect nodes[1].call_off(crawl) == [:stop(crawl), :send(to_origin)]
+  expect nodes[0].receive_control(to_origin) == []
+  expect has_finished(nodes[0], crawl)
+  expect nodes[1].is_called_off(crawl) and not nodes[1].is_finished(crawl)
+}
+
+test "in the smallest rings, only node 0 of two has a finish notice to send again" {
+  (node_count, id) = each((1, 0), (2, 0), (2, 1))
+  job = Job.everywhere("sweep", node_count)
+  var node = Node.new(id)
+  actions = node.restore_finish(job)
+  if node_count == 2 and id == 0 {
+    expect actions == [:send(Control { job, from: 0, to: 1, signal: :finished })]
+  } else {
+    expect actions == []
+  }
+
+  expect has_finished(node, job)
+  expect node.start(job) fails :already_started
 }
