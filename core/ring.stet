@@ -5,10 +5,29 @@
 // total of 0 isn't enough, since the nodes are counted at different times, and a receipt may be
 // counted without its send. So the round also has to be quiet: no node may have received work since
 // the token last left it.
-import ./messages { Token }
+import ./messages { Job, NodeCount, NodeId, Refusal, Token, max_ring_size }
 
 // No job lives to send this much work, and it leaves room to add a node's own balance.
 pub const max_balance = 1 << 62
+
+pub fn check_ring_size(job: Job) fails Refusal {
+  if job.origin is :everywhere(node_count) and node_count > max_ring_size { fail :ring_too_large }
+}
+
+pub fn whole_ring(node_count: NodeCount) -> List<NodeId> {
+  proved require node_count <= max_ring_size
+  claim every id: NodeId { result.has(id) == (id < node_count) }
+
+  List.filled_by(node_count, id => id)
+}
+
+// The token and the finish notices both go round in this order.
+pub fn next_in_ring(job: Job, node: NodeId) -> NodeId {
+  proved require job.origin is :everywhere(_)
+
+  :everywhere(node_count) = job.origin else never
+  if node == 0 { node_count - 1 } else { node - 1 }
+}
 
 pub type Ring {
   // The work that this node has sent, less the work that it has received.

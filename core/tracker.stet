@@ -1,9 +1,7 @@
 // All that one node knows about one job. Trackers share nothing, which keeps jobs apart.
 import ./ledger { Ledger }
-import ./messages {
-  Action, Arrival, Control, Job, NodeCount, NodeId, Refusal, Signal, Stamp, max_ring_size,
-}
-import ./ring { Ring }
+import ./messages { Action, Arrival, Control, Job, NodeId, Refusal, Signal, Stamp }
+import ./ring { Ring, check_ring_size, next_in_ring, whole_ring }
 import ./tree { Debt, Tree }
 
 // A node keeps the ending that it learns first.
@@ -67,7 +65,7 @@ pub fn Tracker.awaits_start(self) -> Bool { @job.starts_at(@node) and not @has_s
 pub fn Tracker.start(edit self) fails Refusal {
   if @is_called_off() { fail :called_off }
   if not @job.starts_at(@node) { fail :not_an_origin }
-  @check_ring_size()
+  check_ring_size(@job)
   if @has_started { fail :already_started }
   @has_started = true
   @is_active = true
@@ -89,6 +87,7 @@ pub fn Tracker.send_work(edit self, to: NodeId) -> Stamp fails Refusal {
 
 pub fn Tracker.receive_work(edit self, stamp: Stamp) -> Arrival fails Refusal {
   @check_address(stamp.from, stamp.to)
+  check_ring_size(@job)
   if @is_called_off() { return :called_off(@call_off_notices([stamp.from])) }
 
   // In a ring, work from a node that started early may well come before this node's own start.
@@ -131,6 +130,7 @@ pub fn Tracker.receive_control(edit self, control: Control) -> List<Action> fail
   }
 
   @check_address(control.from, control.to)
+  check_ring_size(@job)
   if control.signal is :finished { return @receive_notice(control.from) }
   if control.signal is :called_off { return @receive_call_off(control.from) }
 
@@ -159,7 +159,7 @@ pub fn Tracker.call_off(edit self) -> List<Action> fails Refusal {
   claim if succeeds { stops_unless_ended(old self, self, none, result) }
 
   if not @job.includes(@node) { fail :not_a_member }
-  @check_ring_size()
+  check_ring_size(@job)
   if @ending() is not none { return [] }
   match @job.origin {
     :node(origin) => {
@@ -174,7 +174,7 @@ pub fn Tracker.call_off(edit self) -> List<Action> fails Refusal {
 // A restart has lost the ledger, so only a ring's node still knows whom to pass the news on to.
 pub fn Tracker.restore_finish(edit self) -> List<Action> fails Refusal {
   if not @job.includes(@node) { fail :not_a_member }
-  @check_ring_size()
+  check_ring_size(@job)
   if @is_finished() { return [] }
   if @is_called_off() { fail :called_off }
   if not @is_blank() { fail :not_finished }
@@ -229,11 +229,6 @@ fn Tracker.could_hear_from(self, peer: NodeId) -> Bool {
 fn Tracker.check_address(self, from: NodeId, to: NodeId) fails Refusal {
   if to != @node { fail :wrong_node }
   if not @job.includes(from) or not @job.includes(to) { fail :not_a_member }
-  @check_ring_size()
-}
-
-fn Tracker.check_ring_size(self) fails Refusal {
-  if @job.origin is :everywhere(node_count) and node_count > max_ring_size { fail :ring_too_large }
 }
 
 // Lets the detector move on, if the node has nothing left to do.
@@ -291,20 +286,6 @@ fn Tracker.call_off_notices(self, peers: [NodeId]) -> List<Action> {
   }
 
   peers.filter(peer => peer != @node).map(peer => @send(peer, :called_off))
-}
-
-fn whole_ring(node_count: NodeCount) -> List<NodeId> {
-  proved require node_count <= max_ring_size
-  claim every id: NodeId { result.has(id) == (id < node_count) }
-
-  List.filled_by(node_count, id => id)
-}
-
-fn next_in_ring(job: Job, node: NodeId) -> NodeId {
-  proved require job.origin is :everywhere(_)
-
-  :everywhere(node_count) = job.origin else never
-  if node == 0 { node_count - 1 } else { node - 1 }
 }
 
 fn Tracker.send(self, to: NodeId, signal: Signal) -> Action {
