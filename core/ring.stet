@@ -56,19 +56,31 @@ pub fn Ring.receive_work(edit self) {
 // Whether a real run could have sent this token here. Every round visits every node, so none can
 // be skipped. The first node makes the first round's token itself, and is sent each later one
 // blank.
-pub fn Ring.could_receive(self, token: Token, is_first: Bool) -> Bool {
+fn Ring.could_receive(self, token: Token, is_first: Bool) -> Bool {
   if is_first and (token.round == 1 or token != blank_token(token.round)) { return false }
   if @token is some(held) and held.round == token.round and held != token { return false }
   1 <= token.round <= @rounds + 1 and -max_balance <= token.balance <= max_balance
 }
 
 // A token that has been here before is a repeat, and is dropped.
-pub fn Ring.receive_token(edit self, token: Token) {
+pub fn Ring.receive_token(edit self, token: Token, job: Job, from: NodeId, to: NodeId)
+    fails Refusal {
+  proved require job.origin is :everywhere(_)
+
+  if next_in_ring(job, from) != to { fail :impossible_message }
+  if not @could_receive(token, is_first: from == 0) { fail :impossible_message }
   if token.round > @rounds and @token is none { @token = token }
 }
 
 // Whether the token has left this node, and no work has come since.
 pub fn Ring.is_counted(self) -> Bool { @rounds > 0 and @is_quiet }
+
+// A finish notice follows the token, and only comes once that has counted all of this node's work.
+pub fn Ring.allows_finish_notice(self, job: Job, from: NodeId, to: NodeId) -> Bool {
+  proved require job.origin is :everywhere(_)
+
+  @is_counted() and next_in_ring(job, from) == to
+}
 
 pub type Move = wait | pass(Token) | finish
 

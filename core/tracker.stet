@@ -1,6 +1,6 @@
 // All that one node knows about one job. Trackers share nothing, which keeps jobs apart.
 import ./ledger { Ledger }
-import ./messages { Action, Arrival, Control, Job, NodeId, Refusal, Signal, Stamp }
+import ./messages { Action, Arrival, Control, Job, NodeId, Refusal, Serial, Signal, Stamp, Token }
 import ./ring { Ring, check_ring_size, next_in_ring, whole_ring }
 import ./tree { Debt, Tree }
 
@@ -131,27 +131,12 @@ pub fn Tracker.receive_control(edit self, control: Control) -> List<Action> fail
 
   @check_address(control.from, control.to)
   check_ring_size(@job)
-  if control.signal is :finished { return @receive_notice(control.from) }
-  if control.signal is :called_off { return @receive_call_off(control.from) }
-
-  // A crash or a restart may have kept the news from the sender.
-  if @is_called_off() { return @call_off_notices([control.from]) }
-  match edit @detector {
-    :tree(tree) => {
-      :ack(serial) = control.signal else fail :impossible_message
-      was_unpaid = tree.receive_ack(Debt { peer: control.from, serial })
-      if not was_unpaid and not @ledger.has_sent(control.from, serial) { fail :impossible_message }
-    }
-    :ring(ring) => {
-      :token(token) = control.signal else fail :impossible_message
-      if next_in_ring(@job, control.from) != @node { fail :impossible_message }
-      if not ring.could_receive(token, is_first: control.from == 0) { fail :impossible_message }
-      ring.receive_token(token)
-    }
-    :ended(_) => {}
+  match control.signal {
+    :ack(serial) => @receive_ack(control.from, serial)
+    :token(token) => @receive_token(control.from, token)
+    :finished => @receive_notice(control.from)
+    :called_off => @receive_call_off(control.from)
   }
-
-  @settle()
 }
 
 // Any other node may be down, so the caller itself tells each node where the job starts.
@@ -196,6 +181,31 @@ fn Tracker.acknowledge_again(self, stamp: Stamp) -> List<Action> {
   [@send(stamp.from, :ack(stamp.serial))]
 }
 
+fn Tracker.receive_ack(edit self, from: NodeId, serial: Serial) -> List<Action> fails Refusal {
+  match edit @detector {
+    :tree(tree) => tree.receive_ack(Debt { peer: from, serial }, @ledger)
+    :ring(_) => fail :impossible_message
+    :ended(_) => return @answer_late_sender(from)
+  }
+
+  @settle()
+}
+
+fn Tracker.receive_token(edit self, from: NodeId, token: Token) -> List<Action> fails Refusal {
+  match edit @detector {
+    :tree(_) => fail :impossible_message
+    :ring(ring) => ring.receive_token(token, @job, from, to: @node)
+    :ended(_) => return @answer_late_sender(from)
+  }
+
+  @settle()
+}
+
+// A crash or a restart may have kept a call-off from the sender of an acknowledgment or a token.
+fn Tracker.answer_late_sender(self, sender: NodeId) -> List<Action> {
+  if @is_called_off() { @call_off_notices([sender]) } else { [] }
+}
+
 fn Tracker.receive_notice(edit self, from: NodeId) -> List<Action> fails Refusal {
   // Several peers may bring the news, and the job may have been forgotten since the first did.
   if @ending() is not none or @is_blank() { return [] }
@@ -220,8 +230,8 @@ fn Tracker.receive_call_off(edit self, from: NodeId) -> List<Action> fails Refus
 fn Tracker.could_hear_from(self, peer: NodeId) -> Bool {
   if @node == peer or @node == @job.announcer() { return false }
   match @detector {
-    :tree(tree) => tree.has_no_debts() and @ledger.has_received(peer, 0)
-    :ring(ring) => ring.is_counted() and next_in_ring(@job, peer) == @node
+    :tree(tree) => tree.allows_finish_notice(peer, @ledger)
+    :ring(ring) => ring.allows_finish_notice(@job, from: peer, to: @node)
     :ended(_) => true
   }
 }

@@ -3,7 +3,8 @@
 // Every work message is acknowledged, and most are acknowledged at once. But the one that brings a
 // node into the tree stays unpaid until that node is idle and all of its own work has been paid
 // for. So while any work remains, a chain of debts leads from it to the root.
-import ./messages { NodeId, Serial }
+import ./ledger { Ledger }
+import ./messages { NodeId, Refusal, Serial }
 
 // Names one work message, by the node at its other end and its serial.
 pub data Debt { peer: NodeId, serial: Serial }
@@ -30,10 +31,16 @@ pub fn Tree.receive_work(edit self, debt: Debt) -> Bool {
 // has accepted.
 pub fn Tree.holds_back(self, debt: Debt) -> Bool { @place == :child(debt) }
 
-// Returns whether the debt was still unpaid.
-pub fn Tree.receive_ack(edit self, debt: Debt) -> Bool { @unpaid.swap_remove(debt) }
+// An acknowledgment that pays no debt is a repeat, unless its work was never sent.
+pub fn Tree.receive_ack(edit self, debt: Debt, ledger: Ledger) fails Refusal {
+  was_unpaid = @unpaid.swap_remove(debt)
+  if not was_unpaid and not ledger.has_sent(debt.peer, debt.serial) { fail :impossible_message }
+}
 
-pub fn Tree.has_no_debts(self) -> Bool { @place is not :child(_) and @unpaid.is_empty() }
+// A finish notice follows the work, and only comes once every debt has been paid.
+pub fn Tree.allows_finish_notice(self, from: NodeId, ledger: Ledger) -> Bool {
+  @place is not :child(_) and @unpaid.is_empty() and ledger.has_received(from, 0)
+}
 
 pub type Move = wait | pay(Debt) | finish
 
