@@ -1,4 +1,8 @@
 // All that one node knows about one job. Trackers share nothing, which keeps jobs apart.
+//
+// This file has the reports of a job that's under way, and each ending has a part of its own.
+part finishing, calling_off, tracker_specs
+
 import ./ledger { Ledger }
 import ./messages { Action, Arrival, Control, Job, NodeId, Refusal, Serial, Signal, Stamp, Token }
 import ./ring { Ring, check_ring_size, next_in_ring, whole_ring }
@@ -112,6 +116,14 @@ pub fn Tracker.receive_work(edit self, stamp: Stamp) -> Arrival fails Refusal {
   :accepted(if pays_now { [@send(stamp.from, :ack(stamp.serial))] } else { [] })
 }
 
+// The first acknowledgment may have been lost. But one that's still held back has to wait, or the
+// job could be announced while this node, or one that it sent work, is busy.
+fn Tracker.acknowledge_again(self, stamp: Stamp) -> List<Action> {
+  :tree(tree) = @detector else return []
+  if tree.holds_back(Debt { peer: stamp.from, serial: stamp.serial }) { return [] }
+  [@send(stamp.from, :ack(stamp.serial))]
+}
+
 pub fn Tracker.go_idle(edit self) -> List<Action> {
   claim only_winds_down(old self, self, result), not @is_active
 
@@ -139,48 +151,6 @@ pub fn Tracker.receive_control(edit self, control: Control) -> List<Action> fail
   }
 }
 
-// Any other node may be down, so the caller itself tells each node where the job starts.
-pub fn Tracker.call_off(edit self) -> List<Action> fails Refusal {
-  claim if succeeds { stops_unless_ended(old self, self, none, result) }
-
-  if not @job.includes(@node) { fail :not_a_member }
-  check_ring_size(@job)
-  if @ending() is not none { return [] }
-  match @job.origin {
-    :node(origin) => {
-      var peers = @ledger.peers()
-      peers.push_unique(origin)
-      @stop(peers)
-    }
-    :everywhere(node_count) => @stop(whole_ring(node_count))
-  }
-}
-
-// A restart has lost the ledger, so only a ring's node still knows whom to pass the news on to.
-pub fn Tracker.restore_finish(edit self) -> List<Action> fails Refusal {
-  if not @job.includes(@node) { fail :not_a_member }
-  check_ring_size(@job)
-  if @is_finished() { return [] }
-  if @is_called_off() { fail :called_off }
-  if not @is_blank() { fail :not_finished }
-  @has_started = @job.starts_at(@node)  // The job couldn't have finished otherwise.
-  @close()
-}
-
-// Leaves the tracker blank, unless that would lose the counts of a job that may still be running.
-pub fn Tracker.forget(edit self) fails Refusal {
-  if @ending() is none and not @is_blank() { fail :not_finished }
-  self = Tracker.new(@job, @node)
-}
-
-// The first acknowledgment may have been lost. But one that's still held back has to wait, or the
-// job could be announced while this node, or one that it sent work, is busy.
-fn Tracker.acknowledge_again(self, stamp: Stamp) -> List<Action> {
-  :tree(tree) = @detector else return []
-  if tree.holds_back(Debt { peer: stamp.from, serial: stamp.serial }) { return [] }
-  [@send(stamp.from, :ack(stamp.serial))]
-}
-
 fn Tracker.receive_ack(edit self, from: NodeId, serial: Serial) -> List<Action> fails Refusal {
   match edit @detector {
     :tree(tree) => tree.receive_ack(Debt { peer: from, serial }, @ledger)
@@ -206,34 +176,10 @@ fn Tracker.answer_late_sender(self, sender: NodeId) -> List<Action> {
   if @is_called_off() { @call_off_notices([sender]) } else { [] }
 }
 
-fn Tracker.receive_notice(edit self, from: NodeId) -> List<Action> fails Refusal {
-  // Several peers may bring the news, and the job may have been forgotten since the first did.
-  if @ending() is not none or @is_blank() { return [] }
-  if @is_active or @awaits_start() or not @could_hear_from(from) { fail :impossible_message }
-  @close()
-}
-
-fn Tracker.receive_call_off(edit self, from: NodeId) -> List<Action> fails Refusal {
-  claim if succeeds { stops_unless_ended(old self, self, from, result) }
-
-  if from == @node { fail :impossible_message }
-  if @ending() is not none { return [] }
-
-  // A ring's caller has told everyone. A tree has no list of its nodes, so the news follows the
-  // work.
-  if @detector is :ring(_) { return @stop([]) }
-  @stop(@ledger.peers().filter(peer => peer != from))
-}
-
-// Whether the job could have been announced, and this peer be passing the news on. Believing a
-// false notice would drop counts that other nodes are waiting for.
-fn Tracker.could_hear_from(self, peer: NodeId) -> Bool {
-  if @node == peer or @node == @job.announcer() { return false }
-  match @detector {
-    :tree(tree) => tree.allows_finish_notice(peer, @ledger)
-    :ring(ring) => ring.allows_finish_notice(@job, from: peer, to: @node)
-    :ended(_) => true
-  }
+// Leaves the tracker blank, unless that would lose the counts of a job that may still be running.
+pub fn Tracker.forget(edit self) fails Refusal {
+  if @ending() is none and not @is_blank() { fail :not_finished }
+  self = Tracker.new(@job, @node)
 }
 
 fn Tracker.check_address(self, from: NodeId, to: NodeId) fails Refusal {
@@ -259,124 +205,6 @@ fn Tracker.settle(edit self) -> List<Action> {
   }
 }
 
-fn Tracker.announce(edit self) -> List<Action> {
-  proved require not @is_active and not @awaits_start()
-
-  [Action.announce(@job)] + @close()
-}
-
-// Drops the counts of a finished job, and passes the news on. A tree has no list of its nodes, but
-// each was sent work by another, so the news reaches them all by following the work.
-fn Tracker.close(edit self) -> List<Action> {
-  proved require not @is_active and not @awaits_start()
-  claim spreads_the_news(old self, result)
-
-  peers: List<NodeId> = if @detector is :ring(_) {
-    [next_in_ring(@job, @node)]
-  } else {
-    @ledger.recipients()
-  }
-
-  self = Tracker.ended(@job, @node, :finished)
-  peers
-    .filter(peer => peer != @node and peer != @job.announcer())
-    .map(peer => @send(peer, :finished))
-}
-
-// Drops the counts without paying a debt or passing the token. To the other nodes' detectors, this
-// one has only fallen silent, so whatever it left undone holds up the announcement for good.
-fn Tracker.stop(edit self, to_tell: [NodeId]) -> List<Action> {
-  self = Tracker.ended(@job, @node, :called_off)
-  [Action.stop(@job)] + @call_off_notices(to_tell)
-}
-
-fn Tracker.call_off_notices(self, peers: [NodeId]) -> List<Action> {
-  claim every control: Control {
-    result.has(:send(control)) == (is_call_off_from(self, control) and peers.has(control.to))
-  }
-
-  peers.filter(peer => peer != @node).map(peer => @send(peer, :called_off))
-}
-
 fn Tracker.send(self, to: NodeId, signal: Signal) -> Action {
   :send(Control { job: @job, from: @node, to, signal })
-}
-
-// The books stay as they were until the job finishes. It then stays finished, and is announced at
-// that moment if this is its announcer, and at no other.
-spec fn only_winds_down(before: Tracker, after: Tracker, actions: [Action]) -> Bool {
-  has_just_finished = after.is_finished() and not before.is_finished()
-  after.job == before.job
-    and after.node == before.node
-    and after.has_started == before.has_started
-    and (after.is_finished()
-      or (not before.is_finished() and identical(after.ledger, before.ledger)))
-    and (if has_just_finished { spreads_the_news(before, actions) })
-    and (every action in actions { is_about(after.job, action) and action is not :stop(_) })
-    and actions.count(action => action is :announce(_))
-      == Int(has_just_finished and after.node == after.job.announcer())
-}
-
-// The only messages are notices: one to the next node of a ring, or to each that a tree's node sent
-// work.
-pub spec fn spreads_the_news(before: Tracker, actions: [Action]) -> Bool {
-  opaque
-
-  every control: Control {
-    actions.has(:send(control))
-      == (control.job == before.job
-        and control.from == before.node
-        and control.signal is :finished
-        and control.to != before.node
-        and control.to != before.job.announcer()
-        and if before.detector is :ring(_) {
-          control.to == next_in_ring(before.job, before.node)
-        } else {
-          before.ledger.has_sent(control.to, 0)
-        })
-  }
-}
-
-// `told_by` is none at the caller.
-spec fn stops_unless_ended(
-  before: Tracker,
-  after: Tracker,
-  told_by: NodeId?,
-  actions: [Action],
-) -> Bool {
-  if before.ending() is not none { return identical(after, before) and actions.is_empty() }
-  identical(after, Tracker.ended(before.job, before.node, :called_off))
-    and actions.has(:stop(before.job))
-    and (every action in actions { action is not :announce(_) })
-    and spreads_the_call_off(before, told_by, actions)
-}
-
-// The only messages are call-off notices. A caller tells each node where the job starts, and a
-// tree's node tells its peers, except the one that told it.
-spec fn spreads_the_call_off(before: Tracker, told_by: NodeId?, actions: [Action]) -> Bool {
-  opaque
-
-  every control: Control {
-    actions.has(:send(control))
-      == (is_call_off_from(before, control)
-        and ((told_by is none and before.job.starts_at(control.to))
-          or (before.detector is :tree(_)
-            and before.ledger.knows(control.to)
-            and told_by != control.to)))
-  }
-}
-
-spec fn is_call_off_from(tracker: Tracker, control: Control) -> Bool {
-  control.job == tracker.job
-    and control.from == tracker.node
-    and control.to != tracker.node
-    and control.signal is :called_off
-}
-
-spec fn is_about(job: Job, action: Action) -> Bool {
-  match action {
-    :send(control) => control.job == job
-    :announce(announced) => announced == job
-    :stop(stopped) => stopped == job
-  }
 }
