@@ -15,6 +15,7 @@ import ./core/messages
 import ./core/outstanding
 import ./core/ring
 import ./core/tracker { Ending, Tracker }
+import ./laws/common { forget_job }
 
 pub type NodeId = messages.NodeId
 pub type NodeCount = messages.NodeCount
@@ -137,7 +138,7 @@ pub fn Node.forget(edit self, job: Job) fails Refusal {
   claim changes_only(job, old self, self)
   claim if fails { identical(self, old self) } else { not @keeps(job) }
 
-  @track(job, (edit tracker) => tracker.forget())
+  if @trackers.get(job) is some(tracker) { tracker.check_can_forget() }
   @trackers.swap_remove(job)
   @endings.swap_remove(job)
 }

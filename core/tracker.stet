@@ -176,10 +176,9 @@ fn Tracker.answer_late_sender(self, sender: NodeId) -> List<Action> {
   if @is_called_off() { @call_off_notices([sender]) } else { [] }
 }
 
-// Leaves the tracker blank, unless that would lose the counts of a job that may still be running.
-pub fn Tracker.forget(edit self) fails Refusal {
+// Dropping a tracker mustn't lose the counts of a job that may still be running.
+pub fn Tracker.check_can_forget(self) fails Refusal {
   if @ending() is none and not @is_blank() { fail :not_finished }
-  self = Tracker.new(@job, @node)
 }
 
 fn Tracker.check_address(self, from: NodeId, to: NodeId) fails Refusal {

@@ -122,7 +122,7 @@ fn StoppableCluster.after_stop(edit self, event: Event) fails Refusal {
       if control.signal is :ack(_) | :token(_) { @dropped_controls.add(control) }
       @post(tracker.receive_control(control))
     }
-    :forget(_) => tracker.forget()
+    :forget(_) => forget_job(edit tracker)
   }
 
   @stopped[event.node()] = tracker

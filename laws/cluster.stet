@@ -10,6 +10,7 @@ import ../core/messages { Action, Arrival, Control, Job, NodeId, Refusal, Stamp,
 import ../core/ring { Ring, max_balance }
 import ../core/tracker { Tracker, spreads_the_news }
 import ../core/tree { Debt, Place }
+import ./common { forget_job }
 
 pub data Member {
   tracker: Tracker,
@@ -463,7 +464,7 @@ fn Cluster.forget(edit self, id: NodeId) fails Refusal {
   claim changes_one_node(old self, self, id), is_untouched(@members[id], @job, id)
   claim keeps_paying(old self, self)
 
-  @members[id].tracker.forget()
+  forget_job(edit @members[id].tracker)
   @members[id].has_forgotten = true
 }
 

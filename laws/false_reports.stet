@@ -4,6 +4,7 @@ import ../core/messages { Action, Arrival, Control, Job, NodeId, Refusal, Stamp,
 import ../core/ring { Ring }
 import ../core/tracker { Tracker }
 import ../core/tree { Debt }
+import ./common { forget_job }
 
 spec fn is_misaddressed(tracker: Tracker, from: NodeId, to: NodeId) -> Bool {
   to != tracker.node
@@ -151,5 +152,5 @@ pub fn judges_restore(edit tracker: Tracker) -> List<Action> fails Refusal {
 pub fn judges_forget(edit tracker: Tracker) fails Refusal {
   claim fails == ((old tracker).detector is not :ended(_) and not (old tracker).is_blank())
 
-  tracker.forget()
+  forget_job(edit tracker)
 }

@@ -89,7 +89,7 @@ fn ask_tracker(edit alone: Tracker, report: Report) -> Answer fails Refusal {
     :is_finished(_) => :is_finished(alone.is_finished())
     :is_called_off(_) => :is_called_off(alone.is_called_off())
     :forget(_) => {
-      alone.forget()
+      forget_job(edit alone)
       :done
     }
   }
