@@ -15,7 +15,7 @@ import ./core/messages
 import ./core/outstanding
 import ./core/ring
 import ./core/tracker { Ending, Tracker }
-import ./laws/common { forget_job }
+import ./laws/common { forget_job, is_misaddressed, is_too_large }
 
 pub type NodeId = messages.NodeId
 pub type NodeCount = messages.NodeCount

@@ -10,7 +10,7 @@ import ../core/messages { Action, Arrival, Control, Job, NodeId, Refusal, Stamp,
 import ../core/ring { Ring, max_balance }
 import ../core/tracker { Tracker, spreads_the_news }
 import ../core/tree { Debt, Place }
-import ./common { forget_job }
+import ./common { forget_job, is_too_large }
 
 pub data Member {
   tracker: Tracker,
@@ -50,7 +50,7 @@ pub spec fn Cluster.has_ended(self) -> Bool {
 pub fn fits(job: Job, size: Int) -> Bool {
   match job.origin {
     :node(origin) => origin < size
-    :everywhere(node_count) => node_count == size and size <= 1_000_000
+    :everywhere(node_count) => node_count == size and not is_too_large(job)
   }
 }
 

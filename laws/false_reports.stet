@@ -4,16 +4,7 @@ import ../core/messages { Action, Arrival, Control, Job, NodeId, Refusal, Stamp,
 import ../core/ring { Ring }
 import ../core/tracker { Tracker }
 import ../core/tree { Debt }
-import ./common { forget_job }
-
-spec fn is_misaddressed(tracker: Tracker, from: NodeId, to: NodeId) -> Bool {
-  to != tracker.node
-    or (tracker.job.origin is :everywhere(node_count) and max(from, to) >= node_count)
-}
-
-spec fn is_too_large(job: Job) -> Bool {
-  job.origin is :everywhere(node_count) and node_count > 1_000_000
-}
+import ./common { forget_job, is_misaddressed, is_outside_ring, is_too_large }
 
 spec fn comes_round(job: Job, from: NodeId, to: NodeId) -> Bool {
   job.origin is :everywhere(node_count) and (to == from - 1 or (from == 0 and to == node_count - 1))
@@ -125,17 +116,13 @@ pub fn judges_start(edit tracker: Tracker) fails Refusal {
 }
 
 pub fn judges_send(edit tracker: Tracker, to: NodeId) -> Stamp fails Refusal {
-  claim fails
-    == (not old tracker.is_active
-      or (tracker.job.origin is :everywhere(node_count) and to >= node_count))
+  claim fails == (not old tracker.is_active or is_outside_ring(tracker.job, to))
 
   tracker.send_work(to)
 }
 
 pub fn judges_call_off(edit tracker: Tracker) -> List<Action> fails Refusal {
-  claim fails
-    == (is_too_large(tracker.job)
-      or (tracker.job.origin is :everywhere(node_count) and tracker.node >= node_count))
+  claim fails == (is_too_large(tracker.job) or is_outside_ring(tracker.job, tracker.node))
 
   tracker.call_off()
 }
@@ -143,7 +130,7 @@ pub fn judges_call_off(edit tracker: Tracker) -> List<Action> fails Refusal {
 pub fn judges_restore(edit tracker: Tracker) -> List<Action> fails Refusal {
   claim fails
     == (is_too_large(tracker.job)
-      or (tracker.job.origin is :everywhere(node_count) and tracker.node >= node_count)
+      or is_outside_ring(tracker.job, tracker.node)
       or not ((old tracker).is_blank() or (old tracker).is_finished()))
 
   tracker.restore_finish()

@@ -2,7 +2,7 @@
 // laws/one_job.stet shows that a Node answers as its Tracker does, and keeps none that's blank.
 part of termination
 
-fn withstands_any_job(edit node: Node, report: Report) -> Answer fails Refusal {
+fn panics_only_on_overflow(edit node: Node, report: Report) -> Answer fails Refusal {
   // These only panic when a count of messages overflows.
   claim never panics except [
     ledger.Ledger.send,
@@ -15,7 +15,7 @@ fn withstands_any_job(edit node: Node, report: Report) -> Answer fails Refusal {
   ask_node(edit node, report)
 }
 
-fn withstands_any_ring(edit tracker: Tracker, report: Report) -> Answer fails Refusal {
+fn keeps_no_oversized_ring(edit tracker: Tracker, report: Report) -> Answer fails Refusal {
   require report.job() == tracker.job
 
   // A node keeps nothing of a ring that's too large, and has nothing to do for it.
@@ -28,8 +28,4 @@ fn withstands_any_ring(edit tracker: Tracker, report: Report) -> Answer fails Re
   }
 
   ask_tracker(edit tracker, report)
-}
-
-fn is_too_large(job: Job) -> Bool {
-  job.origin is :everywhere(node_count) and node_count > 1_000_000
 }

@@ -39,19 +39,19 @@ fn stays_silent(edit tracker: Tracker, report: Report) -> Answer fails Refusal {
   require not is_too_large(tracker.job)  // No node ever stops such a job.
   claim match report {
     :start(_) | :send_work(_, _) => fails :called_off
-    :receive_work(stamp) => if is_for(tracker, stamp.from, stamp.to) {
-      succeeds and result is :arrival(:called_off(actions)) and tells(tracker, stamp.from, actions)
-    } else {
+    :receive_work(stamp) => if is_misaddressed(tracker, stamp.from, stamp.to) {
       fails
+    } else {
+      succeeds and result is :arrival(:called_off(actions)) and tells(tracker, stamp.from, actions)
     }
-    :receive_control(control) => if is_for(tracker, control.from, control.to)
-        and not (control.signal is :called_off and control.from == control.to) {
+    :receive_control(control) => if is_misaddressed(tracker, control.from, control.to)
+        or (control.signal is :called_off and control.from == control.to) {
+      fails
+    } else {
       succeeds and result is :actions(actions) and match control.signal {
         :ack(_) | :token(_) => tells(tracker, control.from, actions)
         :finished | :called_off => actions.is_empty()
       }
-    } else {
-      fails
     }
     :go_idle(_) => succeeds and result == :actions([])
     :call_off(_) => if succeeds { result == :actions([]) }
@@ -62,10 +62,6 @@ fn stays_silent(edit tracker: Tracker, report: Report) -> Answer fails Refusal {
   }
 
   ask_tracker(edit tracker, report)
-}
-
-spec fn is_for(tracker: Tracker, from: NodeId, to: NodeId) -> Bool {
-  to == tracker.node and tracker.job.includes(from) and tracker.job.includes(to)
 }
 
 spec fn tells(tracker: Tracker, sender: NodeId, actions: [Action]) -> Bool {
