@@ -2,7 +2,7 @@
 import ./core/messages { Control, Job }
 import ./laws/cluster {
   Cluster, Event, Incident, StoppableCluster, ack_of, an_ack_is_missing, everyone_hears,
-  everyone_learns, fits, has_heard, is_untouched, never_stalls, notices_are_few,
+  everyone_learns, fits, has_heard, is_untouched, never_stalls, finish_notices_are_few,
 }
 
 // The cluster after any events whatever, including nodes that forget the job, so long as nobody
@@ -18,16 +18,18 @@ pub fn run(job: Job, size: Size, events: [Event]) -> Cluster {
   claim result.announcements <= 1
 
   // It has been announced if its work has ended and its control messages have all been delivered.
-  claim if result.has_ended() and result.undelivered.is_empty() { result.announcements == 1 }
+  claim if result.has_ended() and result.undelivered_controls.is_empty() {
+    result.announcements == 1
+  }
 
   // No node believes that the job has finished before it's announced.
   claim every member in result.members {
     if has_heard(member) { result.announcements == 1 }
   }
 
-  // Once the notices have been delivered too, each node that took part has heard, and the others
-  // keep nothing.
-  claim if result.has_ended() and result.undelivered.is_empty() {
+  // Once the finish notices have been delivered too, each node that took part has heard, and the
+  // others keep nothing.
+  claim if result.has_ended() and result.undelivered_controls.is_empty() {
     every id, member in result.members {
       if result.took_part(id) { has_heard(member) } else { is_untouched(member, result.job, id) }
     }
@@ -47,7 +49,10 @@ pub fn run(job: Job, size: Size, events: [Event]) -> Cluster {
   }
 
   proof if cluster.has_ended() and cluster.announcements == 0 { never_stalls(cluster) }
-  proof if cluster.announcements > 0 and cluster.undelivered.is_empty() { everyone_hears(cluster) }
+  proof if cluster.announcements > 0 and cluster.undelivered_controls.is_empty() {
+    everyone_hears(cluster)
+  }
+
   cluster
 }
 
@@ -59,7 +64,7 @@ pub fn wind_down(edit cluster: Cluster, events: [Event]) -> Int {
   // A tree needs the acknowledgments that are on their way, and at most one more for each node. A
   // ring needs at most three rounds.
   claim result <= match cluster.job.origin {
-    :node(_) => old cluster.undelivered.size + old cluster.members.size
+    :node(_) => old cluster.undelivered_controls.size + old cluster.members.size
     :everywhere(node_count) => 3 * node_count
   }
 
@@ -84,7 +89,7 @@ pub fn retry_lost_acks(edit cluster: Cluster) {
   proved require cluster.is_sound() and cluster.has_ended() and cluster.job.origin is :node(_)
   claim cluster.announcements == 1
 
-  rounds = cluster.undelivered.size + cluster.members.size
+  rounds = cluster.undelivered_controls.size + cluster.members.size
   for round in 0..rounds {
     invariant cluster.is_sound() and cluster.has_ended() and cluster.job == old cluster.job
     invariant cluster.announcements > 0 or cluster.deliveries_left() <= rounds - round
@@ -110,7 +115,7 @@ fn retry_all(edit cluster: Cluster) {
     invariant cluster.announcements > 0
       or cluster.deliveries_left() < (old cluster).deliveries_left()
       or (identical(cluster, old cluster)
-        and every tried in work[..at] { not cluster.undelivered.has(ack_of(tried)) })
+        and every tried in work[..at] { not cluster.undelivered_controls.has(ack_of(tried)) })
 
     if cluster.announcements > 0 { break }
     if cluster.awaits_ack(stamp) {
@@ -121,10 +126,11 @@ fn retry_all(edit cluster: Cluster) {
 
 // Carries on a run whose job has been announced, and counts the control messages that arrive for
 // the first time, in whatever order and among whatever repeats.
-pub fn spread_the_news(edit cluster: Cluster, events: [Event]) -> Int {
+pub fn spread_the_finish(edit cluster: Cluster, events: [Event]) -> Int {
   proved require cluster.is_sound() and cluster.announcements > 0
 
-  // A tree needs at most one notice for each work message, and a ring one for each other node.
+  // A tree needs at most one finish notice for each work message, and a ring one for each other
+  // node.
   claim result <= match cluster.job.origin {
     :node(_) => old cluster.sent.size
     :everywhere(node_count) => node_count - 1
@@ -135,10 +141,12 @@ pub fn spread_the_news(edit cluster: Cluster, events: [Event]) -> Int {
     invariant cluster.is_sound() and cluster.announcements > 0
     invariant deliveries == arrived.size
     invariant every control: Control {
-      if arrived.has(control) { cluster.is_notice(control) and cluster.has_arrived(control) }
+      if arrived.has(control) {
+        cluster.is_finish_notice(control) and cluster.has_arrived(control)
+      }
     }
 
-    if event is :deliver_control(control) and cluster.undelivered.has(control) {
+    if event is :deliver_control(control) and cluster.undelivered_controls.has(control) {
       deliveries += 1
       arrived.add(control)
     }
@@ -146,7 +154,7 @@ pub fn spread_the_news(edit cluster: Cluster, events: [Event]) -> Int {
     cluster.step(event) catch _ { never }
   }
 
-  proof notices_are_few(cluster, arrived)
+  proof finish_notices_are_few(cluster, arrived)
   deliveries
 }
 
@@ -170,7 +178,7 @@ pub fn run_with_call_offs(job: Job, size: Size, incidents: [Incident]) -> Stoppa
 
   // Whichever other nodes are down, each node of a ring hears, and so does a tree's origin.
   claim every id in 0..size {
-    if not result.stopped.is_empty() and job.starts_at(id) and result.has_its_notices(id) {
+    if not result.stopped.is_empty() and job.starts_at(id) and result.has_its_call_off_notices(id) {
       result.has_learned(id)
     }
   }
@@ -179,7 +187,7 @@ pub fn run_with_call_offs(job: Job, size: Size, incidents: [Incident]) -> Stoppa
   claim every stamp in result.cluster.sent {
     if job.origin is :node(_)
         and result.knew_its_peers(stamp.from)
-        and result.has_its_notices(stamp.to) {
+        and result.has_its_call_off_notices(stamp.to) {
       result.has_learned(stamp.to)
     }
   }
@@ -187,19 +195,19 @@ pub fn run_with_call_offs(job: Job, size: Size, incidents: [Incident]) -> Stoppa
   claim every stamp in result.cluster.sent {
     if job.origin is :node(_)
         and result.knew_its_peers(stamp.to)
-        and result.has_its_notices(stamp.from) {
+        and result.has_its_call_off_notices(stamp.from) {
       result.has_learned(stamp.from) or result.cluster.in_transit.has(stamp)
     }
   }
 
   // So does each node whose work has come to a stopped one, even one that has restarted.
-  claim every stamp in result.dropped {
-    if result.has_its_notices(stamp.from) { result.has_learned(stamp.from) }
+  claim every stamp in result.dropped_work {
+    if result.has_its_call_off_notices(stamp.from) { result.has_learned(stamp.from) }
   }
 
   // And so does each node whose acknowledgment or token has.
   claim every control in result.dropped_controls {
-    if result.has_its_notices(control.from) { result.has_learned(control.from) }
+    if result.has_its_call_off_notices(control.from) { result.has_learned(control.from) }
   }
 
   // If no node is down or has restarted, all that took part learn an ending, even in a close

@@ -18,7 +18,7 @@ pub fn Tracker.call_off(edit self) -> List<Action> fails Refusal {
   }
 }
 
-fn Tracker.receive_call_off(edit self, from: NodeId) -> List<Action> fails Refusal {
+fn Tracker.receive_call_off_notice(edit self, from: NodeId) -> List<Action> fails Refusal {
   claim if succeeds { stops_unless_ended(old self, self, from, result) }
 
   if from == @node { fail :impossible_message }

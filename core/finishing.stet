@@ -7,16 +7,16 @@ fn Tracker.announce(edit self) -> List<Action> {
   [Action.announce(@job)] + @close()
 }
 
-fn Tracker.receive_notice(edit self, from: NodeId) -> List<Action> fails Refusal {
+fn Tracker.receive_finish_notice(edit self, from: NodeId) -> List<Action> fails Refusal {
   // Several peers may bring the news, and the job may have been forgotten since the first did.
   if @ending() is not none or @is_blank() { return [] }
-  if @is_active or @awaits_start() or not @could_hear_from(from) { fail :impossible_message }
+  if @is_active or @awaits_start() or not @allows_finish_notice(from) { fail :impossible_message }
   @close()
 }
 
 // Whether the job could have been announced, and this peer be passing the news on. Believing a
 // false notice would drop counts that other nodes are waiting for.
-fn Tracker.could_hear_from(self, peer: NodeId) -> Bool {
+fn Tracker.allows_finish_notice(self, peer: NodeId) -> Bool {
   if @node == peer or @node == @job.announcer() { return false }
   match @detector {
     :tree(tree) => tree.allows_finish_notice(peer, @ledger)
@@ -40,7 +40,7 @@ pub fn Tracker.restore_finish(edit self) -> List<Action> fails Refusal {
 // each was sent work by another, so the news reaches them all by following the work.
 fn Tracker.close(edit self) -> List<Action> {
   proved require not @is_active and not @awaits_start()
-  claim spreads_the_news(old self, result)
+  claim spreads_the_finish(old self, result)
 
   peers: List<NodeId> = if @detector is :ring(_) {
     [next_in_ring(@job, @node)]

@@ -146,8 +146,8 @@ pub fn Tracker.receive_control(edit self, control: Control) -> List<Action> fail
   match control.signal {
     :ack(serial) => @receive_ack(control.from, serial)
     :token(token) => @receive_token(control.from, token)
-    :finished => @receive_notice(control.from)
-    :called_off => @receive_call_off(control.from)
+    :finished => @receive_finish_notice(control.from)
+    :called_off => @receive_call_off_notice(control.from)
   }
 }
 

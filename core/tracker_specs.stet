@@ -10,15 +10,15 @@ spec fn only_winds_down(before: Tracker, after: Tracker, actions: [Action]) -> B
     and after.has_started == before.has_started
     and (after.is_finished()
       or (not before.is_finished() and identical(after.ledger, before.ledger)))
-    and (if has_just_finished { spreads_the_news(before, actions) })
+    and (if has_just_finished { spreads_the_finish(before, actions) })
     and (every action in actions { is_about(after.job, action) and action is not :stop(_) })
     and actions.count(action => action is :announce(_))
       == Int(has_just_finished and after.node == after.job.announcer())
 }
 
-// The only messages are notices: one to the next node of a ring, or to each that a tree's node sent
-// work.
-pub spec fn spreads_the_news(before: Tracker, actions: [Action]) -> Bool {
+// The only messages are finish notices: one to the next node of a ring, or to each that a tree's
+// node sent work.
+pub spec fn spreads_the_finish(before: Tracker, actions: [Action]) -> Bool {
   opaque
 
   every control: Control {

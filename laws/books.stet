@@ -33,7 +33,7 @@ spec fn Cluster.was_numbered(self, stamp: Stamp) -> Bool {
 spec fn Cluster.books_agree(self) -> Bool {
   (every member in @members { not has_heard(member) })
     and (every control: Control {
-      if @undelivered.has(control) { @controls.has(control) }
+      if @undelivered_controls.has(control) { @controls.has(control) }
     })
     and (every stamp: Stamp {
       if @sent.has(stamp) { @is_addressed(stamp) }

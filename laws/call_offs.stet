@@ -10,14 +10,14 @@ pub data StoppableCluster {
   cluster: Cluster,
   // Each node that has ever been told to stop, even if it has forgotten the job since.
   stopped: Map<NodeId, Tracker> = Map(),
-  notices: Set<Control> = Set(),
+  call_off_notices: Set<Control> = Set(),
   // The call-off notices that haven't arrived since they were last sent.
-  undelivered: Set<Control> = Set(),
+  undelivered_call_offs: Set<Control> = Set(),
   // Whether a node was busy or had yet to start when it stopped, or has dropped work that it had
   // never accepted.
   is_cut_short: Bool = false,
   // The work that has come to a node that had stopped, whether or not it was a repeat.
-  dropped: Set<Stamp> = Set(),
+  dropped_work: Set<Stamp> = Set(),
   // The acknowledgments and tokens that have come to such a node.
   dropped_controls: Set<Control> = Set(),
   restarted: Set<NodeId> = Set(),
@@ -32,7 +32,7 @@ pub type Incident =
   | call_off(NodeId)
   | restart(NodeId)
   | restart_finished(NodeId)
-  | deliver_notice(Control)
+  | deliver_call_off_notice(Control)
 
 // A node that has stopped keeps only that fact, or nothing if it has forgotten.
 spec fn StoppableCluster.stopped_keep_no_counts(self) -> Bool {
@@ -43,7 +43,7 @@ spec fn StoppableCluster.stopped_keep_no_counts(self) -> Bool {
   }
 }
 
-spec fn Cluster.is_call_off(self, control: Control) -> Bool {
+spec fn Cluster.is_call_off_notice(self, control: Control) -> Bool {
   control.job == @job
     and control.signal is :called_off
     and control.from < @members.size
@@ -60,7 +60,9 @@ spec fn StoppableCluster.is_stuck(self) -> Bool {
 pub spec fn StoppableCluster.is_sound(self) -> Bool {
   @cluster.is_sound()
     and @stopped_keep_no_counts()
-    and (every notice in @notices { @cluster.is_call_off(notice) and @stopped.has(notice.from) })
+    and (every notice in @call_off_notices {
+      @cluster.is_call_off_notice(notice) and @stopped.has(notice.from)
+    })
     and @call_off_is_on_its_way()
     and if @is_cut_short { @is_stuck() }
 }
@@ -82,8 +84,8 @@ pub fn StoppableCluster.step(edit self, incident: Incident) fails Refusal {
     :restart_finished(id) => if id < size and @tracker_of(id).is_finished() {
       @restart_finished(id)
     }
-    :deliver_notice(notice) => if @notices.has(notice) and notice.to < size {
-      @deliver_notice(notice)
+    :deliver_call_off_notice(notice) => if @call_off_notices.has(notice) and notice.to < size {
+      @deliver_call_off_notice(notice)
     }
   }
 }
@@ -102,7 +104,7 @@ fn StoppableCluster.before_stop(edit self, event: Event) fails Refusal {
   @cluster.step(event)
 }
 
-// Once such a node has forgotten the job, only notices come to it.
+// Once such a node has forgotten the job, only finish notices and call-off notices come to it.
 fn StoppableCluster.after_stop(edit self, event: Event) fails Refusal {
   proved require @is_sound() and @stopped.has(event.node())
   claim succeeds, carries_on(old self, self)
@@ -113,7 +115,7 @@ fn StoppableCluster.after_stop(edit self, event: Event) fails Refusal {
     :deliver_work(stamp) => if @cluster.sent.has(stamp) and tracker.is_called_off() {
       :called_off(actions) = tracker.receive_work(stamp) else never
       if @cluster.in_transit.has(stamp) { @is_cut_short = true }
-      @dropped.add(stamp)
+      @dropped_work.add(stamp)
       @post(actions)
     }
     :go_idle(_) => @post(tracker.go_idle())
@@ -189,14 +191,14 @@ fn Cluster.restore_finish(edit self, id: NodeId) fails Refusal {
   @perform(actions)
 }
 
-fn StoppableCluster.deliver_notice(edit self, notice: Control) fails Refusal {
-  proved require @is_sound() and @notices.has(notice) and notice.to < @cluster.members.size
+fn StoppableCluster.deliver_call_off_notice(edit self, notice: Control) fails Refusal {
+  proved require @is_sound() and @call_off_notices.has(notice) and notice.to < @cluster.members.size
   claim succeeds, carries_on(old self, self)
 
-  // The notices run out. One leads to others only in a tree, and only when a node first stops.
-  claim every other in @undelivered {
+  // The call-off notices run out. One leads to others only in a tree, when a node first stops.
+  claim every other in @undelivered_call_offs {
     other != notice
-      and ((old @undelivered).has(other)
+      and ((old @undelivered_call_offs).has(other)
         or (@cluster.job.origin is :node(_)
           and @stopped.has(notice.to)
           and not (old @stopped).has(notice.to)))
@@ -204,14 +206,17 @@ fn StoppableCluster.deliver_notice(edit self, notice: Control) fails Refusal {
 
   var tracker = @tracker_of(notice.to)
   actions = tracker.receive_control(notice)
-  @undelivered.swap_remove(notice)
+  @undelivered_call_offs.swap_remove(notice)
   @obey(notice.to, tracker, actions)
 
   // The notice has done its job, and this node has told its own peers.
   proof ledger_knows_its_peers(@cluster, notice.to)
   prove @stopped_keep_no_counts()
   prove if @is_cut_short { @is_stuck() }
-  prove every other in @notices { @cluster.is_call_off(other) and @stopped.has(other.from) }
+  prove every other in @call_off_notices {
+    @cluster.is_call_off_notice(other) and @stopped.has(other.from)
+  }
+
   prove @has_learned(notice.to)
   prove every from: NodeId {
     every to: NodeId {
@@ -253,7 +258,7 @@ fn StoppableCluster.obey(edit self, id: NodeId, take tracker: Tracker, actions: 
 
 spec fn Cluster.only_calls_off(self, actions: [Action]) -> Bool {
   every action in actions {
-    action is :stop(_) or (action is :send(control) and @is_call_off(control))
+    action is :stop(_) or (action is :send(control) and @is_call_off_notice(control))
   }
 }
 
@@ -262,23 +267,25 @@ fn StoppableCluster.post(edit self, actions: [Action]) {
   proved require @cluster.only_calls_off(actions)
   claim identical(self, StoppableCluster {
     ..old self,
-    notices: @notices,
-    undelivered: @undelivered,
+    call_off_notices: @call_off_notices,
+    undelivered_call_offs: @undelivered_call_offs,
   })
 
   claim if actions.is_empty() { identical(self, old self) }
   claim every notice: Control {
-    @notices.has(notice) == ((old @notices).has(notice) or actions.has(:send(notice)))
+    @call_off_notices.has(notice)
+      == ((old @call_off_notices).has(notice) or actions.has(:send(notice)))
   }
 
   claim every notice: Control {
-    @undelivered.has(notice) == ((old @undelivered).has(notice) or actions.has(:send(notice)))
+    @undelivered_call_offs.has(notice)
+      == ((old @undelivered_call_offs).has(notice) or actions.has(:send(notice)))
   }
 
   for action in actions {
     if action is :send(notice) {
-      @notices.add(notice)
-      @undelivered.add(notice)
+      @call_off_notices.add(notice)
+      @undelivered_call_offs.add(notice)
     }
   }
 }

@@ -2,13 +2,21 @@
 //
 // The network may deliver any message that was ever sent, at any time and any number of times. The
 // one exception is README.md's: a node that has forgotten the job gets no repeats, except of a
-// notice. The observer notes what's really going on from the events alone, whatever the trackers
-// believe.
-part books, tree_debts, ring_token, progress, notices, recruits, retries, call_offs, who_stops
+// finish notice. The observer notes what's really going on from the events alone, whatever the
+// trackers believe.
+part books
+part tree_debts
+part ring_token
+part progress
+part finish_notices
+part recruits
+part retries
+part call_offs
+part who_stops
 
 import ../core/messages { Action, Arrival, Control, Job, NodeId, Refusal, Stamp, Token }
 import ../core/ring { Ring, max_balance }
-import ../core/tracker { Tracker, spreads_the_news }
+import ../core/tracker { Tracker, spreads_the_finish }
 import ../core/tree { Debt, Place }
 import ./common { forget_job, is_too_large }
 
@@ -31,8 +39,8 @@ pub data Cluster {
   // The work that has been sent, and has never arrived.
   in_transit: Set<Stamp> = Set(),
   controls: Set<Control> = Set(),
-  // The control messages that have been sent, and have never arrived.
-  undelivered: Set<Control> = Set(),
+  // The acknowledgments, tokens and finish notices that have been sent, and have never arrived.
+  undelivered_controls: Set<Control> = Set(),
   announcements: Int = 0,
   arrivals: Int = 0,
   // In a ring, the newest token, and the node that holds it or will get it next.
@@ -96,12 +104,12 @@ pub spec fn Cluster.is_sound(self) -> Bool {
 // If the work has ended and the job hasn't been announced, a control message is on its way.
 pub proof fn never_stalls(cluster: Cluster) {
   require cluster.is_sound(), cluster.has_ended(), cluster.announcements == 0
-  claim not cluster.undelivered.is_empty()
+  claim not cluster.undelivered_controls.is_empty()
 
   if cluster.job.origin is :node(origin) {
     reaches_an_ack(cluster, origin)
   } else {
-    prove cluster.undelivered.has(cluster.token_message())
+    prove cluster.undelivered_controls.has(cluster.token_message())
   }
 }
 
@@ -147,11 +155,13 @@ fn Cluster.work_may_arrive(self, stamp: Stamp) -> Bool {
 
 fn Cluster.control_may_arrive(self, control: Control) -> Bool {
   @controls.has(control)
-    and (@undelivered.has(control) or control.signal is :finished or not @has_forgotten(control.to))
+    and (@undelivered_controls.has(control)
+      or control.signal is :finished
+      or not @has_forgotten(control.to))
 }
 
 pub fn Cluster.is_first_delivery(self, event: Event) -> Bool {
-  event is :deliver_control(control) and @undelivered.has(control)
+  event is :deliver_control(control) and @undelivered_controls.has(control)
 }
 
 // Makes the event happen, unless it's impossible, as it is for a message that nobody sent to
@@ -163,8 +173,8 @@ pub fn Cluster.step(edit self, event: Event) fails Refusal {
   claim comes_nearer(old self, self, Int((old self).is_first_delivery(event)))
   claim if old @announcements > 0 {
     resends_nothing(old self, self)
-      and if event is :deliver_control(control) and (old @undelivered).has(control) {
-        @is_notice(control) and @has_arrived(control)
+      and if event is :deliver_control(control) and (old @undelivered_controls).has(control) {
+        @is_finish_notice(control) and @has_arrived(control)
       }
   }
 
@@ -354,7 +364,7 @@ fn Cluster.go_idle(edit self, id: NodeId) {
   prove if @job.origin is :everywhere(_) and is_announced { @has_ended() }
   prove if @job.origin is :everywhere(_) and is_announced { @others_are_at_rest() }
   proof if is_announced {
-    notices_follow_links(old self, id, actions)
+    finish_notices_follow_links(old self, id, actions)
     prove finishes(old self, self, id, none)
     announcement_ends_it(old self, self, none)
   }
@@ -372,7 +382,7 @@ fn Cluster.deliver_ack(edit self, control: Control) fails Refusal {
   proved require @job.origin is :node(_) and @is_running() and @controls.has(control)
   claim succeeds, @is_running() or @is_over()
   claim changes_one_node(old self, self, control.to), keeps_paying(old self, self)
-  claim comes_nearer(old self, self, Int((old @undelivered).has(control)))
+  claim comes_nearer(old self, self, Int((old @undelivered_controls).has(control)))
 
   proof only_the_root_is_left(self)
 
@@ -394,14 +404,14 @@ fn Cluster.deliver_ack(edit self, control: Control) fails Refusal {
   } else {
     prove @has_ended()
     prove @others_are_at_rest()
-    notices_follow_links(old self, control.to, actions)
+    finish_notices_follow_links(old self, control.to, actions)
     prove finishes(old self, self, control.to, control)
     announcement_ends_it(old self, self, control)
   }
 
   // Once the work has ended, a first delivery brings the announcement nearer.
   proof if (old self).has_ended() and @announcements == 0 {
-    tree_comes_nearer(old self, self, control.to, Int((old @undelivered).has(control)))
+    tree_comes_nearer(old self, self, control.to, Int((old @undelivered_controls).has(control)))
   }
 }
 
@@ -409,9 +419,9 @@ fn Cluster.deliver_token(edit self, control: Control) fails Refusal {
   proved require @job.origin is :everywhere(_) and @is_running() and @controls.has(control)
   claim succeeds, @is_running() or @is_over()
   claim changes_one_node(old self, self, control.to), keeps_paying(old self, self)
-  claim comes_nearer(old self, self, Int((old @undelivered).has(control)))
+  claim comes_nearer(old self, self, Int((old @undelivered_controls).has(control)))
 
-  spec is_first = @undelivered.has(control)
+  spec is_first = @undelivered_controls.has(control)
   actions = @hand_over(control)
   prove @is_wired()
   proof if not is_first {
@@ -430,7 +440,7 @@ fn Cluster.deliver_token(edit self, control: Control) fails Refusal {
     prove control == (old self).token_message()
     prove @has_ended()
     prove @others_are_at_rest()
-    notices_follow_links(old self, control.to, actions)
+    finish_notices_follow_links(old self, control.to, actions)
     prove finishes(old self, self, control.to, control)
     announcement_ends_it(old self, self, control)
   }
@@ -449,12 +459,12 @@ fn Cluster.deliver_late_control(edit self, control: Control) fails Refusal {
   actions = @hand_over(control)
   prove @is_wired()
   proof if is_news {
-    notices_follow_links(old self, control.to, actions)
+    finish_notices_follow_links(old self, control.to, actions)
     prove finishes(old self, self, control.to, control)
     news_moves_on(old self, self, control)
   } else {
     prove actions.is_empty() and identical(@members[control.to], (old @members)[control.to])
-    prove identical(self, Cluster { ..old self, undelivered: @undelivered })
+    prove identical(self, Cluster { ..old self, undelivered_controls: @undelivered_controls })
   }
 }
 
@@ -471,7 +481,7 @@ fn Cluster.forget(edit self, id: NodeId) fails Refusal {
 // Returns the actions, which it has performed.
 fn Cluster.hand_over(edit self, control: Control) -> List<Action> fails Refusal {
   actions = @members[control.to].tracker.receive_control(control)
-  @undelivered.swap_remove(control)
+  @undelivered_controls.swap_remove(control)
   @perform(actions)
   @follow_token(actions)
   actions
@@ -481,26 +491,27 @@ fn Cluster.perform(edit self, actions: [Action]) {
   claim identical(self, Cluster {
     ..old self,
     controls: @controls,
-    undelivered: @undelivered,
+    undelivered_controls: @undelivered_controls,
     announcements: @announcements,
   })
 
   claim if actions.is_empty() { identical(self, old self) }
-  claim @undelivered.size <= old @undelivered.size + actions.size
+  claim @undelivered_controls.size <= old @undelivered_controls.size + actions.size
   claim @announcements == old @announcements + actions.count(action => action is :announce(_))
   claim every control: Control {
     @controls.has(control) == ((old @controls).has(control) or actions.has(:send(control)))
   }
 
   claim every control: Control {
-    @undelivered.has(control) == ((old @undelivered).has(control) or actions.has(:send(control)))
+    @undelivered_controls.has(control)
+      == ((old @undelivered_controls).has(control) or actions.has(:send(control)))
   }
 
   for action in actions {
     match action {
       :send(control) => {
         @controls.add(control)
-        @undelivered.add(control)
+        @undelivered_controls.add(control)
       }
       :announce(_) => @announcements += 1
       :stop(_) => never  // Nobody calls this job off.

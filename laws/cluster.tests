@@ -4,7 +4,7 @@ fn Cluster.take_steps(edit self, events: [Event]) {
   for event in events { @step(event) }
 }
 
-test "the model runs a job to its end, and lets nodes forget it while notices are on their way" {
+test "the model runs a job to its end, and lets nodes forget it before its finish has spread" {
   job = each(Job.from_node("crawl", 0), Job.everywhere("search", 3))
   var cluster = Cluster.new(job, 3)
   cluster.take_steps([:start(0), :start(1), :start(2), :send_work(0, 1)])
@@ -14,14 +14,14 @@ test "the model runs a job to its end, and lets nodes forget it while notices ar
 
   cluster.take_steps([:deliver_work(cluster.in_transit.key_at(0)), :go_idle(2)])
   var was_forgotten_early = false
-  while not cluster.undelivered.is_empty() {
+  while not cluster.undelivered_controls.is_empty() {
     cluster.take_steps([
-      :deliver_control(cluster.undelivered.key_at(0)),
+      :deliver_control(cluster.undelivered_controls.key_at(0)),
       :forget(0),
       :forget(1),
       :forget(2),
     ])
-    if cluster.has_forgotten(0) and not cluster.undelivered.is_empty() {
+    if cluster.has_forgotten(0) and not cluster.undelivered_controls.is_empty() {
       was_forgotten_early = true
     }
   }
@@ -55,10 +55,10 @@ test "the model stops every node after a call-off or a restart, and lets them fo
 
   state.step(each(Incident.call_off(2), Incident.restart(2)))
   state.step(:event(:deliver_work(Stamp { ..stamp, from: 1, to: 2 })))
-  expect state.stopped.size == 1 and state.is_cut_short and state.undelivered.size == 2
+  expect state.stopped.size == 1 and state.is_cut_short and state.undelivered_call_offs.size == 2
 
-  while not state.undelivered.is_empty() {
-    state.step(:deliver_notice(state.undelivered.key_at(0)))
+  while not state.undelivered_call_offs.is_empty() {
+    state.step(:deliver_call_off_notice(state.undelivered_call_offs.key_at(0)))
   }
 
   expect state.stopped.count((_, tracker) => tracker.is_called_off()) == 3
@@ -74,11 +74,11 @@ test "the model lets a node restore a finish, but only one that it had" {
   state.step(:restart_finished(0))
   expect not state.cluster.members[0].tracker.is_finished()
 
-  while not state.cluster.undelivered.is_empty() {
-    state.step(:event(:deliver_control(state.cluster.undelivered.key_at(0))))
+  while not state.cluster.undelivered_controls.is_empty() {
+    state.step(:event(:deliver_control(state.cluster.undelivered_controls.key_at(0))))
   }
 
   state.step(:restart_finished(0))
-  expect state.cluster.undelivered.size == 1 and state.cluster.announcements == 1
+  expect state.cluster.undelivered_controls.size == 1 and state.cluster.announcements == 1
   expect state.cluster.members.all(member => member.tracker.is_finished())
 }

@@ -17,8 +17,8 @@ spec fn is_false_token(ring: Ring, token: Token, from: NodeId) -> Bool {
     or (ring.token is some(held) and held.round == token.round and held != token)
 }
 
-// A node that keeps nothing of the job may have forgotten it, and so can't judge a notice.
-spec fn is_false_notice(tracker: Tracker, from: NodeId) -> Bool {
+// A node that keeps nothing of the job may have forgotten it, and so can't judge a finish notice.
+spec fn is_false_finish_notice(tracker: Tracker, from: NodeId) -> Bool {
   if tracker.is_blank() { return false }
   tracker.is_active
     or tracker.awaits_start()
@@ -43,7 +43,7 @@ spec fn is_false_control(tracker: Tracker, control: Control) -> Bool {
     :ack(serial) => job.origin is :everywhere(_) or serial >= tracker.ledger.sent_to(from)
     :token(token) => not comes_round(job, from, to)
       or (tracker.detector is :ring(ring) and is_false_token(ring, token, from))
-    :finished => is_false_notice(tracker, from)
+    :finished => is_false_finish_notice(tracker, from)
     :called_off => from == to
   }
 }

@@ -4,7 +4,7 @@ part of cluster
 // At most this many control messages remain to be delivered before the announcement.
 pub spec fn Cluster.deliveries_left(self) -> Int {
   if @job.origin is :node(_) {
-    @undelivered.size + @members.count(member => place_of(member) is :child(_))
+    @undelivered_controls.size + @members.count(member => place_of(member) is :child(_))
   } else {
     @token_at + 1 + @members.size * @rounds_left()
   }
@@ -33,7 +33,8 @@ spec fn tree_shrinks(before: Cluster, after: Cluster, id: NodeId, deliveries: In
   departures =
     Int(place_of(before.members[id]) is :child(_)) - Int(place_of(after.members[id]) is :child(_))
   identical(after.members, before.members.with_item_at(id, after.members[id]))
-    and after.undelivered.size <= before.undelivered.size - deliveries + departures
+    and after.undelivered_controls.size
+      <= before.undelivered_controls.size - deliveries + departures
 }
 
 proof fn tree_comes_nearer(before: Cluster, after: Cluster, id: NodeId, deliveries: Int) {

@@ -68,7 +68,7 @@ proof fn controls_go_to_recruits(cluster: Cluster, control: Control) {
 // Once every notice has been delivered, the nodes that took part have heard, and the rest have
 // nothing to drop.
 pub proof fn everyone_hears(cluster: Cluster) {
-  require cluster.is_sound(), cluster.announcements > 0, cluster.undelivered.is_empty()
+  require cluster.is_sound(), cluster.announcements > 0, cluster.undelivered_controls.is_empty()
   claim every id, member in cluster.members {
     if cluster.took_part(id) { has_heard(member) } else { is_untouched(member, cluster.job, id) }
   }
@@ -88,23 +88,33 @@ proof fn news_reaches_recruit(cluster: Cluster, id: NodeId) {
   require cluster.job.origin is :node(_),
     cluster.recruits_trace_back(),
     cluster.news_is_on_its_way()
-  require cluster.undelivered.is_empty(), cluster.is_recruited(id)
+  require cluster.undelivered_controls.is_empty(), cluster.is_recruited(id)
   claim has_heard(cluster.members[id])
   decreases cluster.members[id].hops
 
   if cluster.members[id].recruiter is some(from) {
     news_reaches_recruit(cluster, from)
-    prove not cluster.undelivered.has(Control { job: cluster.job, from, to: id, signal: :finished })
+    prove not cluster.undelivered_controls.has(Control {
+      job: cluster.job,
+      from,
+      to: id,
+      signal: :finished,
+    })
   }
 }
 
 proof fn news_goes_round(cluster: Cluster, id: NodeId) {
   require cluster.job.origin is :everywhere(_), cluster.news_is_on_its_way()
-  require cluster.undelivered.is_empty(), id < cluster.members.size
+  require cluster.undelivered_controls.is_empty(), id < cluster.members.size
   claim has_heard(cluster.members[id])
   decreases cluster.members.size - id
 
   from = cluster.node_before(id)
   if from > 0 { news_goes_round(cluster, from) }
-  prove not cluster.undelivered.has(Control { job: cluster.job, from, to: id, signal: :finished })
+  prove not cluster.undelivered_controls.has(Control {
+    job: cluster.job,
+    from,
+    to: id,
+    signal: :finished,
+  })
 }

@@ -28,7 +28,7 @@ pub fn Cluster.retry(edit self, stamp: Stamp) fails Refusal {
   claim every work in old @sent { @sent.has(work) }
 
   // A retry is sure to bring an acknowledgment that was lost.
-  claim comes_nearer(old self, self, Int((old @undelivered).has(ack_of(stamp))))
+  claim comes_nearer(old self, self, Int((old @undelivered_controls).has(ack_of(stamp))))
   claim if not (old @controls).has(ack_of(stamp)) { identical(self, old self) }
 
   :repeat(actions) = @deliver_work(stamp) else never
@@ -40,10 +40,10 @@ pub fn Cluster.retry(edit self, stamp: Stamp) fails Refusal {
 pub proof fn an_ack_is_missing(cluster: Cluster) {
   require cluster.is_sound(), cluster.job.origin is :node(_)
   require cluster.has_ended(), cluster.announcements == 0
-  claim any stamp in cluster.sent { cluster.undelivered.has(ack_of(stamp)) }
+  claim any stamp in cluster.sent { cluster.undelivered_controls.has(ack_of(stamp)) }
 
   never_stalls(cluster)
-  control = cluster.undelivered.key_at(0)
+  control = cluster.undelivered_controls.key_at(0)
   if control.signal is :ack(serial) {
     stamp = Stamp { job: cluster.job, from: control.to, to: control.from, serial }
     prove cluster.sent.has(stamp) and ack_of(stamp) == control
@@ -52,5 +52,5 @@ pub proof fn an_ack_is_missing(cluster: Cluster) {
 
 // The sender has yet to get an acknowledgment of this work.
 pub fn Cluster.awaits_ack(self, stamp: Stamp) -> Bool {
-  not @controls.has(ack_of(stamp)) or @undelivered.has(ack_of(stamp))
+  not @controls.has(ack_of(stamp)) or @undelivered_controls.has(ack_of(stamp))
 }

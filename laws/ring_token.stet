@@ -76,10 +76,12 @@ spec fn Cluster.token_is_not_fooled(self) -> Bool {
 // The token is held by a node that isn't ready to pass it on, or else is on its way.
 spec fn Cluster.token_is_not_lost(self) -> Bool {
   if ring_of(@members[@token_at]).token is none {
-    every control: Control { @undelivered.has(control) == (control == @token_message()) }
+    every control: Control {
+      @undelivered_controls.has(control) == (control == @token_message())
+    }
   } else {
     (@members[@token_at].is_busy or @members[@token_at].must_start)
-      and every control: Control { not @undelivered.has(control) }
+      and every control: Control { not @undelivered_controls.has(control) }
   }
 }
 

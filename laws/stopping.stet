@@ -22,8 +22,8 @@ fn stops_once(edit tracker: Tracker, report: Report) -> Answer fails Refusal {
   // for only one.
   claim if had_ended and report is not :forget(_) { identical(tracker, old tracker) }
 
-  // A call or a notice stops a job that hasn't ended, and nothing else does. The user is told then,
-  // and at no other time.
+  // A call or a call-off notice stops a job that hasn't ended, and nothing else does. The user is
+  // told then, and at no other time.
   claim if not had_ended { tracker.is_called_off() == (succeeds and must_stop) }
   claim if report is :forget(_) { not tracker.is_called_off() }
   claim if succeeds {

@@ -64,7 +64,7 @@ spec fn Cluster.acks_are_earned(self) -> Bool {
         and control.signal is :ack(serial)
         and @members[control.from].tracker.ledger.has_received(control.to, serial)
         and place_of(@members[control.from]) != :child(Debt { peer: control.to, serial })
-        and if @undelivered.has(control) {
+        and if @undelivered_controls.has(control) {
           is_owed(@members[control.to], Debt { peer: control.from, serial })
         }
     }
@@ -76,7 +76,12 @@ spec fn Cluster.is_accounted_for(self, creditor: NodeId, debt: Debt) -> Bool {
   Debt { peer, serial } = debt
   @in_transit.has(Stamp { job: @job, from: creditor, to: peer, serial })
     or place_of(@members[peer]) == :child(Debt { peer: creditor, serial })
-    or @undelivered.has(Control { job: @job, from: peer, to: creditor, signal: :ack(serial) })
+    or @undelivered_controls.has(Control {
+      job: @job,
+      from: peer,
+      to: creditor,
+      signal: :ack(serial),
+    })
 }
 
 spec fn Cluster.no_debt_is_lost(self) -> Bool {
@@ -136,7 +141,7 @@ proof fn reaches_an_ack(cluster: Cluster, id: Int) {
   require cluster.has_ended(), cluster.children_are_unpaid()
   require cluster.no_debt_is_lost(), cluster.no_node_lingers()
   require 0 <= id < cluster.members.size, place_of(cluster.members[id]) is not :outside
-  claim not cluster.undelivered.is_empty()
+  claim not cluster.undelivered_controls.is_empty()
   decreases cluster.arrivals - cluster.members[id].joined_at
 
   if cluster.members[id].tracker.detector is :tree(tree) {

@@ -7,12 +7,13 @@ pub spec fn StoppableCluster.has_learned(self, id: NodeId) -> Bool {
 }
 
 // Every call-off notice for this node has been delivered, as it will be unless the node is down.
-pub spec fn StoppableCluster.has_its_notices(self, id: NodeId) -> Bool {
-  every notice in @undelivered { notice.to != id }
+pub spec fn StoppableCluster.has_its_call_off_notices(self, id: NodeId) -> Bool {
+  every notice in @undelivered_call_offs { notice.to != id }
 }
 
 spec fn StoppableCluster.has_told(self, from: NodeId, to: NodeId) -> Bool {
-  @has_learned(to) or @undelivered.has(Control { job: @cluster.job, from, to, signal: :called_off })
+  @has_learned(to)
+    or @undelivered_call_offs.has(Control { job: @cluster.job, from, to, signal: :called_off })
 }
 
 // The node stopped with its ledger whole, which it wouldn't after a restart or a finish.
@@ -30,7 +31,7 @@ spec fn StoppableCluster.origins_are_told(self) -> Bool {
       if @cluster.job.starts_at(id) { @has_told(caller, id) }
     }
   } else {
-    @stopped.is_empty() and @notices.is_empty()
+    @stopped.is_empty() and @call_off_notices.is_empty()
   }
 }
 
@@ -49,7 +50,7 @@ spec fn StoppableCluster.peers_are_told(self) -> Bool {
 spec fn StoppableCluster.call_off_is_on_its_way(self) -> Bool {
   @origins_are_told()
     and @peers_are_told()
-    and (every stamp in @dropped { @has_told(stamp.to, stamp.from) })
+    and (every stamp in @dropped_work { @has_told(stamp.to, stamp.from) })
     and every control in @dropped_controls { @has_told(control.to, control.from) }
 }
 
@@ -66,11 +67,11 @@ proof fn ledger_knows_its_peers(cluster: Cluster, id: NodeId) {
   }
 }
 
-// No node is down. A control message stays undelivered in `cluster` if it came to a node that had
-// stopped.
+// No node is down. A control message stays undelivered_call_offs in `cluster` if it came to a node
+// that had stopped.
 pub spec fn StoppableCluster.is_all_delivered(self) -> Bool {
-  (every notice in @undelivered { notice.to >= @cluster.members.size })
-    and every control in @cluster.undelivered { @stopped.has(control.to) }
+  (every notice in @undelivered_call_offs { notice.to >= @cluster.members.size })
+    and every control in @cluster.undelivered_controls { @stopped.has(control.to) }
 }
 
 // Whichever ending a node learns, it passes on to those that it recruited.
@@ -117,5 +118,5 @@ proof fn ending_follows_work(state: StoppableCluster, stamp: Stamp) {
 
   Stamp { job, from, to, .. } = stamp
   prove state.stopped.has(to)
-    or not state.cluster.undelivered.has(Control { job, from, to, signal: :finished })
+    or not state.cluster.undelivered_controls.has(Control { job, from, to, signal: :finished })
 }

@@ -18,7 +18,7 @@ spec fn Cluster.is_link(self, from: NodeId, to: NodeId) -> Bool {
     }
 }
 
-pub spec fn Cluster.is_notice(self, control: Control) -> Bool {
+pub spec fn Cluster.is_finish_notice(self, control: Control) -> Bool {
   control.job == @job and control.signal is :finished and @is_link(control.from, control.to)
 }
 
@@ -68,10 +68,11 @@ spec fn Cluster.is_explained(self, control: Control) -> Bool {
 }
 
 // Every other control message has arrived, and a repeat of one will be recognized.
-spec fn Cluster.only_notices_remain(self) -> Bool {
+spec fn Cluster.only_finish_notices_remain(self) -> Bool {
   every control: Control {
-    (if @undelivered.has(control) { @controls.has(control) and control.signal is :finished })
-      and if @controls.has(control) { @is_explained(control) }
+    (if @undelivered_controls.has(control) {
+      @controls.has(control) and control.signal is :finished
+    }) and if @controls.has(control) { @is_explained(control) }
   }
 }
 
@@ -80,8 +81,8 @@ spec fn Cluster.news_is_on_its_way(self) -> Bool {
   @job.announcer() < @members.size
     and has_heard(@members[@job.announcer()])
     and every control: Control {
-      if @is_notice(control) and has_heard(@members[control.from]) {
-        has_heard(@members[control.to]) or @undelivered.has(control)
+      if @is_finish_notice(control) and has_heard(@members[control.from]) {
+        has_heard(@members[control.to]) or @undelivered_controls.has(control)
       }
     }
 }
@@ -94,7 +95,7 @@ spec fn Cluster.is_over(self) -> Bool {
     and @news_is_on_its_way()
     and @others_are_at_rest()
     and @ledgers_are_complete()
-    and @only_notices_remain()
+    and @only_finish_notices_remain()
 }
 
 // The node has just learned that the job is over, perhaps by a message that arrived, and has sent
@@ -109,22 +110,23 @@ spec fn finishes(before: Cluster, after: Cluster, id: NodeId, arrived: Control?)
     and member.tracker.is_finished()
     and (every control: Control {
       after.controls.has(control)
-        == (before.controls.has(control) or (control.from == id and before.is_notice(control)))
+        == (before.controls.has(control)
+          or (control.from == id and before.is_finish_notice(control)))
     })
     and every control: Control {
-      after.undelivered.has(control)
-        == ((before.undelivered.has(control) and arrived != control)
-          or (control.from == id and before.is_notice(control)))
+      after.undelivered_controls.has(control)
+        == ((before.undelivered_controls.has(control) and arrived != control)
+          or (control.from == id and before.is_finish_notice(control)))
     }
 }
 
 // A node's own ledger tells it just which links lead from it.
-proof fn notices_follow_links(cluster: Cluster, id: NodeId, actions: [Action]) {
+proof fn finish_notices_follow_links(cluster: Cluster, id: NodeId, actions: [Action]) {
   require cluster.is_wired(), cluster.books_agree() or cluster.ledgers_are_complete()
   require id < cluster.members.size, not has_heard(cluster.members[id])
-  require spreads_the_news(cluster.members[id].tracker, actions)
+  require spreads_the_finish(cluster.members[id].tracker, actions)
   claim every control: Control {
-    actions.has(:send(control)) == (control.from == id and cluster.is_notice(control))
+    actions.has(:send(control)) == (control.from == id and cluster.is_finish_notice(control))
   }
 
   prove every to: NodeId {
@@ -139,13 +141,13 @@ proof fn announcement_ends_it(before: Cluster, after: Cluster, arrived: Control?
   require after.announcements == 1, after.is_wired(), after.has_ended(), after.others_are_at_rest()
   require if before.job.origin is :everywhere(_) { before.token_at == 0 }
   require every control: Control {
-    if before.undelivered.has(control) { arrived == control }
+    if before.undelivered_controls.has(control) { arrived == control }
   }
 
   claim after.is_over()
 
   prove after.ledgers_are_complete()
-  prove if before.job.origin is :everywhere(_) { after.only_notices_remain() }
+  prove if before.job.origin is :everywhere(_) { after.only_finish_notices_remain() }
 }
 
 proof fn news_moves_on(before: Cluster, after: Cluster, notice: Control) {
@@ -155,7 +157,7 @@ proof fn news_moves_on(before: Cluster, after: Cluster, notice: Control) {
 }
 
 pub spec fn Cluster.has_arrived(self, control: Control) -> Bool {
-  @controls.has(control) and not @undelivered.has(control)
+  @controls.has(control) and not @undelivered_controls.has(control)
 }
 
 // No more work is sent, and no control message is sent again once it has arrived.
@@ -169,8 +171,8 @@ pub spec fn resends_nothing(before: Cluster, after: Cluster) -> Bool {
 }
 
 // A tree has no more links than work messages, and a ring has one to each node but node 0.
-pub proof fn notices_are_few(cluster: Cluster, notices: Set<Control>) {
-  require cluster.is_sound(), every notice in notices { cluster.is_notice(notice) }
+pub proof fn finish_notices_are_few(cluster: Cluster, notices: Set<Control>) {
+  require cluster.is_sound(), every notice in notices { cluster.is_finish_notice(notice) }
   claim notices.size <= match cluster.job.origin {
     :node(_) => cluster.sent.size
     :everywhere(node_count) => node_count - 1
