@@ -5,7 +5,7 @@ fn Cluster.take_steps(edit self, events: [Event]) {
 }
 
 test "the model runs a job to its end, and lets nodes forget it before its finish has spread" {
-  job = each(Job.from_node("crawl", 0), Job.everywhere("search", 3))
+  job = each(Job.from_node("crawl", 0), Job.everywhere("sweep", 3))
   var cluster = Cluster.new(job, 3)
   cluster.take_steps([:start(0), :start(1), :start(2), :send_work(0, 1)])
   cluster.take_steps([:deliver_work(Stamp { job, from: 0, to: 1, serial: 0 }), :send_work(1, 2)])
@@ -47,7 +47,7 @@ test "the model's retries bring back lost acknowledgments, from the leaves up" {
 }
 
 test "the model stops every node after a call-off or a restart, and lets them forget" {
-  job = each(Job.from_node("crawl", 0), Job.everywhere("search", 3))
+  job = each(Job.from_node("crawl", 0), Job.everywhere("sweep", 3))
   var state = StoppableCluster { cluster: Cluster.new(job, 3) }
   stamp = Stamp { job, from: 0, to: 1, serial: 0 }
   events: List<Event> = [:start(0), :send_work(0, 1), :deliver_work(stamp), :send_work(1, 2)]
@@ -68,7 +68,7 @@ test "the model stops every node after a call-off or a restart, and lets them fo
 }
 
 test "the model lets a node restore a finish, but only one that it had" {
-  var state = StoppableCluster { cluster: Cluster.new(Job.everywhere("search", 2), 2) }
+  var state = StoppableCluster { cluster: Cluster.new(Job.everywhere("sweep", 2), 2) }
   events: List<Event> = [:start(0), :start(1), :go_idle(0), :go_idle(1)]
   for event in events { state.step(:event(event)) }
   state.step(:restart_finished(0))

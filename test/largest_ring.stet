@@ -42,7 +42,7 @@ fn main() {
   check(deliver(edit nodes, notices) == [], "the notices to do nothing")
   check(nodes.all(node => node.is_finished(sweep)), "every finish to be restored")
 
-  search = Job.everywhere("search", size)
-  stop = nodes[size / 2].call_off(search)
-  check(deliver(edit nodes, stop).count(action => action == :stop(search)) == size, "all to stop")
+  other = Job.everywhere("other", size)
+  stop = nodes[size / 2].call_off(other)
+  check(deliver(edit nodes, stop).count(action => action == :stop(other)) == size, "all to stop")
 }

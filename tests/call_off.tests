@@ -1,21 +1,14 @@
 // How the news that a job is called off spreads.
-import termination { Action, Control, Job, Node, NodeId }
+import termination { Action, Job, Node, NodeId }
 
-import ./helpers { cluster, deliver, only_control, view_lines }
+import ./helpers { call_off_notice, cluster, crawl, deliver, only_control, sweep, view_lines }
 
-const search = Job.from_node("search", 0)
-const sweep = Job.everywhere("sweep", 3)
-
-fn notice(job: Job, from: NodeId, to: NodeId) -> Control {
-  Control { job, from, to, signal: :called_off }
-}
-
-// Starts the search, and has each piece of work sent and accepted.
+// Starts the crawl, and has each piece of work sent and accepted.
 fn searching(size: Size, work: [(Size, Size)]) -> List<Node> {
   var nodes = cluster(size)
-  nodes[0].start(search)
+  nodes[0].start(crawl)
   for (from, to) in work {
-    expect nodes[to].receive_work(nodes[from].send_work(search, to)) is :accepted(_)
+    expect nodes[to].receive_work(nodes[from].send_work(crawl, to)) is :accepted(_)
   }
 
   nodes
@@ -54,50 +47,50 @@ fn has_stopped(node: Node, job: Job) -> Bool {
   node.is_called_off(job) and not node.is_finished(job) and node.outstanding() == []
 }
 
-test "a search stops at every node that took part" {
+test "a crawl stops at every node that took part" {
   var nodes = searching(4, [(0, 1), (1, 2), (1, 3)])
-  expect nodes[0].go_idle(search) == [] and nodes[1].go_idle(search) == []
-  expect call_off(edit nodes, search, caller: 2) == [0, 1, 2, 3]
-  expect nodes[3].go_idle(search) == []
+  expect nodes[0].go_idle(crawl) == [] and nodes[1].go_idle(crawl) == []
+  expect call_off(edit nodes, crawl, caller: 2) == [0, 1, 2, 3]
+  expect nodes[3].go_idle(crawl) == []
   for edit node in nodes {
-    expect has_stopped(node, search)
-    expect node.forget(search) succeeds
+    expect has_stopped(node, crawl)
+    expect node.forget(crawl) succeeds
   }
 }
 
-test "a node that never met a search stops it through the origin" {
+test "a node that never met a crawl stops it through the origin" {
   var nodes = searching(5, [(0, 1), (1, 2)])
-  expect call_off(edit nodes, search, caller: 4) == [0, 1, 2, 4]
+  expect call_off(edit nodes, crawl, caller: 4) == [0, 1, 2, 4]
 }
 
 test "a notice may overtake the work" {
   var nodes = searching(2, [])
-  stamp = nodes[0].send_work(search, 1)
-  expect nodes[0].call_off(search) == [:stop(search), :send(notice(search, 0, 1))]
-  expect nodes[1].receive_control(notice(search, 0, 1)) == [:stop(search)]
-  expect nodes[1].receive_work(stamp) == :called_off([:send(notice(search, 1, 0))])
-  expect nodes[0].receive_control(notice(search, 1, 0)) == []
+  stamp = nodes[0].send_work(crawl, 1)
+  expect nodes[0].call_off(crawl) == [:stop(crawl), :send(call_off_notice(crawl, 0, 1))]
+  expect nodes[1].receive_control(call_off_notice(crawl, 0, 1)) == [:stop(crawl)]
+  expect nodes[1].receive_work(stamp) == :called_off([:send(call_off_notice(crawl, 1, 0))])
+  expect nodes[0].receive_control(call_off_notice(crawl, 1, 0)) == []
   expect nodes[1].outstanding() == []
-  expect nodes[0].send_work(search, 1) fails :called_off
-  expect nodes[0].start(search) fails :called_off
+  expect nodes[0].send_work(crawl, 1) fails :called_off
+  expect nodes[0].start(crawl) fails :called_off
 }
 
 test "the origin hears even if a node between it and the caller is down" {
   var nodes = searching(4, [(0, 1), (1, 2), (2, 3)])
-  expect call_off(edit nodes, search, caller: 3, down: 1) == [0, 2, 3]
+  expect call_off(edit nodes, crawl, caller: 3, down: 1) == [0, 2, 3]
 }
 
 test "nodes that a crash has cut off need their own call" {
   var nodes = searching(4, [(0, 1), (1, 2), (2, 3)])
-  expect call_off(edit nodes, search, caller: 0, down: 1) == [0]
-  expect call_off(edit nodes, search, caller: 2, down: 1) == [2, 3]
+  expect call_off(edit nodes, crawl, caller: 0, down: 1) == [0]
+  expect call_off(edit nodes, crawl, caller: 2, down: 1) == [2, 3]
 }
 
 test "work still links two nodes after it has been acknowledged" {
   var nodes = searching(4, [(0, 1), (1, 2), (2, 3)])
-  ack = only_control(nodes[3].go_idle(search))
+  ack = only_control(nodes[3].go_idle(crawl))
   expect nodes[2].receive_control(ack) == []
-  expect call_off(edit nodes, search, caller: each(2, 3), down: 1) == [0, 2, 3]
+  expect call_off(edit nodes, crawl, caller: each(2, 3), down: 1) == [0, 2, 3]
 }
 
 test "a ring stops at every node that's up, and another job goes on" {
@@ -120,68 +113,68 @@ test "a ring stops at every node that's up, and another job goes on" {
 
 test "a restarted node that calls its old job off doesn't get it announced" {
   var nodes = searching(3, [])
-  stamp = nodes[0].send_work(search, 1)
+  stamp = nodes[0].send_work(crawl, 1)
   _ = nodes[1].receive_work(stamp)
-  _ = nodes[2].receive_work(nodes[1].send_work(search, 2))
-  expect nodes[0].go_idle(search) == []
+  _ = nodes[2].receive_work(nodes[1].send_work(crawl, 2))
+  expect nodes[0].go_idle(crawl) == []
 
   nodes[1] = Node.new(1)
-  to_origin = Action.send(notice(search, 1, 0))
-  expect nodes[1].call_off(search) == [:stop(search), to_origin]
+  to_origin = Action.send(call_off_notice(crawl, 1, 0))
+  expect nodes[1].call_off(crawl) == [:stop(crawl), to_origin]
   expect nodes[1].receive_work(stamp) == :called_off([to_origin])
-  expect deliver(edit nodes, [to_origin, to_origin]) == [:stop(search)]
-  expect has_stopped(nodes[0], search) and nodes[2].outstanding()[0].is_active
+  expect deliver(edit nodes, [to_origin, to_origin]) == [:stop(crawl)]
+  expect has_stopped(nodes[0], crawl) and nodes[2].outstanding()[0].is_active
 
-  ack = only_control(nodes[2].go_idle(search))
-  expect nodes[1].receive_control(ack) == [:send(notice(search, 1, 2))]
-  expect call_off(edit nodes, search, caller: 2) == [2]
+  ack = only_control(nodes[2].go_idle(crawl))
+  expect nodes[1].receive_control(ack) == [:send(call_off_notice(crawl, 1, 2))]
+  expect call_off(edit nodes, crawl, caller: 2) == [2]
 }
 
 test "a node that a restart has cut off hears when its acknowledgment arrives" {
   var nodes = searching(3, [(0, 1), (1, 2)])
   nodes[1] = Node.new(1)
-  stop = nodes[1].call_off(search)
-  expect deliver(edit nodes, stop) == [:stop(search), :stop(search)]
-  expect has_stopped(nodes[0], search)
+  stop = nodes[1].call_off(crawl)
+  expect deliver(edit nodes, stop) == [:stop(crawl), :stop(crawl)]
+  expect has_stopped(nodes[0], crawl)
 
-  ack = only_control(nodes[2].go_idle(search))
-  expect nodes[1].receive_control(ack) == [:send(notice(search, 1, 2))]
-  expect nodes[2].receive_control(notice(search, 1, 2)) == [:stop(search)]
-  expect nodes[1].receive_control(ack) == [:send(notice(search, 1, 2))]
-  expect nodes[2].receive_control(notice(search, 1, 2)) == []
-  expect nodes.all(node => has_stopped(node, search))
+  ack = only_control(nodes[2].go_idle(crawl))
+  expect nodes[1].receive_control(ack) == [:send(call_off_notice(crawl, 1, 2))]
+  expect nodes[2].receive_control(call_off_notice(crawl, 1, 2)) == [:stop(crawl)]
+  expect nodes[1].receive_control(ack) == [:send(call_off_notice(crawl, 1, 2))]
+  expect nodes[2].receive_control(call_off_notice(crawl, 1, 2)) == []
+  expect nodes.all(node => has_stopped(node, crawl))
 }
 
 test "a node whose notice never left hears when its token arrives" {
   var nodes = cluster(3)
   for edit node in nodes { node.start(sweep) }
-  expect nodes[0].call_off(sweep).has(:send(notice(sweep, 0, 1)))
-  expect nodes[1].receive_control(notice(sweep, 0, 1)) == [:stop(sweep)]
+  expect nodes[0].call_off(sweep).has(:send(call_off_notice(sweep, 0, 1)))
+  expect nodes[1].receive_control(call_off_notice(sweep, 0, 1)) == [:stop(sweep)]
 
   token = only_control(nodes[2].go_idle(sweep))
-  expect nodes[1].receive_control(token) == [:send(notice(sweep, 1, 2))]
-  expect nodes[2].receive_control(notice(sweep, 1, 2)) == [:stop(sweep)]
+  expect nodes[1].receive_control(token) == [:send(call_off_notice(sweep, 1, 2))]
+  expect nodes[2].receive_control(call_off_notice(sweep, 1, 2)) == [:stop(sweep)]
   expect has_stopped(nodes[2], sweep)
 }
 
 test "in a close finish, the origin keeps the ending that it learns first" {
   var nodes = searching(2, [(0, 1)])
-  expect nodes[0].go_idle(search) == []
-  ack = nodes[1].go_idle(search)
-  stop = nodes[1].call_off(search)
+  expect nodes[0].go_idle(crawl) == []
+  ack = nodes[1].go_idle(crawl)
+  stop = nodes[1].call_off(crawl)
   if each(true, false) {
-    expect deliver(edit nodes, ack + stop) == [:stop(search), :announce(search)]
-    expect nodes[0].is_finished(search) and not nodes[0].is_called_off(search)
+    expect deliver(edit nodes, ack + stop) == [:stop(crawl), :announce(crawl)]
+    expect nodes[0].is_finished(crawl) and not nodes[0].is_called_off(crawl)
   } else {
-    expect deliver(edit nodes, stop + ack) == [:stop(search), :stop(search)]
-    expect has_stopped(nodes[0], search)
+    expect deliver(edit nodes, stop + ack) == [:stop(crawl), :stop(crawl)]
+    expect has_stopped(nodes[0], crawl)
   }
 
-  expect has_stopped(nodes[1], search)
+  expect has_stopped(nodes[1], crawl)
 }
 
 test "in a close finish, a node that the finish notice doesn't reach is told to stop" {
-  job = each(search, sweep)
+  job = each(crawl, sweep)
   var nodes = cluster(3), actions = List<Action>()
   for edit node in nodes {
     if job.starts_at(node.id) { node.start(job) }
@@ -206,40 +199,39 @@ test "a false call-off notice is refused, even after the job has ended" {
 
   if each(false, true) { _ = deliver(edit nodes, actions) }
   if each(false, true) { _ = nodes[1].call_off(sweep) }
-  expect nodes[1].receive_control(notice(sweep, 0, 2)) fails :wrong_node
-  expect nodes[1].receive_control(notice(sweep, 3, 1)) fails :not_a_member
-  expect nodes[1].receive_control(notice(sweep, 1, 1)) fails :impossible_message
-  expect nodes[1].receive_control(notice(search, 1, 1)) fails :impossible_message
+  expect nodes[1].receive_control(call_off_notice(sweep, 0, 2)) fails :wrong_node
+  expect nodes[1].receive_control(call_off_notice(sweep, 3, 1)) fails :not_a_member
+  expect nodes[1].receive_control(call_off_notice(sweep, 1, 1)) fails :impossible_message
+  expect nodes[1].receive_control(call_off_notice(crawl, 1, 1)) fails :impossible_message
 
   var outsider = Node.new(3)
-  expect outsider.receive_control(notice(sweep, 0, 3)) fails :not_a_member
+  expect outsider.receive_control(call_off_notice(sweep, 0, 3)) fails :not_a_member
 }
 
 test "after forget, a late notice stops the node again, and goes no further" {
-  job = each(search, sweep)
+  job = each(crawl, sweep)
   var nodes = searching(3, [(0, 1), (1, 2)])
   expect call_off(edit nodes, job, caller: 2) == [0, 1, 2]
   nodes[1].forget(job)
-  expect nodes[1].receive_control(notice(job, 2, 1)) == [:stop(job)]
+  expect nodes[1].receive_control(call_off_notice(job, 2, 1)) == [:stop(job)]
 }
 
 test "after forget, late work is taken for new, except at the origin" {
   var nodes = searching(2, [(0, 1)])
-  outward = nodes[0].send_work(search, 1)
-  homeward = nodes[1].send_work(search, 0)
-  expect call_off(edit nodes, search, caller: 0) == [0, 1]
-  for edit node in nodes { node.forget(search) }
+  outward = nodes[0].send_work(crawl, 1)
+  homeward = nodes[1].send_work(crawl, 0)
+  expect call_off(edit nodes, crawl, caller: 0) == [0, 1]
+  for edit node in nodes { node.forget(crawl) }
 
   expect nodes[0].receive_work(homeward) fails :not_started
   expect nodes[1].receive_work(outward) == :accepted([])
-  ack = only_control(nodes[1].go_idle(search))
+  ack = only_control(nodes[1].go_idle(crawl))
   expect nodes[0].receive_control(ack) fails :impossible_message
   expect nodes[1].outstanding().size == 1
-  expect call_off(edit nodes, search, caller: 1) == [0, 1]
+  expect call_off(edit nodes, crawl, caller: 1) == [0, 1]
 }
 
 test "work that never arrives holds its job up until it's called off" {
-  crawl = Job.from_node("crawl", 0)
   var nodes = cluster(3)
   nodes[0].start(crawl)
   _ = nodes[0].send_work(crawl, 1)
@@ -250,5 +242,5 @@ test "work that never arrives holds its job up until it's called off" {
 
   expect view_lines(nodes[0]) == ["crawl: idle, is owed 1 by node 1"]
   expect nodes[0].call_off(crawl)
-    == [:stop(crawl), :send(notice(crawl, 0, 1)), :send(notice(crawl, 0, 2))]
+    == [:stop(crawl), :send(call_off_notice(crawl, 0, 1)), :send(call_off_notice(crawl, 0, 2))]
 }

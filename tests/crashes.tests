@@ -3,7 +3,7 @@
 import random
 import termination { Action, Control, Job, Node, Stamp }
 
-import ./helpers { cluster }
+import ./helpers { call_off_notice, cluster }
 import ./readme { restart }
 
 // What's really going on in one job.
@@ -142,7 +142,7 @@ fn Run.deliver(edit self, edit nodes: List<Node>, control: Control) {
   if is_turned_away { @turned_away.add(control.from) }
   actions = nodes[control.to].receive_control(control)
   if is_turned_away and control.from != control.to {
-    notice = Control { job: @job, from: control.to, to: control.from, signal: :called_off }
+    notice = call_off_notice(@job, control.to, control.from)
     expect actions == [:send(notice)]
   } else if @has_learned(control.to) {
     expect actions == []

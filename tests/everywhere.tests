@@ -1,22 +1,20 @@
 import termination { Control, Job, Node, Token }
 
-import ./helpers { cluster, deliver, only_control }
-
-const search = Job.everywhere("search", 3)
+import ./helpers { cluster, crawl, deliver, finish_notice, only_control, sweep }
 
 fn started() -> List<Node> {
   var nodes = cluster(3)
-  for edit node in nodes { node.start(search) }
+  for edit node in nodes { node.start(sweep) }
   nodes
 }
 
 test "a job that sends no work ends after one round" {
   var nodes = started()
-  expect nodes[0].go_idle(search) == []
-  expect nodes[1].go_idle(search) == []
-  token = nodes[2].go_idle(search)
-  notice = Control { job: search, from: 0, to: 2, signal: :finished }
-  expect deliver(edit nodes, token, limit: 2) == [:announce(search), :send(notice)]
+  expect nodes[0].go_idle(sweep) == []
+  expect nodes[1].go_idle(sweep) == []
+  token = nodes[2].go_idle(sweep)
+  notice = finish_notice(sweep, 0, 2)
+  expect deliver(edit nodes, token, limit: 2) == [:announce(sweep), :send(notice)]
 }
 
 test "a ring may have just one node, which may send itself work" {
@@ -33,89 +31,89 @@ test "a ring may have just one node, which may send itself work" {
 
 test "the token keeps going round while work is in transit" {
   var nodes = started()
-  work = nodes[0].send_work(search, 1)
-  _ = nodes[0].go_idle(search)
-  _ = nodes[1].go_idle(search)
-  first = nodes[2].go_idle(search)
+  work = nodes[0].send_work(sweep, 1)
+  _ = nodes[0].go_idle(sweep)
+  _ = nodes[1].go_idle(sweep)
+  first = nodes[2].go_idle(sweep)
   token = only_control(deliver(edit nodes, first))
 
   _ = nodes[1].receive_work(work)
   expect deliver(edit nodes, [:send(token)]) == []
-  released = nodes[1].go_idle(search)
-  expect deliver(edit nodes, released) == [:announce(search)]
+  released = nodes[1].go_idle(sweep)
+  expect deliver(edit nodes, released) == [:announce(sweep)]
 }
 
 // The token counts node 1's send and its receipt, which cancel out, and misses both of node 2's.
 test "a total of 0 isn't believed when a node was woken behind the token" {
   var nodes = started()
-  _ = nodes[0].go_idle(search)
-  expect nodes[1].receive_control(only_control(nodes[2].go_idle(search))) == []
-  _ = nodes[2].receive_work(nodes[1].send_work(search, 2))
-  _ = nodes[1].receive_work(nodes[2].send_work(search, 1))
-  first = nodes[1].go_idle(search)
+  _ = nodes[0].go_idle(sweep)
+  expect nodes[1].receive_control(only_control(nodes[2].go_idle(sweep))) == []
+  _ = nodes[2].receive_work(nodes[1].send_work(sweep, 2))
+  _ = nodes[1].receive_work(nodes[2].send_work(sweep, 1))
+  first = nodes[1].go_idle(sweep)
   expect deliver(edit nodes, first) == []
 
-  second = nodes[2].go_idle(search)
-  expect deliver(edit nodes, second) == [:announce(search)]
+  second = nodes[2].go_idle(sweep)
+  expect deliver(edit nodes, second) == [:announce(sweep)]
 }
 
 test "work and the token may reach a node before it starts, and the token waits" {
   var nodes = cluster(3)
-  nodes[0].start(search)
-  nodes[2].start(search)
-  _ = nodes[1].receive_work(nodes[2].send_work(search, 1))
-  _ = nodes[0].go_idle(search)
-  first = nodes[2].go_idle(search)
+  nodes[0].start(sweep)
+  nodes[2].start(sweep)
+  _ = nodes[1].receive_work(nodes[2].send_work(sweep, 1))
+  _ = nodes[0].go_idle(sweep)
+  first = nodes[2].go_idle(sweep)
   expect deliver(edit nodes, first) == []
-  expect nodes[1].go_idle(search) == []
+  expect nodes[1].go_idle(sweep) == []
 
-  nodes[1].start(search)
-  released = nodes[1].go_idle(search)
-  expect deliver(edit nodes, released) == [:announce(search)]
+  nodes[1].start(sweep)
+  released = nodes[1].go_idle(sweep)
+  expect deliver(edit nodes, released) == [:announce(sweep)]
 }
 
 test "a repeated token doesn't become a second token" {
   var nodes = started()
-  token = only_control(nodes[2].go_idle(search))
+  token = only_control(nodes[2].go_idle(sweep))
   expect nodes[1].receive_control(token) == []
   expect nodes[1].receive_control(token) == []
-  passed = only_control(nodes[1].go_idle(search))
+  passed = only_control(nodes[1].go_idle(sweep))
   expect nodes[1].receive_control(token) == []
 
-  _ = nodes[0].go_idle(search)
-  expect deliver(edit nodes, [:send(passed), :send(passed)]) == [:announce(search)]
+  _ = nodes[0].go_idle(sweep)
+  expect deliver(edit nodes, [:send(passed), :send(passed)]) == [:announce(sweep)]
 }
 
 test "repeated work doesn't stand in for work that's still in transit" {
   var nodes = started()
-  arrives_twice = nodes[0].send_work(search, 1)
-  _ = nodes[0].send_work(search, 1)
+  arrives_twice = nodes[0].send_work(sweep, 1)
+  _ = nodes[0].send_work(sweep, 1)
   expect nodes[1].receive_work(arrives_twice) == :accepted([])
   expect nodes[1].receive_work(arrives_twice) == :repeat([])
 
-  idle = nodes[0].go_idle(search) + nodes[1].go_idle(search) + nodes[2].go_idle(search)
-  expect not deliver(edit nodes, idle).has(:announce(search))
+  idle = nodes[0].go_idle(sweep) + nodes[1].go_idle(sweep) + nodes[2].go_idle(sweep)
+  expect not deliver(edit nodes, idle).has(:announce(sweep))
 }
 
 test "nodes that disagree about the ring's size never announce" {
   var nodes = cluster(3)
-  smaller = Job.everywhere("search", 2)
+  smaller = Job.everywhere("sweep", 2)
   nodes[0].start(smaller)
-  nodes[1].start(search)
-  nodes[2].start(search)
-  idle = nodes[0].go_idle(smaller) + nodes[1].go_idle(search) + nodes[2].go_idle(search)
+  nodes[1].start(sweep)
+  nodes[2].start(sweep)
+  idle = nodes[0].go_idle(smaller) + nodes[1].go_idle(sweep) + nodes[2].go_idle(sweep)
   expect deliver(edit nodes, idle) == []
 }
 
 test "a job stays inside its ring" {
   var nodes = started(), outsider = Node.new(3)
-  expect outsider.start(search) fails :not_an_origin
-  expect nodes[0].send_work(search, 3) fails :not_a_member
+  expect outsider.start(sweep) fails :not_an_origin
+  expect nodes[0].send_work(sweep, 3) fails :not_a_member
 }
 
 test "a control message that no node could have sent is refused" {
   var nodes = started()
-  real = only_control(nodes[2].go_idle(search))
+  real = only_control(nodes[2].go_idle(sweep))
   early = Token { round: 2, balance: 0, is_quiet: true }
   expect nodes[1].receive_control(Control {
     ..real,
@@ -126,13 +124,12 @@ test "a control message that no node could have sent is refused" {
   expect nodes[1].receive_control(Control { ..real, from: 3 }) fails :not_a_member
   expect nodes[0].receive_control(real) fails :wrong_node
 
-  crawl = Job.from_node("crawl", 0)
   expect nodes[1].receive_control(Control { ..real, job: crawl }) fails :impossible_message
 }
 
 test "a token with an absurd count is refused before it can overflow" {
   var nodes = started()
-  real = only_control(nodes[2].go_idle(search))
+  real = only_control(nodes[2].go_idle(sweep))
   absurd = Token { round: 1, balance: each(Int.min_value(), Int.max_value()), is_quiet: true }
   expect nodes[1].receive_control(Control {
     ..real,

@@ -1,9 +1,6 @@
-import termination { Action, Control, Job, Node, Stamp }
+import termination { Action, Job, Node, Stamp }
 
-import ./helpers { cluster, deliver, only_control }
-
-const crawl = Job.from_node("crawl", 0)
-const search = Job.everywhere("search", 3)
+import ./helpers { cluster, crawl, deliver, finish_notice, only_control, sweep }
 
 // Work goes round three nodes, and then the job ends.
 fn after_running(job: Job) -> List<Node> {
@@ -25,20 +22,20 @@ fn after_running(job: Job) -> List<Node> {
 }
 
 test "every node that took part hears that the job has finished" {
-  job = each(crawl, search)
+  job = each(crawl, sweep)
   expect after_running(job).all(node => node.is_finished(job))
 }
 
 test "a finished job can't be started again, or woken by late repeats" {
-  job = each(crawl, search)
+  job = each(crawl, sweep)
   var nodes = after_running(job)
   expect nodes[0].start(job) fails :already_started
   expect nodes[1].receive_work(Stamp { job, from: 0, to: 1, serial: 0 }) == :repeat([])
-  expect nodes[1].receive_control(Control { job, from: 0, to: 1, signal: :finished }) == []
+  expect nodes[1].receive_control(finish_notice(job, 0, 1)) == []
 }
 
 test "only a finished job can be forgotten" {
-  job = each(crawl, search)
+  job = each(crawl, sweep)
   var busy = Node.new(0)
   busy.start(job)
   expect busy.forget(job) fails :not_finished
@@ -46,7 +43,7 @@ test "only a finished job can be forgotten" {
   var nodes = after_running(job)
   nodes[1].forget(job)
   expect not nodes[1].is_finished(job)
-  expect nodes[1].receive_control(Control { job, from: 2, to: 1, signal: :finished }) == []
+  expect nodes[1].receive_control(finish_notice(job, 2, 1)) == []
   expect nodes[1].forget(job) succeeds
 }
 
@@ -56,7 +53,7 @@ test "a node doesn't believe that a job has finished while it knows better" {
   _ = nodes[1].receive_work(nodes[0].send_work(crawl, 1))
   _ = nodes[0].go_idle(crawl)
   to = each(0, 1)
-  notice = Control { job: crawl, from: 1 - to, to, signal: :finished }
+  notice = finish_notice(crawl, 1 - to, to)
   expect nodes[to].receive_control(notice) fails :impossible_message
 }
 

@@ -1,4 +1,20 @@
-import termination { Action, Control, Node }
+import termination { Action, Control, Job, Node, NodeId, Stamp }
+
+// In every test, a crawl is a tree and a sweep is a ring.
+pub const crawl = Job.from_node("crawl", 0)
+pub const sweep = Job.everywhere("sweep", 3)
+
+pub fn ack_of(work: Stamp) -> Control {
+  Control { job: work.job, from: work.to, to: work.from, signal: :ack(work.serial) }
+}
+
+pub fn finish_notice(job: Job, from: NodeId, to: NodeId) -> Control {
+  Control { job, from, to, signal: :finished }
+}
+
+pub fn call_off_notice(job: Job, from: NodeId, to: NodeId) -> Control {
+  Control { job, from, to, signal: :called_off }
+}
 
 pub fn cluster(size: Size) -> List<Node> { List.filled_by(size, id => Node.new(id)) }
 

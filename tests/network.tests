@@ -7,7 +7,7 @@ import termination {
   Action, Control, Counts, Job, Node, Outstanding, RingCounts, Stamp, TreeCounts,
 }
 
-import ./helpers { cluster }
+import ./helpers { ack_of, cluster }
 
 // What's really going on in one job. `alone` is a second cluster that only hears of this job.
 type Run {
@@ -36,10 +36,6 @@ fn Run.new(job: Job, size: Size, is_lossy: Bool = false) -> Run {
   }
 
   Run { job, alone: cluster(size), is_lossy, to_start: Set.of(starters) }
-}
-
-fn ack_of(stamp: Stamp) -> Control {
-  Control { job: stamp.job, from: stamp.to, to: stamp.from, signal: :ack(stamp.serial) }
 }
 
 fn Run.has_ended(self) -> Bool {

@@ -1,9 +1,6 @@
-import termination { Action, Control, Job, Node }
+import termination { Job, Node }
 
-import ./helpers { cluster, only_control }
-
-const crawl = Job.from_node("crawl", 0)
-const notice = Action.send(Control { job: crawl, from: 0, to: 1, signal: :finished })
+import ./helpers { cluster, crawl, finish_notice, only_control }
 
 test "a job that sends no work ends when its origin goes idle" {
   var origin = Node.new(0)
@@ -22,7 +19,7 @@ test "work in transit holds the announcement back, though every node is idle" {
 
   expect nodes[1].receive_work(work) == :accepted([])
   ack = only_control(nodes[1].go_idle(crawl))
-  expect nodes[0].receive_control(ack) == [:announce(crawl), notice]
+  expect nodes[0].receive_control(ack) == [:announce(crawl), :send(finish_notice(crawl, 0, 1))]
 }
 
 test "a node pays its parent only after its own work is paid for" {
@@ -35,7 +32,8 @@ test "a node pays its parent only after its own work is paid for" {
 
   from_leaf = only_control(nodes[2].go_idle(crawl))
   from_middle = only_control(nodes[1].receive_control(from_leaf))
-  expect nodes[0].receive_control(from_middle) == [:announce(crawl), notice]
+  expect nodes[0].receive_control(from_middle)
+    == [:announce(crawl), :send(finish_notice(crawl, 0, 1))]
 }
 
 test "work that comes back to the origin is paid at once, and keeps the origin busy" {
@@ -46,7 +44,7 @@ test "work that comes back to the origin is paid at once, and keeps the origin b
   :accepted(actions) = nodes[0].receive_work(nodes[1].send_work(crawl, 0)) else panic("a repeat")
   expect nodes[1].receive_control(only_control(actions)) == []
   expect nodes[0].receive_control(only_control(nodes[1].go_idle(crawl))) == []
-  expect nodes[0].go_idle(crawl) == [:announce(crawl), notice]
+  expect nodes[0].go_idle(crawl) == [:announce(crawl), :send(finish_notice(crawl, 0, 1))]
 }
 
 test "a node that has left the tree is woken again, and its old acknowledgment doesn't pay twice" {
@@ -62,7 +60,7 @@ test "a node that has left the tree is woken again, and its old acknowledgment d
 
   expect nodes[1].receive_work(late) == :accepted([])
   last_ack = only_control(nodes[1].go_idle(crawl))
-  expect nodes[0].receive_control(last_ack) == [:announce(crawl), notice]
+  expect nodes[0].receive_control(last_ack) == [:announce(crawl), :send(finish_notice(crawl, 0, 1))]
   expect nodes[0].receive_control(last_ack) == []
 }
 
@@ -77,7 +75,7 @@ test "repeated work isn't done again, and isn't acknowledged before its time" {
   ack = only_control(nodes[1].go_idle(crawl))
   expect nodes[1].receive_work(work) == :repeat([:send(ack)])
   expect nodes[1].send_work(crawl, 0) fails :not_active
-  expect nodes[0].receive_control(ack) == [:announce(crawl), notice]
+  expect nodes[0].receive_control(ack) == [:announce(crawl), :send(finish_notice(crawl, 0, 1))]
 }
 
 test "two origins may use the same name" {

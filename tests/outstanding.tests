@@ -21,16 +21,16 @@ test "a tree's view says who owes whom" {
 
 test "a ring's view shows the node that the token is waiting for" {
   var nodes = cluster(2)
-  job = Job.everywhere("search", 2)
+  job = Job.everywhere("sweep", 2)
   nodes[1].start(job)
   _ = nodes[1].send_work(job, 0)
-  expect view_lines(nodes[1]) == ["search: active, balance 1, holds the token"]
+  expect view_lines(nodes[1]) == ["sweep: active, balance 1, holds the token"]
 
   token = nodes[1].go_idle(job)
   _ = deliver(edit nodes, token)
   expect nodes[1].outstanding()[0].counts
     == :ring(RingCounts { balance: 1, holds_token: false, rounds: 1 })
-  expect view_lines(nodes[0]) == ["search: not started, balance 0, holds the token"]
+  expect view_lines(nodes[0]) == ["sweep: not started, balance 0, holds the token"]
 }
 
 test "a finished job leaves the view, and the others stay" {
@@ -40,12 +40,12 @@ test "a finished job leaves the view, and the others stay" {
   expect view_lines(node) == ["first: active", "third: active"]
 }
 
-// A name may come from outside, as a search's query does.
+// A name may come from outside, as a sweep's query does.
 test "a job prints as one line, whatever its name holds" {
   var node = Node.new(0)
   control_char = each("\n", "\r", "\u{1b}", "\u{2028}")
-  node.start(Job.from_node("C:\\café: idle{control_char}search", 0))
-  expect view_lines(node) == ["C:\\café: idle\u{fffd}search: active"]
+  node.start(Job.from_node("C:\\café: idle{control_char}sweep", 0))
+  expect view_lines(node) == ["C:\\café: idle\u{fffd}sweep: active"]
 }
 
 test "a direction mark in a name is replaced in the view, but not in a stamp" {

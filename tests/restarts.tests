@@ -1,18 +1,17 @@
 // Nodes that restart as README.md shows.
-import termination { Action, Control, Job, Node, NodeId }
+import termination { Action, Job, Node, NodeId }
 
-import ./helpers { cluster, deliver, only_control, view_lines }
+import ./helpers {
+  call_off_notice, cluster, crawl, deliver, finish_notice, only_control, sweep, view_lines,
+}
 import ./readme { restart }
-
-const crawl = Job.from_node("crawl", 0)
-const sweep = Job.everywhere("sweep", 3)
 
 test "a restart passes over the jobs that are refused" {
   small = Job.everywhere("small", 2)
   huge = Job.everywhere("huge", (1 << 56) + 1)
   (node, actions) = restart(5, [small, huge, crawl], finished: Set())
 
-  notice = Control { job: crawl, from: 5, to: 0, signal: :called_off }
+  notice = call_off_notice(crawl, 5, 0)
   expect actions == [:stop(crawl), :send(notice)]
   expect [small, huge, crawl].filter(job => node.is_called_off(job)) == [crawl]
   expect node.outstanding() == []
@@ -99,20 +98,15 @@ fn swept() -> (List<Node>, List<Action>) {
   (nodes, actions)
 }
 
-fn finish_notice(from: NodeId, to: NodeId) -> Action {
-  :send(Control { job: sweep, from, to, signal: :finished })
-}
-
 test "a ring that has finished stays finished after a restart, and sends its notices again" {
   (started, token) = swept()
   var nodes = started
   expect deliver(edit nodes, token) == [:announce(sweep)]
 
-  expect restart_in_place(edit nodes[0], sweep) == [finish_notice(0, 2)]
+  expect restart_in_place(edit nodes[0], sweep) == [:send(finish_notice(sweep, 0, 2))]
   expect restart_in_place(edit nodes[1], sweep) == []
-  expect restart_in_place(edit nodes[2], sweep) == [finish_notice(2, 1)]
-  for action in [finish_notice(0, 2), finish_notice(2, 1)] {
-    notice = only_control([action])
+  expect restart_in_place(edit nodes[2], sweep) == [:send(finish_notice(sweep, 2, 1))]
+  for notice in [finish_notice(sweep, 0, 2), finish_notice(sweep, 2, 1)] {
     expect nodes[notice.to].receive_control(notice) == []
   }
 
@@ -123,7 +117,8 @@ test "a ring that has finished stays finished after a restart, and sends its not
 test "a ring's restored finish makes up for a notice that never left" {
   (started, token) = swept()
   var nodes = started
-  expect deliver(edit nodes, token, limit: 2) == [:announce(sweep), finish_notice(0, 2)]
+  expect deliver(edit nodes, token, limit: 2)
+    == [:announce(sweep), :send(finish_notice(sweep, 0, 2))]
 
   again = restart_in_place(edit nodes[0], sweep)
   expect deliver(edit nodes, again) == []
@@ -170,7 +165,7 @@ test "a tree's node whose finish notice never left needs its own call" {
   expect restart_in_place(edit nodes[0], crawl) == []
   expect view_lines(nodes[1]) == ["crawl: idle"]
 
-  to_origin = Control { job: crawl, from: 1, to: 0, signal: :called_off }
+  to_origin = call_off_notice(crawl, 1, 0)
   expect nodes[1].call_off(crawl) == [:stop(crawl), :send(to_origin)]
   expect nodes[0].receive_control(to_origin) == []
   expect has_finished(nodes[0], crawl)
@@ -183,7 +178,7 @@ test "in the smallest rings, only node 0 of two has a finish notice to send agai
   var node = Node.new(id)
   actions = node.restore_finish(job)
   if node_count == 2 and id == 0 {
-    expect actions == [:send(Control { job, from: 0, to: 1, signal: :finished })]
+    expect actions == [:send(finish_notice(job, 0, 1))]
   } else {
     expect actions == []
   }

@@ -1,18 +1,12 @@
 // Work that's sent again, in place of an acknowledgment that may have been lost.
-import termination { Action, Control, Job, Node, Stamp }
+import termination { Action, Job, Node, Stamp }
 
-import ./helpers { cluster, deliver, only_control }
-
-const crawl = Job.from_node("crawl", 0)
+import ./helpers { ack_of, call_off_notice, cluster, crawl, deliver, only_control }
 
 fn started(size: Size) -> List<Node> {
   var nodes = cluster(size)
   nodes[0].start(crawl)
   nodes
-}
-
-fn ack(work: Stamp) -> Action {
-  :send(Control { job: work.job, from: work.to, to: work.from, signal: :ack(work.serial) })
 }
 
 // Has the work arrive again, and sees that this changes nothing in its node's view.
@@ -36,7 +30,7 @@ test "a retry makes up for a lost acknowledgment, until the node hears of the fi
   lost = nodes[1].go_idle(crawl)
 
   again = retry(edit nodes, work)
-  expect again == lost and again == [ack(work)]
+  expect again == lost and again == [:send(ack_of(work))]
   expect not nodes[1].outstanding()[0].is_active
   [:announce(job), :send(notice)] =
     nodes[0].receive_control(only_control(again)) else panic("not announced")
@@ -55,10 +49,10 @@ test "an active node acknowledges a retry of work that it has acknowledged befor
   first = nodes[0].send_work(crawl, 1)
   second = nodes[0].send_work(crawl, 1)
   expect nodes[1].receive_work(first) == :accepted([])
-  expect nodes[1].receive_work(second) == :accepted([ack(second)])
+  expect nodes[1].receive_work(second) == :accepted([:send(ack_of(second))])
 
   again = retry(edit nodes, second)
-  expect again == [ack(second)] and owed_by(nodes[0], 1) == 2
+  expect again == [:send(ack_of(second))] and owed_by(nodes[0], 1) == 2
   expect deliver(edit nodes, again) == [] and owed_by(nodes[0], 1) == 1
 
   idle = nodes[0].go_idle(crawl) + nodes[1].go_idle(crawl)
@@ -69,15 +63,15 @@ test "the origin acknowledges retries, even of its own work" {
   var nodes = started(2)
   expect nodes[1].receive_work(nodes[0].send_work(crawl, 1)) == :accepted([])
   returned = nodes[1].send_work(crawl, 0)
-  expect nodes[0].receive_work(returned) == :accepted([ack(returned)])
+  expect nodes[0].receive_work(returned) == :accepted([:send(ack_of(returned))])
   own = nodes[0].send_work(crawl, 0)
-  expect nodes[0].receive_work(own) == :accepted([ack(own)])
+  expect nodes[0].receive_work(own) == :accepted([:send(ack_of(own))])
   expect nodes[0].go_idle(crawl) == [] and nodes[1].go_idle(crawl) == []
 
   for_helper = retry(edit nodes, returned)
   for_itself = retry(edit nodes, own)
-  expect for_helper == [ack(returned)] and only_control(for_helper).to == 1
-  expect for_itself == [ack(own)] and only_control(for_itself).to == 0
+  expect for_helper == [:send(ack_of(returned))] and only_control(for_helper).to == 1
+  expect for_itself == [:send(ack_of(own))] and only_control(for_itself).to == 0
   expect deliver(edit nodes, for_helper + for_itself) == [:announce(crawl)]
 }
 
@@ -88,7 +82,7 @@ test "retries do no harm if the acknowledgment was only slow" {
   var acks = nodes[1].go_idle(crawl)
   for _ in 0..3 { acks.append(retry(edit nodes, work)) }
 
-  expect acks == List.filled(4, ack(work))
+  expect acks == List.filled(4, Action.send(ack_of(work)))
   for action in acks {
     expect nodes[0].receive_control(only_control([action])) == []
   }
@@ -98,10 +92,10 @@ test "retries do no harm if the acknowledgment was only slow" {
 }
 
 test "a retry gets no acknowledgment in a job that starts everywhere" {
-  search = Job.everywhere("search", 2)
+  job = Job.everywhere("sweep", 2)
   var nodes = cluster(2)
-  for edit node in nodes { node.start(search) }
-  work = nodes[0].send_work(search, 1)
+  for edit node in nodes { node.start(job) }
+  work = nodes[0].send_work(job, 1)
   expect nodes[1].receive_work(work) == :accepted([])
 
   expect retry(edit nodes, work) == []
@@ -115,7 +109,7 @@ test "a node that has stopped answers a retry with only a call-off notice" {
   _ = nodes[1].go_idle(crawl)
   _ = nodes[1].call_off(crawl)
 
-  notice = Control { job: crawl, from: 1, to: 0, signal: :called_off }
+  notice = call_off_notice(crawl, 1, 0)
   expect nodes[1].receive_work(work) == :called_off([:send(notice)])
 }
 
@@ -127,8 +121,8 @@ test "a retry of the work that brought a node into the tree isn't acknowledged w
   expect nodes[0].go_idle(crawl) == []
   expect retry(edit nodes, work) == []
 
-  expect nodes[1].go_idle(crawl) == [ack(work)]
-  expect retry(edit nodes, work) == [ack(work)]
+  expect nodes[1].go_idle(crawl) == [:send(ack_of(work))]
+  expect retry(edit nodes, work) == [:send(ack_of(work))]
 }
 
 test "nor is it acknowledged while that node is idle, but waits for work of its own" {
@@ -143,9 +137,9 @@ test "nor is it acknowledged while that node is idle, but waits for work of its 
   expect retry(edit nodes, work) == []
 
   // Each first acknowledgment is lost.
-  expect nodes[2].go_idle(crawl) == [ack(onward)]
+  expect nodes[2].go_idle(crawl) == [:send(ack_of(onward))]
   from_leaf = only_control(retry(edit nodes, onward))
-  expect nodes[1].receive_control(from_leaf) == [ack(work)]
+  expect nodes[1].receive_control(from_leaf) == [:send(ack_of(work))]
   from_middle = retry(edit nodes, work)
   expect deliver(edit nodes, from_middle) == [:announce(crawl)]
 }
@@ -154,13 +148,13 @@ test "a node that has joined the tree again holds back only the work that woke i
   var nodes = started(3)
   early = nodes[0].send_work(crawl, 1)
   expect nodes[1].receive_work(early) == :accepted([])
-  expect nodes[1].go_idle(crawl) == [ack(early)]
+  expect nodes[1].go_idle(crawl) == [:send(ack_of(early))]
 
   // The later work shares either its sender or its serial with the earlier.
   expect nodes[2].receive_work(nodes[0].send_work(crawl, 2)) == :accepted([])
   late = nodes[each(0, 2)].send_work(crawl, 1)
   expect nodes[1].receive_work(late) == :accepted([])
-  expect retry(edit nodes, early) == [ack(early)]
+  expect retry(edit nodes, early) == [:send(ack_of(early))]
   expect retry(edit nodes, late) == []
 }
 

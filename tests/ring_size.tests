@@ -1,6 +1,8 @@
 // A ring has at most a million nodes.
 import termination { Control, Job, Node, Refusal, Signal, Stamp, Token }
 
+import ./helpers { call_off_notice }
+
 test "a ring that's too large is refused, and leaves nothing behind" {
   job = Job.everywhere("sweep", each(1_000_001, (1 << 56) + 1, 1 << 40, Int.max_value()))
   var node = Node.new(0)
@@ -36,9 +38,7 @@ test "the largest ring can be called off" {
   var node = Node.new(0)
   actions = node.call_off(job)
   expect actions.size == 1 + 999_999 and actions[0] == :stop(job)
-  for to in 1..actions.size {
-    expect actions[to] == :send(Control { job, from: 0, to, signal: :called_off })
-  }
+  for to in 1..actions.size { expect actions[to] == :send(call_off_notice(job, 0, to)) }
 }
 
 test "a tree's ids have no such limit" {

@@ -1,11 +1,11 @@
-import termination { Action, Job, Node, Stamp }
+import termination { Action, Job, Node }
 
 import ./helpers { cluster, deliver }
 
 const size = 10_000
 
 test "work that passes along ten thousand nodes is announced once" {
-  job = each(Job.from_node("crawl", 0), Job.everywhere("search", size))
+  job = each(Job.from_node("crawl", 0), Job.everywhere("sweep", size))
   var nodes = cluster(size), actions = List<Action>()
   for edit node in nodes {
     if job.starts_at(node.id) { node.start(job) }
@@ -38,7 +38,7 @@ test "the view doesn't slow down as finished jobs pile up" {
 }
 
 test "a call-off reaches ten thousand nodes with about one notice each" {
-  job = each(Job.from_node("crawl", 0), Job.everywhere("search", size))
+  job = each(Job.from_node("crawl", 0), Job.everywhere("sweep", size))
   var nodes = cluster(size)
   nodes[0].start(job)
   for id in 1..size { _ = nodes[id].receive_work(nodes[id - 1].send_work(job, id)) }

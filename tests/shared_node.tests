@@ -2,6 +2,8 @@
 import tasks
 import termination { Action, Arrival, Control, Job, Node, NodeId, Refusal, Stamp }
 
+import ./helpers { crawl }
+
 // `pieces` counts each job's work that's queued or running.
 type Worker { node: Node, pieces: Map<Job, Int> = Map() }
 
@@ -87,8 +89,7 @@ fn handle(stamp: Stamp, arrives: Duration, takes: Duration) {
   }
 }
 
-const crawl = Job.from_node("crawl", 0)
-const sweep = Job.everywhere("sweep", 2)
+const sweep_of_two = Job.everywhere("sweep", 2)
 
 with Home = Watcher { node: Node.new(0) }, Work = Worker { node: Node.new(1) }
 
@@ -128,15 +129,15 @@ test "however tasks overlap, each job is announced once, after all of its work" 
     only: [],
     () => tasks.all(
       () => run_job(crawl, pieces),
-      () => run_job(sweep, pieces),
+      () => run_job(sweep_of_two, pieces),
       () => {
         _ = tasks.sleep(1ms * starts)
-        Work.start(sweep)
-        do_piece(sweep, 3ms)
+        Work.start(sweep_of_two)
+        do_piece(sweep_of_two, 3ms)
       },
     ),
   )
 
   announced = Home.announcements().sorted_by(((job, _)) => job.name)
-  expect announced == [(crawl, pieces.size), (sweep, pieces.size + 1)]
+  expect announced == [(crawl, pieces.size), (sweep_of_two, pieces.size + 1)]
 }

@@ -1,8 +1,7 @@
 // What one node does when a job is called off, and afterward.
 import termination { Control, Job, Node, Signal, Stamp, Token }
 
-const crawl = Job.from_node("crawl", 0)
-const search = Job.everywhere("search", 3)
+import ./helpers { call_off_notice, crawl, sweep }
 
 type Progress = unmet | has_work | active | idle
 
@@ -26,7 +25,7 @@ fn stopped_node(job: Job) -> Node {
 }
 
 test "a node may call a job off however far it has got, and is told to stop once" {
-  job = each(crawl, search)
+  job = each(crawl, sweep)
   var node = node_at(each(Progress.all), job, each(0, 2))
   expect not node.is_called_off(job)
   expect node.call_off(job).filter(action => action is not :send(_)) == [:stop(job)]
@@ -36,8 +35,8 @@ test "a node may call a job off however far it has got, and is told to stop once
 
 test "a node outside the ring can't call the job off" {
   var node = Node.new(3)
-  expect node.call_off(search) fails :not_a_member
-  expect not node.is_called_off(search)
+  expect node.call_off(sweep) fails :not_a_member
+  expect not node.is_called_off(sweep)
 }
 
 test "a job that has finished isn't called off" {
@@ -55,14 +54,14 @@ test "a job that has finished isn't called off" {
 }
 
 test "a node that has stopped can't start the job or send its work" {
-  job = each(crawl, search)
+  job = each(crawl, sweep)
   var node = stopped_node(job)
   expect node.start(job) fails :called_off
   expect node.send_work(job, each(0..4)) fails :called_off
 }
 
 test "a node that has stopped does nothing when it goes idle or gets a notice" {
-  job = each(crawl, search)
+  job = each(crawl, sweep)
   var node = stopped_node(job)
   signal = each(Signal.finished, Signal.called_off)
   expect node.go_idle(job) == []
@@ -71,20 +70,20 @@ test "a node that has stopped does nothing when it goes idle or gets a notice" {
 }
 
 test "a node that has stopped answers an acknowledgment or a token with a notice for its sender" {
-  job = each(crawl, search)
+  job = each(crawl, sweep)
   var node = stopped_node(job)
   token = Token { round: 1, balance: 0, is_quiet: true }
   control = Control { job, from: 1, to: node.id, signal: each(Signal.ack(0), Signal.token(token)) }
-  notice = Control { job, from: node.id, to: 1, signal: :called_off }
+  notice = call_off_notice(job, node.id, 1)
   expect node.receive_control(control) == [:send(notice)]
   expect node.receive_control(Control { ..control, from: node.id }) == []
   expect node.receive_control(Control { ..control, to: 1 }) fails :wrong_node
-  expect node.receive_control(Control { ..control, job: search, from: 3 }) fails :not_a_member
+  expect node.receive_control(Control { ..control, job: sweep, from: 3 }) fails :not_a_member
   expect node.is_called_off(job) and not node.is_finished(job) and node.outstanding() == []
 }
 
 test "a node that has stopped drops its own work" {
-  job = each(crawl, search)
+  job = each(crawl, sweep)
   var node = Node.new(0)
   node.start(job)
   stamp = node.send_work(job, 0)
@@ -94,7 +93,7 @@ test "a node that has stopped drops its own work" {
 }
 
 test "a job that was called off can be forgotten" {
-  job = each(crawl, search)
+  job = each(crawl, sweep)
   var node = stopped_node(job)
   node.forget(job)
   expect not node.is_called_off(job) and not node.is_finished(job) and node.outstanding() == []
