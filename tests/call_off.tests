@@ -1,17 +1,8 @@
 // How the news that a job is called off spreads.
 import termination { Action, Job, Node, NodeId }
 
-import ./helpers { call_off_notice, cluster, crawl, deliver, only_control, sweep, view_lines }
-
-// Starts the crawl, and has each piece of work sent and accepted.
-fn searching(size: Size, work: [(Size, Size)]) -> List<Node> {
-  var nodes = cluster(size)
-  nodes[0].start(crawl)
-  for (from, to) in work {
-    expect nodes[to].receive_work(nodes[from].send_work(crawl, to)) is :accepted(_)
-  }
-
-  nodes
+import ./helpers {
+  all_go_idle, call_off_notice, cluster, crawl, deliver, only_control, started, sweep, view_lines,
 }
 
 // Calls the job off, and delivers each notice twice, except to a node that's down. Returns the
@@ -48,7 +39,7 @@ fn has_stopped(node: Node, job: Job) -> Bool {
 }
 
 test "a crawl stops at every node that took part" {
-  var nodes = searching(4, [(0, 1), (1, 2), (1, 3)])
+  var nodes = started(crawl, 4, work: [(0, 1), (1, 2), (1, 3)])
   expect nodes[0].go_idle(crawl) == [] and nodes[1].go_idle(crawl) == []
   expect call_off(edit nodes, crawl, caller: 2) == [0, 1, 2, 3]
   expect nodes[3].go_idle(crawl) == []
@@ -59,12 +50,12 @@ test "a crawl stops at every node that took part" {
 }
 
 test "a node that never met a crawl stops it through the origin" {
-  var nodes = searching(5, [(0, 1), (1, 2)])
+  var nodes = started(crawl, 5, work: [(0, 1), (1, 2)])
   expect call_off(edit nodes, crawl, caller: 4) == [0, 1, 2, 4]
 }
 
 test "a notice may overtake the work" {
-  var nodes = searching(2, [])
+  var nodes = started(crawl, 2)
   stamp = nodes[0].send_work(crawl, 1)
   expect nodes[0].call_off(crawl) == [:stop(crawl), :send(call_off_notice(crawl, 0, 1))]
   expect nodes[1].receive_control(call_off_notice(crawl, 0, 1)) == [:stop(crawl)]
@@ -76,18 +67,18 @@ test "a notice may overtake the work" {
 }
 
 test "the origin hears even if a node between it and the caller is down" {
-  var nodes = searching(4, [(0, 1), (1, 2), (2, 3)])
+  var nodes = started(crawl, 4, work: [(0, 1), (1, 2), (2, 3)])
   expect call_off(edit nodes, crawl, caller: 3, down: 1) == [0, 2, 3]
 }
 
 test "nodes that a crash has cut off need their own call" {
-  var nodes = searching(4, [(0, 1), (1, 2), (2, 3)])
+  var nodes = started(crawl, 4, work: [(0, 1), (1, 2), (2, 3)])
   expect call_off(edit nodes, crawl, caller: 0, down: 1) == [0]
   expect call_off(edit nodes, crawl, caller: 2, down: 1) == [2, 3]
 }
 
 test "work still links two nodes after it has been acknowledged" {
-  var nodes = searching(4, [(0, 1), (1, 2), (2, 3)])
+  var nodes = started(crawl, 4, work: [(0, 1), (1, 2), (2, 3)])
   ack = only_control(nodes[3].go_idle(crawl))
   expect nodes[2].receive_control(ack) == []
   expect call_off(edit nodes, crawl, caller: each(2, 3), down: 1) == [0, 2, 3]
@@ -112,7 +103,7 @@ test "a ring stops at every node that's up, and another job goes on" {
 }
 
 test "a restarted node that calls its old job off doesn't get it announced" {
-  var nodes = searching(3, [])
+  var nodes = started(crawl, 3)
   stamp = nodes[0].send_work(crawl, 1)
   _ = nodes[1].receive_work(stamp)
   _ = nodes[2].receive_work(nodes[1].send_work(crawl, 2))
@@ -131,7 +122,7 @@ test "a restarted node that calls its old job off doesn't get it announced" {
 }
 
 test "a node that a restart has cut off hears when its acknowledgment arrives" {
-  var nodes = searching(3, [(0, 1), (1, 2)])
+  var nodes = started(crawl, 3, work: [(0, 1), (1, 2)])
   nodes[1] = Node.new(1)
   stop = nodes[1].call_off(crawl)
   expect deliver(edit nodes, stop) == [:stop(crawl), :stop(crawl)]
@@ -146,8 +137,7 @@ test "a node that a restart has cut off hears when its acknowledgment arrives" {
 }
 
 test "a node whose notice never left hears when its token arrives" {
-  var nodes = cluster(3)
-  for edit node in nodes { node.start(sweep) }
+  var nodes = started(sweep, 3)
   expect nodes[0].call_off(sweep).has(:send(call_off_notice(sweep, 0, 1)))
   expect nodes[1].receive_control(call_off_notice(sweep, 0, 1)) == [:stop(sweep)]
 
@@ -158,7 +148,7 @@ test "a node whose notice never left hears when its token arrives" {
 }
 
 test "in a close finish, the origin keeps the ending that it learns first" {
-  var nodes = searching(2, [(0, 1)])
+  var nodes = started(crawl, 2, work: [(0, 1)])
   expect nodes[0].go_idle(crawl) == []
   ack = nodes[1].go_idle(crawl)
   stop = nodes[1].call_off(crawl)
@@ -175,14 +165,10 @@ test "in a close finish, the origin keeps the ending that it learns first" {
 
 test "in a close finish, a node that the finish notice doesn't reach is told to stop" {
   job = each(crawl, sweep)
-  var nodes = cluster(3), actions = List<Action>()
-  for edit node in nodes {
-    if job.starts_at(node.id) { node.start(job) }
-  }
 
   // In either job, node 1 would hear of the finish from node 2.
-  for (from, to) in [(0, 2), (2, 1)] { _ = nodes[to].receive_work(nodes[from].send_work(job, to)) }
-  for edit node in nodes { actions.append(node.go_idle(job)) }
+  var nodes = started(job, 3, work: [(0, 2), (2, 1)])
+  var actions = all_go_idle(edit nodes, job)
   while not actions.has(:announce(job)) { actions = deliver(edit nodes, actions, limit: 1) }
 
   actions.append(nodes[2].call_off(job))
@@ -191,12 +177,8 @@ test "in a close finish, a node that the finish notice doesn't reach is told to 
 }
 
 test "a false call-off notice is refused, even after the job has ended" {
-  var nodes = cluster(3), actions = List<Action>()
-  for edit node in nodes {
-    node.start(sweep)
-    actions.append(node.go_idle(sweep))
-  }
-
+  var nodes = started(sweep, 3)
+  actions = all_go_idle(edit nodes, sweep)
   if each(false, true) { _ = deliver(edit nodes, actions) }
   if each(false, true) { _ = nodes[1].call_off(sweep) }
   expect nodes[1].receive_control(call_off_notice(sweep, 0, 2)) fails :wrong_node
@@ -210,14 +192,14 @@ test "a false call-off notice is refused, even after the job has ended" {
 
 test "after forget, a late notice stops the node again, and goes no further" {
   job = each(crawl, sweep)
-  var nodes = searching(3, [(0, 1), (1, 2)])
+  var nodes = started(crawl, 3, work: [(0, 1), (1, 2)])
   expect call_off(edit nodes, job, caller: 2) == [0, 1, 2]
   nodes[1].forget(job)
   expect nodes[1].receive_control(call_off_notice(job, 2, 1)) == [:stop(job)]
 }
 
 test "after forget, late work is taken for new, except at the origin" {
-  var nodes = searching(2, [(0, 1)])
+  var nodes = started(crawl, 2, work: [(0, 1)])
   outward = nodes[0].send_work(crawl, 1)
   homeward = nodes[1].send_work(crawl, 0)
   expect call_off(edit nodes, crawl, caller: 0) == [0, 1]
@@ -232,8 +214,7 @@ test "after forget, late work is taken for new, except at the origin" {
 }
 
 test "work that never arrives holds its job up until it's called off" {
-  var nodes = cluster(3)
-  nodes[0].start(crawl)
+  var nodes = started(crawl, 3)
   _ = nodes[0].send_work(crawl, 1)
   work = nodes[0].send_work(crawl, 2)
   expect nodes[0].go_idle(crawl) == []

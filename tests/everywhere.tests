@@ -1,15 +1,11 @@
 import termination { Control, Job, Node, Token }
 
-import ./helpers { cluster, crawl, deliver, finish_notice, only_control, sweep }
-
-fn started() -> List<Node> {
-  var nodes = cluster(3)
-  for edit node in nodes { node.start(sweep) }
-  nodes
+import ./helpers {
+  all_go_idle, cluster, crawl, deliver, finish_notice, only_control, started, sweep,
 }
 
 test "a job that sends no work ends after one round" {
-  var nodes = started()
+  var nodes = started(sweep, 3)
   expect nodes[0].go_idle(sweep) == []
   expect nodes[1].go_idle(sweep) == []
   token = nodes[2].go_idle(sweep)
@@ -30,7 +26,7 @@ test "a ring may have just one node, which may send itself work" {
 }
 
 test "the token keeps going round while work is in transit" {
-  var nodes = started()
+  var nodes = started(sweep, 3)
   work = nodes[0].send_work(sweep, 1)
   _ = nodes[0].go_idle(sweep)
   _ = nodes[1].go_idle(sweep)
@@ -45,7 +41,7 @@ test "the token keeps going round while work is in transit" {
 
 // The token counts node 1's send and its receipt, which cancel out, and misses both of node 2's.
 test "a total of 0 isn't believed when a node was woken behind the token" {
-  var nodes = started()
+  var nodes = started(sweep, 3)
   _ = nodes[0].go_idle(sweep)
   expect nodes[1].receive_control(only_control(nodes[2].go_idle(sweep))) == []
   _ = nodes[2].receive_work(nodes[1].send_work(sweep, 2))
@@ -73,7 +69,7 @@ test "work and the token may reach a node before it starts, and the token waits"
 }
 
 test "a repeated token doesn't become a second token" {
-  var nodes = started()
+  var nodes = started(sweep, 3)
   token = only_control(nodes[2].go_idle(sweep))
   expect nodes[1].receive_control(token) == []
   expect nodes[1].receive_control(token) == []
@@ -85,13 +81,13 @@ test "a repeated token doesn't become a second token" {
 }
 
 test "repeated work doesn't stand in for work that's still in transit" {
-  var nodes = started()
+  var nodes = started(sweep, 3)
   arrives_twice = nodes[0].send_work(sweep, 1)
   _ = nodes[0].send_work(sweep, 1)
   expect nodes[1].receive_work(arrives_twice) == :accepted([])
   expect nodes[1].receive_work(arrives_twice) == :repeat([])
 
-  idle = nodes[0].go_idle(sweep) + nodes[1].go_idle(sweep) + nodes[2].go_idle(sweep)
+  idle = all_go_idle(edit nodes, sweep)
   expect not deliver(edit nodes, idle).has(:announce(sweep))
 }
 
@@ -106,13 +102,13 @@ test "nodes that disagree about the ring's size never announce" {
 }
 
 test "a job stays inside its ring" {
-  var nodes = started(), outsider = Node.new(3)
+  var nodes = started(sweep, 3), outsider = Node.new(3)
   expect outsider.start(sweep) fails :not_an_origin
   expect nodes[0].send_work(sweep, 3) fails :not_a_member
 }
 
 test "a control message that no node could have sent is refused" {
-  var nodes = started()
+  var nodes = started(sweep, 3)
   real = only_control(nodes[2].go_idle(sweep))
   early = Token { round: 2, balance: 0, is_quiet: true }
   expect nodes[1].receive_control(Control {
@@ -128,7 +124,7 @@ test "a control message that no node could have sent is refused" {
 }
 
 test "a token with an absurd count is refused before it can overflow" {
-  var nodes = started()
+  var nodes = started(sweep, 3)
   real = only_control(nodes[2].go_idle(sweep))
   absurd = Token { round: 1, balance: each(Int.min_value(), Int.max_value()), is_quiet: true }
   expect nodes[1].receive_control(Control {

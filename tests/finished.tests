@@ -1,22 +1,18 @@
-import termination { Action, Job, Node, Stamp }
+import termination { Job, Node, Stamp }
 
-import ./helpers { cluster, crawl, deliver, finish_notice, only_control, sweep }
+import ./helpers {
+  all_go_idle, crawl, deliver, finish_notice, only_control, pass_work, started, sweep,
+}
 
 // Work goes round three nodes, and then the job ends.
 fn after_running(job: Job) -> List<Node> {
-  var nodes = cluster(3)
-  for edit node in nodes {
-    if job.starts_at(node.id) { node.start(job) }
-  }
-
+  var nodes = started(job, 3)
   for from in 0..3 {
-    to = (from + 1) % 3
-    :accepted(actions) =
-      nodes[to].receive_work(nodes[from].send_work(job, to)) else panic("a repeat")
-    _ = deliver(edit nodes, actions)
+    acks = pass_work(edit nodes, job, [(from, (from + 1) % 3)])
+    _ = deliver(edit nodes, acks)
   }
 
-  idle = nodes[0].go_idle(job) + nodes[1].go_idle(job) + nodes[2].go_idle(job)
+  idle = all_go_idle(edit nodes, job)
   expect deliver(edit nodes, idle) == [:announce(job)]
   nodes
 }
@@ -48,9 +44,7 @@ test "only a finished job can be forgotten" {
 }
 
 test "a node doesn't believe that a job has finished while it knows better" {
-  var nodes = cluster(2)
-  nodes[0].start(crawl)
-  _ = nodes[1].receive_work(nodes[0].send_work(crawl, 1))
+  var nodes = started(crawl, 2, work: [(0, 1)])
   _ = nodes[0].go_idle(crawl)
   to = each(0, 1)
   notice = finish_notice(crawl, 1 - to, to)
@@ -58,14 +52,9 @@ test "a node doesn't believe that a job has finished while it knows better" {
 }
 
 test "nodes may forget a job while its notices are on their way, even to them" {
-  var nodes = cluster(3), actions = List<Action>()
-  nodes[0].start(crawl)
-  for (from, to) in [(0, 1), (0, 2), (1, 2)] {
-    arrival = nodes[to].receive_work(nodes[from].send_work(crawl, to))
-    if arrival is :accepted(acks) { actions.append(acks) }
-  }
-
-  for edit node in nodes { actions.append(node.go_idle(crawl)) }
+  var nodes = started(crawl, 3)
+  acks = pass_work(edit nodes, crawl, [(0, 1), (0, 2), (1, 2)])
+  actions = acks + all_go_idle(edit nodes, crawl)
   [:announce(_), :send(to_1), :send(to_2)] =
     deliver(edit nodes, actions, limit: 3) else panic("not announced")
   nodes[0].forget(crawl)

@@ -18,6 +18,35 @@ pub fn call_off_notice(job: Job, from: NodeId, to: NodeId) -> Control {
 
 pub fn cluster(size: Size) -> List<Node> { List.filled_by(size, id => Node.new(id)) }
 
+// A cluster in which each of the job's origins has started it, and then this work has been passed.
+pub fn started(job: Job, size: Size, work: [(Size, Size)] = []) -> List<Node> {
+  var nodes = cluster(size)
+  for edit node in nodes {
+    if job.starts_at(node.id) { node.start(job) }
+  }
+
+  expect pass_work(edit nodes, job, work) == []
+  nodes
+}
+
+// Has a piece of work sent and accepted for each `(from, to)`. Returns the receivers' actions.
+pub fn pass_work(edit nodes: List<Node>, job: Job, work: [(Size, Size)]) -> List<Action> {
+  var actions = List<Action>()
+  for (from, to) in work {
+    stamp = nodes[from].send_work(job, to)
+    :accepted(acks) = nodes[to].receive_work(stamp) else panic("new work wasn't accepted")
+    actions.append(acks)
+  }
+
+  actions
+}
+
+pub fn all_go_idle(edit nodes: List<Node>, job: Job) -> List<Action> {
+  var actions = List<Action>()
+  for edit node in nodes { actions.append(node.go_idle(job)) }
+  actions
+}
+
 // The control message of a report that has to return just that.
 pub fn only_control(actions: [Action]) -> Control {
   [:send(control)] = actions else panic("expected one control message, and got {actions}")

@@ -1,6 +1,6 @@
 import termination { Job, Node }
 
-import ./helpers { cluster, crawl, finish_notice, only_control }
+import ./helpers { cluster, crawl, finish_notice, only_control, started }
 
 test "a job that sends no work ends when its origin goes idle" {
   var origin = Node.new(0)
@@ -11,8 +11,7 @@ test "a job that sends no work ends when its origin goes idle" {
 }
 
 test "work in transit holds the announcement back, though every node is idle" {
-  var nodes = cluster(2)
-  nodes[0].start(crawl)
+  var nodes = started(crawl, 2)
   work = nodes[0].send_work(crawl, 1)
   expect nodes[0].go_idle(crawl) == []
   expect nodes[1].go_idle(crawl) == []
@@ -23,10 +22,7 @@ test "work in transit holds the announcement back, though every node is idle" {
 }
 
 test "a node pays its parent only after its own work is paid for" {
-  var nodes = cluster(3)
-  nodes[0].start(crawl)
-  _ = nodes[1].receive_work(nodes[0].send_work(crawl, 1))
-  _ = nodes[2].receive_work(nodes[1].send_work(crawl, 2))
+  var nodes = started(crawl, 3, work: [(0, 1), (1, 2)])
   expect nodes[0].go_idle(crawl) == []
   expect nodes[1].go_idle(crawl) == []
 
@@ -37,9 +33,7 @@ test "a node pays its parent only after its own work is paid for" {
 }
 
 test "work that comes back to the origin is paid at once, and keeps the origin busy" {
-  var nodes = cluster(2)
-  nodes[0].start(crawl)
-  _ = nodes[1].receive_work(nodes[0].send_work(crawl, 1))
+  var nodes = started(crawl, 2, work: [(0, 1)])
   _ = nodes[0].go_idle(crawl)
   :accepted(actions) = nodes[0].receive_work(nodes[1].send_work(crawl, 0)) else panic("a repeat")
   expect nodes[1].receive_control(only_control(actions)) == []
@@ -48,8 +42,7 @@ test "work that comes back to the origin is paid at once, and keeps the origin b
 }
 
 test "a node that has left the tree is woken again, and its old acknowledgment doesn't pay twice" {
-  var nodes = cluster(2)
-  nodes[0].start(crawl)
+  var nodes = started(crawl, 2)
   early = nodes[0].send_work(crawl, 1)
   late = nodes[0].send_work(crawl, 1)
   _ = nodes[0].go_idle(crawl)
@@ -65,8 +58,7 @@ test "a node that has left the tree is woken again, and its old acknowledgment d
 }
 
 test "repeated work isn't done again, and isn't acknowledged before its time" {
-  var nodes = cluster(2)
-  nodes[0].start(crawl)
+  var nodes = started(crawl, 2)
   work = nodes[0].send_work(crawl, 1)
   _ = nodes[0].go_idle(crawl)
   expect nodes[1].receive_work(work) == :accepted([])

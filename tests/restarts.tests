@@ -2,7 +2,8 @@
 import termination { Action, Job, Node, NodeId }
 
 import ./helpers {
-  call_off_notice, cluster, crawl, deliver, finish_notice, only_control, sweep, view_lines,
+  all_go_idle, call_off_notice, crawl, deliver, finish_notice, only_control, started, sweep,
+  view_lines,
 }
 import ./readme { restart }
 
@@ -65,8 +66,7 @@ fn has_finished(node: Node, job: Job) -> Bool {
 }
 
 test "a tree that has finished stays finished after a restart" {
-  var nodes = cluster(2)
-  nodes[0].start(crawl)
+  var nodes = started(crawl, 2)
   stamp = nodes[0].send_work(crawl, 1)
   expect nodes[1].receive_work(stamp) == :accepted([]) and nodes[0].go_idle(crawl) == []
   ack = only_control(nodes[1].go_idle(crawl))
@@ -87,20 +87,9 @@ test "a tree that has finished stays finished after a restart" {
   }
 }
 
-// Three nodes that have started the sweep and gone idle, and what they have to send.
-fn swept() -> (List<Node>, List<Action>) {
-  var nodes = cluster(3), actions = List<Action>()
-  for edit node in nodes {
-    node.start(sweep)
-    actions.append(node.go_idle(sweep))
-  }
-
-  (nodes, actions)
-}
-
 test "a ring that has finished stays finished after a restart, and sends its notices again" {
-  (started, token) = swept()
-  var nodes = started
+  var nodes = started(sweep, 3)
+  token = all_go_idle(edit nodes, sweep)
   expect deliver(edit nodes, token) == [:announce(sweep)]
 
   expect restart_in_place(edit nodes[0], sweep) == [:send(finish_notice(sweep, 0, 2))]
@@ -115,8 +104,8 @@ test "a ring that has finished stays finished after a restart, and sends its not
 }
 
 test "a ring's restored finish makes up for a notice that never left" {
-  (started, token) = swept()
-  var nodes = started
+  var nodes = started(sweep, 3)
+  token = all_go_idle(edit nodes, sweep)
   expect deliver(edit nodes, token, limit: 2)
     == [:announce(sweep), :send(finish_notice(sweep, 0, 2))]
 
@@ -156,8 +145,7 @@ test "a finish can't be restored where the job is under way or called off" {
 }
 
 test "a tree's node whose finish notice never left needs its own call" {
-  var nodes = cluster(2)
-  nodes[0].start(crawl)
+  var nodes = started(crawl, 2)
   expect nodes[1].receive_work(nodes[0].send_work(crawl, 1)) == :accepted([])
   expect nodes[0].go_idle(crawl) == []
   expect nodes[0].receive_control(only_control(nodes[1].go_idle(crawl))).has(:announce(crawl))

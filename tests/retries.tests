@@ -1,13 +1,7 @@
 // Work that's sent again, in place of an acknowledgment that may have been lost.
 import termination { Action, Job, Node, Stamp }
 
-import ./helpers { ack_of, call_off_notice, cluster, crawl, deliver, only_control }
-
-fn started(size: Size) -> List<Node> {
-  var nodes = cluster(size)
-  nodes[0].start(crawl)
-  nodes
-}
+import ./helpers { ack_of, all_go_idle, call_off_notice, crawl, deliver, only_control, started }
 
 // Has the work arrive again, and sees that this changes nothing in its node's view.
 fn retry(edit nodes: List<Node>, work: Stamp) -> List<Action> {
@@ -23,7 +17,7 @@ fn owed_by(node: Node, peer: Size) -> Int? {
 }
 
 test "a retry makes up for a lost acknowledgment, until the node hears of the finish" {
-  var nodes = started(2)
+  var nodes = started(crawl, 2)
   work = nodes[0].send_work(crawl, 1)
   expect nodes[1].receive_work(work) == :accepted([])
   expect nodes[0].go_idle(crawl) == []
@@ -45,7 +39,7 @@ test "a retry makes up for a lost acknowledgment, until the node hears of the fi
 }
 
 test "an active node acknowledges a retry of work that it has acknowledged before" {
-  var nodes = started(2)
+  var nodes = started(crawl, 2)
   first = nodes[0].send_work(crawl, 1)
   second = nodes[0].send_work(crawl, 1)
   expect nodes[1].receive_work(first) == :accepted([])
@@ -55,12 +49,12 @@ test "an active node acknowledges a retry of work that it has acknowledged befor
   expect again == [:send(ack_of(second))] and owed_by(nodes[0], 1) == 2
   expect deliver(edit nodes, again) == [] and owed_by(nodes[0], 1) == 1
 
-  idle = nodes[0].go_idle(crawl) + nodes[1].go_idle(crawl)
+  idle = all_go_idle(edit nodes, crawl)
   expect deliver(edit nodes, idle) == [:announce(crawl)]
 }
 
 test "the origin acknowledges retries, even of its own work" {
-  var nodes = started(2)
+  var nodes = started(crawl, 2)
   expect nodes[1].receive_work(nodes[0].send_work(crawl, 1)) == :accepted([])
   returned = nodes[1].send_work(crawl, 0)
   expect nodes[0].receive_work(returned) == :accepted([:send(ack_of(returned))])
@@ -76,7 +70,7 @@ test "the origin acknowledges retries, even of its own work" {
 }
 
 test "retries do no harm if the acknowledgment was only slow" {
-  var nodes = started(2)
+  var nodes = started(crawl, 2)
   work = nodes[0].send_work(crawl, 1)
   expect nodes[1].receive_work(work) == :accepted([])
   var acks = nodes[1].go_idle(crawl)
@@ -93,8 +87,7 @@ test "retries do no harm if the acknowledgment was only slow" {
 
 test "a retry gets no acknowledgment in a job that starts everywhere" {
   job = Job.everywhere("sweep", 2)
-  var nodes = cluster(2)
-  for edit node in nodes { node.start(job) }
+  var nodes = started(job, 2)
   work = nodes[0].send_work(job, 1)
   expect nodes[1].receive_work(work) == :accepted([])
 
@@ -103,7 +96,7 @@ test "a retry gets no acknowledgment in a job that starts everywhere" {
 }
 
 test "a node that has stopped answers a retry with only a call-off notice" {
-  var nodes = started(2)
+  var nodes = started(crawl, 2)
   work = nodes[0].send_work(crawl, 1)
   expect nodes[1].receive_work(work) == :accepted([])
   _ = nodes[1].go_idle(crawl)
@@ -115,7 +108,7 @@ test "a node that has stopped answers a retry with only a call-off notice" {
 
 // In the next two, an acknowledgment would have the origin announce the job too early.
 test "a retry of the work that brought a node into the tree isn't acknowledged while it's busy" {
-  var nodes = started(2)
+  var nodes = started(crawl, 2)
   work = nodes[0].send_work(crawl, 1)
   expect nodes[1].receive_work(work) == :accepted([])
   expect nodes[0].go_idle(crawl) == []
@@ -126,7 +119,7 @@ test "a retry of the work that brought a node into the tree isn't acknowledged w
 }
 
 test "nor is it acknowledged while that node is idle, but waits for work of its own" {
-  var nodes = started(3)
+  var nodes = started(crawl, 3)
   work = nodes[0].send_work(crawl, 1)
   expect nodes[1].receive_work(work) == :accepted([])
   onward = nodes[1].send_work(crawl, 2)
@@ -145,7 +138,7 @@ test "nor is it acknowledged while that node is idle, but waits for work of its 
 }
 
 test "a node that has joined the tree again holds back only the work that woke it" {
-  var nodes = started(3)
+  var nodes = started(crawl, 3)
   early = nodes[0].send_work(crawl, 1)
   expect nodes[1].receive_work(early) == :accepted([])
   expect nodes[1].go_idle(crawl) == [:send(ack_of(early))]
@@ -159,7 +152,7 @@ test "a node that has joined the tree again holds back only the work that woke i
 }
 
 test "a retry's acknowledgment is refused at a sender that has forgotten the job" {
-  var nodes = started(2)
+  var nodes = started(crawl, 2)
   work = nodes[0].send_work(crawl, 1)
   expect nodes[1].receive_work(work) == :accepted([])
   expect nodes[0].go_idle(crawl) == []

@@ -1,18 +1,15 @@
-import termination { Action, Job, Node }
+import termination { Job, Node }
 
-import ./helpers { cluster, deliver }
+import ./helpers { all_go_idle, cluster, deliver, pass_work, started }
 
 const size = 10_000
 
+fn chain() -> List<(Size, Size)> { List.filled_by(size - 1, id => (id, id + 1)) }
+
 test "work that passes along ten thousand nodes is announced once" {
   job = each(Job.from_node("crawl", 0), Job.everywhere("sweep", size))
-  var nodes = cluster(size), actions = List<Action>()
-  for edit node in nodes {
-    if job.starts_at(node.id) { node.start(job) }
-  }
-
-  for id in 1..size { _ = nodes[id].receive_work(nodes[id - 1].send_work(job, id)) }
-  for edit node in nodes { actions.append(node.go_idle(job)) }
+  var nodes = started(job, size, work: chain())
+  actions = all_go_idle(edit nodes, job)
   expect deliver(edit nodes, actions, limit: 3 * size) == [:announce(job)]
   expect nodes.all(node => node.is_finished(job))
 }
@@ -41,7 +38,7 @@ test "a call-off reaches ten thousand nodes with about one notice each" {
   job = each(Job.from_node("crawl", 0), Job.everywhere("sweep", size))
   var nodes = cluster(size)
   nodes[0].start(job)
-  for id in 1..size { _ = nodes[id].receive_work(nodes[id - 1].send_work(job, id)) }
+  _ = pass_work(edit nodes, job, chain())
 
   var actions = nodes[size / 2].call_off(job), notices = 0
   while actions.pop() is some(action) {
