@@ -2,7 +2,8 @@
 import termination { Action, Job, Node, NodeId }
 
 import ./helpers {
-  all_go_idle, call_off_notice, cluster, crawl, deliver, only_control, started, sweep, view_lines,
+  all_go_idle, call_off_notice, cluster, crawl, deliver, has_stopped, only_control, started, sweep,
+  view_lines,
 }
 
 // Calls the job off, and delivers each notice twice, except to a node that's down. Returns the
@@ -32,10 +33,6 @@ fn call_off(
   }
 
   told.sorted()
-}
-
-fn has_stopped(node: Node, job: Job) -> Bool {
-  node.is_called_off(job) and not node.is_finished(job) and node.outstanding() == []
 }
 
 test "a crawl stops at every node that took part" {
@@ -100,40 +97,6 @@ test "a ring stops at every node that's up, and another job goes on" {
   var actions = List<Action>()
   for id in 0..4 { actions.append(nodes[id].go_idle(other)) }
   expect deliver(edit nodes, actions) == [:announce(other)]
-}
-
-test "a restarted node that calls its old job off doesn't get it announced" {
-  var nodes = started(crawl, 3)
-  stamp = nodes[0].send_work(crawl, 1)
-  _ = nodes[1].receive_work(stamp)
-  _ = nodes[2].receive_work(nodes[1].send_work(crawl, 2))
-  expect nodes[0].go_idle(crawl) == []
-
-  nodes[1] = Node.new(1)
-  to_origin = Action.send(call_off_notice(crawl, 1, 0))
-  expect nodes[1].call_off(crawl) == [:stop(crawl), to_origin]
-  expect nodes[1].receive_work(stamp) == :called_off([to_origin])
-  expect deliver(edit nodes, [to_origin, to_origin]) == [:stop(crawl)]
-  expect has_stopped(nodes[0], crawl) and nodes[2].outstanding()[0].is_active
-
-  ack = only_control(nodes[2].go_idle(crawl))
-  expect nodes[1].receive_control(ack) == [:send(call_off_notice(crawl, 1, 2))]
-  expect call_off(edit nodes, crawl, caller: 2) == [2]
-}
-
-test "a node that a restart has cut off hears when its acknowledgment arrives" {
-  var nodes = started(crawl, 3, work: [(0, 1), (1, 2)])
-  nodes[1] = Node.new(1)
-  stop = nodes[1].call_off(crawl)
-  expect deliver(edit nodes, stop) == [:stop(crawl), :stop(crawl)]
-  expect has_stopped(nodes[0], crawl)
-
-  ack = only_control(nodes[2].go_idle(crawl))
-  expect nodes[1].receive_control(ack) == [:send(call_off_notice(crawl, 1, 2))]
-  expect nodes[2].receive_control(call_off_notice(crawl, 1, 2)) == [:stop(crawl)]
-  expect nodes[1].receive_control(ack) == [:send(call_off_notice(crawl, 1, 2))]
-  expect nodes[2].receive_control(call_off_notice(crawl, 1, 2)) == []
-  expect nodes.all(node => has_stopped(node, crawl))
 }
 
 test "a node whose notice never left hears when its token arrives" {

@@ -4,7 +4,7 @@ import random
 import termination { Action, Control, Job, Node, Stamp }
 
 import ./helpers { call_off_notice, cluster }
-import ./readme { restart }
+import ./restarts { restart }
 
 // What's really going on in one job.
 type Run {

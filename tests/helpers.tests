@@ -71,3 +71,11 @@ pub fn deliver(
 
 // They're sorted, since the view has no set order.
 pub fn view_lines(node: Node) -> List<Text> { node.outstanding().map(view => "{view}").sorted() }
+
+pub fn has_finished(node: Node, job: Job) -> Bool {
+  node.is_finished(job) and not node.is_called_off(job) and node.outstanding() == []
+}
+
+pub fn has_stopped(node: Node, job: Job) -> Bool {
+  node.is_called_off(job) and not node.is_finished(job) and node.outstanding() == []
+}

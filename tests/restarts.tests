@@ -1,11 +1,36 @@
-// Nodes that restart as README.md shows.
+// README.md's `restart`, and the nodes that restart by it.
 import termination { Action, Job, Node, NodeId }
 
 import ./helpers {
-  all_go_idle, call_off_notice, crawl, deliver, finish_notice, only_control, started, sweep,
-  view_lines,
+  all_go_idle, call_off_notice, crawl, deliver, finish_notice, has_finished, has_stopped,
+  only_control, pass_work, started, sweep, view_lines,
 }
-import ./readme { restart }
+
+// Do the actions, and only then take messages. `finished` has the old jobs whose finish you saved.
+pub fn restart(id: NodeId, old_jobs: [Job], finished: Set<Job>) -> (Node, List<Action>) {
+  var node = Node.new(id), actions = List<Action>()
+  for job in old_jobs {
+    {
+      actions.append(if finished.has(job) { node.restore_finish(job) } else { node.call_off(job) })
+    } catch _ {
+      // A job that's refused came from a stray message. This node was never in it.
+    }
+  }
+
+  (node, actions)
+}
+
+test "a restarted node takes no work of its old jobs" {
+  var home = Node.new(0)
+  home.start(crawl)
+  stamp = home.send_work(crawl, to: 1)
+
+  (node, actions) = restart(1, [crawl], finished: Set())
+  var helper = node
+  expect helper.receive_work(stamp) is :called_off(_)
+  [:stop(_), :send(notice)] = actions else panic("the origin has to hear")
+  expect home.receive_control(notice) == [:stop(crawl)]
+}
 
 test "a restart passes over the jobs that are refused" {
   small = Job.everywhere("small", 2)
@@ -61,8 +86,39 @@ fn restart_in_place(edit node: Node, job: Job) -> List<Action> {
   actions
 }
 
-fn has_finished(node: Node, job: Job) -> Bool {
-  node.is_finished(job) and not node.is_called_off(job) and node.outstanding() == []
+test "a restart in the middle of a chain stops the job at both ends, and doesn't get it announced" {
+  var nodes = started(crawl, 3)
+  stamp = nodes[0].send_work(crawl, 1)
+  expect nodes[1].receive_work(stamp) == :accepted([])
+  expect pass_work(edit nodes, crawl, [(1, 2)]) == []
+  if each(true, false) { expect nodes[0].go_idle(crawl) == [] }
+
+  to_origin = call_off_notice(crawl, 1, 0)
+  expect restart_in_place(edit nodes[1], crawl) == [:stop(crawl), :send(to_origin)]
+  is_retried = each(true, false)
+  if is_retried {
+    expect nodes[1].receive_work(stamp) == :called_off([:send(to_origin)])
+  }
+
+  expect nodes[0].receive_control(to_origin) == [:stop(crawl)]
+  if is_retried { expect nodes[0].receive_control(to_origin) == [] }
+  expect has_stopped(nodes[0], crawl) and nodes[2].outstanding()[0].is_active
+
+  // The restart has cut node 2 off. It stops by the answer to its acknowledgment, or its own call.
+  ack = only_control(nodes[2].go_idle(crawl))
+  to_leaf = call_off_notice(crawl, 1, 2)
+  expect nodes[1].receive_control(ack) == [:send(to_leaf)]
+  if each(true, false) {
+    expect nodes[2].receive_control(to_leaf) == [:stop(crawl)]
+  } else {
+    own_call = nodes[2].call_off(crawl)
+    expect own_call[0] == :stop(crawl)
+    expect deliver(edit nodes, own_call + own_call[1..]) == [:stop(crawl)]  // Notices come twice.
+  }
+
+  expect nodes[1].receive_control(ack) == [:send(to_leaf)]
+  expect nodes[2].receive_control(to_leaf) == []
+  expect nodes.all(node => has_stopped(node, crawl))
 }
 
 test "a tree that has finished stays finished after a restart" {
@@ -157,7 +213,7 @@ test "a tree's node whose finish notice never left needs its own call" {
   expect nodes[1].call_off(crawl) == [:stop(crawl), :send(to_origin)]
   expect nodes[0].receive_control(to_origin) == []
   expect has_finished(nodes[0], crawl)
-  expect nodes[1].is_called_off(crawl) and not nodes[1].is_finished(crawl)
+  expect has_stopped(nodes[1], crawl)
 }
 
 test "in the smallest rings, only node 0 of two has a finish notice to send again" {
