@@ -1,44 +1,15 @@
 // How the news that a job is called off spreads.
-import termination { Action, Job, Node, NodeId }
+import termination { Action, Job, Node }
 
 import ./helpers {
-  all_go_idle, call_off_notice, cluster, crawl, deliver, has_stopped, only_control, started, sweep,
-  view_lines,
-}
-
-// Calls the job off, and delivers each notice twice, except to a node that's down. Returns the
-// nodes that were told to stop, as often as each was told.
-fn call_off(
-  edit nodes: List<Node>,
-  job: Job,
-  caller: NodeId,
-  down: NodeId? = none,
-) -> List<NodeId> {
-  var told = List<NodeId>(), pending = nodes[caller].call_off(job).map(action => (caller, action))
-  while pending.pop() is some((id, action)) {
-    match action {
-      :send(control) => if control.to != down {
-        for _ in 0..2 {
-          for next in nodes[control.to].receive_control(control) {
-            pending.push((control.to, next))
-          }
-        }
-      }
-      :stop(stopped) => {
-        expect stopped == job
-        told.push(id)
-      }
-      :announce(_) => panic("a call-off led to an announcement")
-    }
-  }
-
-  told.sorted()
+  all_go_idle, call_off_notice, cluster, crawl, deliver, has_stopped, only_control, spread_call_off,
+  started, sweep, view_lines,
 }
 
 test "a crawl stops at every node that took part" {
   var nodes = started(crawl, 4, work: [(0, 1), (1, 2), (1, 3)])
   expect nodes[0].go_idle(crawl) == [] and nodes[1].go_idle(crawl) == []
-  expect call_off(edit nodes, crawl, caller: 2) == [0, 1, 2, 3]
+  expect spread_call_off(edit nodes, crawl, caller: 2) == [0, 1, 2, 3]
   expect nodes[3].go_idle(crawl) == []
   for edit node in nodes {
     expect has_stopped(node, crawl)
@@ -48,7 +19,7 @@ test "a crawl stops at every node that took part" {
 
 test "a node that never met a crawl stops it through the origin" {
   var nodes = started(crawl, 5, work: [(0, 1), (1, 2)])
-  expect call_off(edit nodes, crawl, caller: 4) == [0, 1, 2, 4]
+  expect spread_call_off(edit nodes, crawl, caller: 4) == [0, 1, 2, 4]
 }
 
 test "a notice may overtake the work" {
@@ -65,20 +36,20 @@ test "a notice may overtake the work" {
 
 test "the origin hears even if a node between it and the caller is down" {
   var nodes = started(crawl, 4, work: [(0, 1), (1, 2), (2, 3)])
-  expect call_off(edit nodes, crawl, caller: 3, down: 1) == [0, 2, 3]
+  expect spread_call_off(edit nodes, crawl, caller: 3, down: 1) == [0, 2, 3]
 }
 
 test "nodes that a crash has cut off need their own call" {
   var nodes = started(crawl, 4, work: [(0, 1), (1, 2), (2, 3)])
-  expect call_off(edit nodes, crawl, caller: 0, down: 1) == [0]
-  expect call_off(edit nodes, crawl, caller: 2, down: 1) == [2, 3]
+  expect spread_call_off(edit nodes, crawl, caller: 0, down: 1) == [0]
+  expect spread_call_off(edit nodes, crawl, caller: 2, down: 1) == [2, 3]
 }
 
 test "work still links two nodes after it has been acknowledged" {
   var nodes = started(crawl, 4, work: [(0, 1), (1, 2), (2, 3)])
   ack = only_control(nodes[3].go_idle(crawl))
   expect nodes[2].receive_control(ack) == []
-  expect call_off(edit nodes, crawl, caller: each(2, 3), down: 1) == [0, 2, 3]
+  expect spread_call_off(edit nodes, crawl, caller: each(2, 3), down: 1) == [0, 2, 3]
 }
 
 test "a ring stops at every node that's up, and another job goes on" {
@@ -89,7 +60,7 @@ test "a ring stops at every node that's up, and another job goes on" {
   for id in 0..4 { nodes[id].start(other) }
   stamp = nodes[3].send_work(other, 2)
 
-  expect call_off(edit nodes, job, caller: 3, down: 4) == [0, 1, 2, 3]
+  expect spread_call_off(edit nodes, job, caller: 3, down: 4) == [0, 1, 2, 3]
   expect nodes[2].start(job) fails :called_off
   expect nodes[5].call_off(job) fails :not_a_member
 
@@ -151,29 +122,6 @@ test "a false call-off notice is refused, even after the job has ended" {
 
   var outsider = Node.new(3)
   expect outsider.receive_control(call_off_notice(sweep, 0, 3)) fails :not_a_member
-}
-
-test "after forget, a late notice stops the node again, and goes no further" {
-  job = each(crawl, sweep)
-  var nodes = started(crawl, 3, work: [(0, 1), (1, 2)])
-  expect call_off(edit nodes, job, caller: 2) == [0, 1, 2]
-  nodes[1].forget(job)
-  expect nodes[1].receive_control(call_off_notice(job, 2, 1)) == [:stop(job)]
-}
-
-test "after forget, late work is taken for new, except at the origin" {
-  var nodes = started(crawl, 2, work: [(0, 1)])
-  outward = nodes[0].send_work(crawl, 1)
-  homeward = nodes[1].send_work(crawl, 0)
-  expect call_off(edit nodes, crawl, caller: 0) == [0, 1]
-  for edit node in nodes { node.forget(crawl) }
-
-  expect nodes[0].receive_work(homeward) fails :not_started
-  expect nodes[1].receive_work(outward) == :accepted([])
-  ack = only_control(nodes[1].go_idle(crawl))
-  expect nodes[0].receive_control(ack) fails :impossible_message
-  expect nodes[1].outstanding().size == 1
-  expect call_off(edit nodes, crawl, caller: 1) == [0, 1]
 }
 
 test "work that never arrives holds its job up until it's called off" {

@@ -79,3 +79,45 @@ pub fn has_finished(node: Node, job: Job) -> Bool {
 pub fn has_stopped(node: Node, job: Job) -> Bool {
   node.is_called_off(job) and not node.is_finished(job) and node.outstanding() == []
 }
+
+// Work goes round three nodes, and then the job ends.
+pub fn after_running(job: Job) -> List<Node> {
+  var nodes = started(job, 3)
+  for from in 0..3 {
+    acks = pass_work(edit nodes, job, [(from, (from + 1) % 3)])
+    _ = deliver(edit nodes, acks)
+  }
+
+  idle = all_go_idle(edit nodes, job)
+  expect deliver(edit nodes, idle) == [:announce(job)]
+  nodes
+}
+
+// Calls the job off, and delivers each notice twice, except to a node that's down. Returns the
+// nodes that were told to stop, as often as each was told.
+pub fn spread_call_off(
+  edit nodes: List<Node>,
+  job: Job,
+  caller: NodeId,
+  down: NodeId? = none,
+) -> List<NodeId> {
+  var told = List<NodeId>(), pending = nodes[caller].call_off(job).map(action => (caller, action))
+  while pending.pop() is some((id, action)) {
+    match action {
+      :send(control) => if control.to != down {
+        for _ in 0..2 {
+          for next in nodes[control.to].receive_control(control) {
+            pending.push((control.to, next))
+          }
+        }
+      }
+      :stop(stopped) => {
+        expect stopped == job
+        told.push(id)
+      }
+      :announce(_) => panic("a call-off led to an announcement")
+    }
+  }
+
+  told.sorted()
+}

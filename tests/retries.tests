@@ -4,7 +4,7 @@ import termination { Action, Job, Node, Stamp }
 import ./helpers { ack_of, all_go_idle, call_off_notice, crawl, deliver, only_control, started }
 
 // Has the work arrive again, and sees that this changes nothing in its node's view.
-fn retry(edit nodes: List<Node>, work: Stamp) -> List<Action> {
+pub fn retry(edit nodes: List<Node>, work: Stamp) -> List<Action> {
   view = nodes[work.to].outstanding()
   :repeat(actions) = nodes[work.to].receive_work(work) else panic("not a repeat")
   expect nodes[work.to].outstanding() == view
@@ -149,17 +149,4 @@ test "a node that has joined the tree again holds back only the work that woke i
   expect nodes[1].receive_work(late) == :accepted([])
   expect retry(edit nodes, early) == [:send(ack_of(early))]
   expect retry(edit nodes, late) == []
-}
-
-test "a retry's acknowledgment is refused at a sender that has forgotten the job" {
-  var nodes = started(crawl, 2)
-  work = nodes[0].send_work(crawl, 1)
-  expect nodes[1].receive_work(work) == :accepted([])
-  expect nodes[0].go_idle(crawl) == []
-  expect nodes[0].receive_control(only_control(nodes[1].go_idle(crawl))).has(:announce(crawl))
-  nodes[0].forget(crawl)
-
-  late = only_control(retry(edit nodes, work))
-  expect nodes[0].receive_control(late) fails :impossible_message
-  expect nodes[0].outstanding() == []
 }

@@ -18,7 +18,7 @@ fn node_at(progress: Progress, job: Job, id: Size) -> Node {
 }
 
 // Each way in which a node may have stopped.
-fn stopped_node(job: Job) -> Node {
+pub fn stopped_node(job: Job) -> Node {
   var node = node_at(each(Progress.all), job, each(0, 2))
   _ = node.call_off(job)
   node
@@ -90,11 +90,4 @@ test "a node that has stopped drops its own work" {
   _ = node.call_off(job)
   expect node.receive_work(stamp) == :called_off([])
   expect node.receive_work(Stamp { ..stamp, to: 1 }) fails :wrong_node
-}
-
-test "a job that was called off can be forgotten" {
-  job = each(crawl, sweep)
-  var node = stopped_node(job)
-  node.forget(job)
-  expect not node.is_called_off(job) and not node.is_finished(job) and node.outstanding() == []
 }
