@@ -1,96 +1,88 @@
-// Calls jobs off at random, over a network that delays, reorders and repeats messages, while nodes
-// crash and restart. An observer who sees everything holds the nodes to the rules.
+// Calls jobs off at random, over the network of tests/observer.tests, while nodes crash and
+// restart. A job may never be announced here, and a node may send the same message many times. No
+// node forgets a job, and no message is lost unless its receiver is down.
 import random
 import termination { Action, Control, Job, Node, Stamp }
 
 import ./helpers { call_off_notice, cluster }
+import ./observer { Observer }
 import ./restarts { restart }
 
-// What's really going on in one job.
-type Run {
-  job: Job,
-  to_start: Set<Int>,
-  active: Set<Int> = Set(),
-  work: List<Stamp> = [],
-  in_transit: Set<Stamp> = Set(),
-  controls: Set<Control> = Set(),
-  undelivered: List<Control> = [],
-  finished: Set<Int> = Set(),
+// One job, which nodes may stop.
+type CrashingRun {
+  observer: Observer,
   stopped: Set<Int> = Set(),
   down: Set<Int> = Set(),
   restarted: Set<Int> = Set(),
   // The nodes whose work, acknowledgment or token has come to a stopped one.
   turned_away: Set<Int> = Set(),
-  is_announced: Bool = false,
   // Whether some of the job's work will never be done.
   is_cut_short: Bool = false,
 }
 
-fn Run.new(job: Job, size: Size) -> Run {
-  Run { job, to_start: Set.of(List.filled_by(size, id => id).filter(id => job.starts_at(id))) }
+fn CrashingRun.new(job: Job, size: Size) -> CrashingRun {
+  CrashingRun { observer: Observer(job, size) }
 }
 
-fn Run.has_learned(self, id: Int) -> Bool { @finished.has(id) or @stopped.has(id) }
+fn CrashingRun.has_learned(self, id: Int) -> Bool { @observer.finished.has(id) or @stopped.has(id) }
 
-fn Run.perform(edit self, id: Int, actions: [Action]) {
+fn CrashingRun.perform(edit self, id: Int, actions: [Action]) {
   for action in actions {
     match action {
       :send(control) => {
-        expect control.from == id and (control.signal is :called_off) == @stopped.has(id)
-        @controls.add(control)
-        @undelivered.push(control)
+        expect (control.signal is :called_off) == @stopped.has(id)
+        @observer.send_control(id, control)
       }
       :announce(job) => {
-        expect job == @job and not @is_announced and not @is_cut_short and not @has_learned(id)
-        expect @to_start.is_empty() and @active.is_empty() and @in_transit.is_empty()
-        @is_announced = true
-        @finished.add(id)
+        expect not @is_cut_short and not @has_learned(id)
+        @observer.announce(id, job)
       }
       :stop(job) => {
-        expect job == @job and not @has_learned(id)
+        expect job == @observer.job and not @has_learned(id)
         @stopped.add(id)
-        if @to_start.swap_remove(id) { @is_cut_short = true }
-        if @active.swap_remove(id) { @is_cut_short = true }
+        if @observer.stop(id) { @is_cut_short = true }
       }
     }
   }
 }
 
-fn Run.start(edit self, edit node: Node) {
-  if @stopped.has(node.id) { expect node.start(@job) fails :called_off }
-  if not @to_start.swap_remove(node.id) { return }
-  node.start(@job)
-  @active.add(node.id)
+fn CrashingRun.start(edit self, edit node: Node) {
+  if @stopped.has(node.id) { expect node.start(@observer.job) fails :called_off }
+  if @observer.start(node.id) { node.start(@observer.job) }
 }
 
-fn Run.send(edit self, edit node: Node, to: Int) {
-  if @stopped.has(node.id) { expect node.send_work(@job, to) fails :called_off }
-  if not @active.has(node.id) { return }
-  stamp = node.send_work(@job, to)
-  @work.push(stamp)
-  @in_transit.add(stamp)
+fn CrashingRun.send(edit self, edit node: Node, to: Int) {
+  if @stopped.has(node.id) { expect node.send_work(@observer.job, to) fails :called_off }
+  if not @observer.active.has(node.id) { return }
+  stamp = node.send_work(@observer.job, to)
+  @observer.send_work(node.id, to, stamp)
 }
 
-fn Run.go_idle(edit self, edit node: Node) {
-  @active.swap_remove(node.id)
-  actions = node.go_idle(@job)
+fn CrashingRun.go_idle(edit self, edit node: Node) {
+  @observer.go_idle(node.id)
+  actions = node.go_idle(@observer.job)
   if @has_learned(node.id) { expect actions == [] }
   @perform(node.id, actions)
 }
 
-fn Run.call_off(edit self, edit node: Node) {
-  actions = node.call_off(@job)
-  if @has_learned(node.id) { expect actions == [] } else { expect actions[0] == :stop(@job) }
+fn CrashingRun.call_off(edit self, edit node: Node) {
+  actions = node.call_off(@observer.job)
+  if @has_learned(node.id) {
+    expect actions == []
+  } else {
+    expect actions[0] == :stop(@observer.job)
+  }
+
   @perform(node.id, actions)
 }
 
 // The node has lost all that it knew, except a finish that it had saved.
-fn Run.restart(edit self, id: Int, is_saved: Bool, actions: [Action]) {
+fn CrashingRun.restart(edit self, id: Int, is_saved: Bool, actions: [Action]) {
   if not is_saved {
     @restarted.add(id)
-    @finished.swap_remove(id)
+    @observer.finished.swap_remove(id)
     @stopped.swap_remove(id)
-    expect actions[0] == :stop(@job)
+    expect actions[0] == :stop(@observer.job)
   }
 
   @perform(id, actions)
@@ -104,24 +96,24 @@ fn job_of(action: Action) -> Job {
 }
 
 // Restarts the node as README.md shows. It has saved most of its finishes.
-fn restart_node(edit node: Node, edit runs: List<Run>, edit rng: random.Rng) {
-  jobs = runs.map(run => run.job)
+fn restart_node(edit node: Node, edit runs: List<CrashingRun>, edit rng: random.Rng) {
+  jobs = runs.map(run => run.observer.job)
   saved = Set.of(jobs.filter(job => node.is_finished(job) and rng.below(4) > 0))
   (restarted, actions) = restart(node.id, jobs, finished: saved)
   node = restarted
   for edit run in runs {
-    run.restart(node.id, saved.has(run.job), actions.filter(action => job_of(action) == run.job))
+    job = run.observer.job
+    run.restart(node.id, saved.has(job), actions.filter(action => job_of(action) == job))
   }
 }
 
-fn Run.receive(edit self, edit nodes: List<Node>, stamp: Stamp) {
+fn CrashingRun.receive(edit self, edit nodes: List<Node>, stamp: Stamp) {
   if @down.has(stamp.to) { return }
   if @stopped.has(stamp.to) { @turned_away.add(stamp.from) }
-  is_first = @in_transit.swap_remove(stamp)
+  is_first = @observer.deliver_work(stamp, is_dropped: @stopped.has(stamp.to))
   match nodes[stamp.to].receive_work(stamp) {
     :accepted(actions) => {
       expect is_first and not @has_learned(stamp.to)
-      @active.add(stamp.to)
       @perform(stamp.to, actions)
     }
     :repeat(actions) => {
@@ -136,74 +128,69 @@ fn Run.receive(edit self, edit nodes: List<Node>, stamp: Stamp) {
   }
 }
 
-fn Run.deliver(edit self, edit nodes: List<Node>, control: Control) {
+fn CrashingRun.deliver(edit self, edit nodes: List<Node>, control: Control) {
+  _ = @observer.deliver_control(control)
   if @down.has(control.to) { return }
   is_turned_away = @stopped.has(control.to) and control.signal is :ack(_) | :token(_)
   if is_turned_away { @turned_away.add(control.from) }
   actions = nodes[control.to].receive_control(control)
   if is_turned_away and control.from != control.to {
-    notice = call_off_notice(@job, control.to, control.from)
+    notice = call_off_notice(@observer.job, control.to, control.from)
     expect actions == [:send(notice)]
   } else if @has_learned(control.to) {
     expect actions == []
   } else if control.signal is :called_off {
-    expect actions[0] == :stop(@job)
+    expect actions[0] == :stop(@observer.job)
   } else if control.signal is :finished {
-    @finished.add(control.to)
+    @observer.finished.add(control.to)
   }
 
   @perform(control.to, actions)
 }
 
-fn Run.deliver_any(edit self, edit nodes: List<Node>, edit rng: random.Rng) {
-  if @undelivered.is_empty() { return }
-  control = @undelivered.swap_remove(rng.below(@undelivered.size))
-  @deliver(edit nodes, control)
-}
-
-fn Run.step(edit self, edit nodes: List<Node>, id: Int, edit rng: random.Rng) {
-  match rng.below(12) {
-    0 | 1 => @start(edit nodes[id])
-    2 | 3 | 4 => @send(edit nodes[id], rng.below(nodes.size))
-    5 => if rng.choice(@in_transit.keys()) is some(stamp) { @receive(edit nodes, stamp) }
-    6 => if rng.choice(@work) is some(stamp) { @receive(edit nodes, stamp) }
-    7 | 8 => @go_idle(edit nodes[id])
-    9 => if rng.choice(@controls.keys()) is some(control) { @deliver(edit nodes, control) }
-    else => @deliver_any(edit nodes, edit rng)
+fn CrashingRun.step(edit self, edit nodes: List<Node>, id: Int, edit rng: random.Rng) {
+  match @observer.draw_event(edit rng) {
+    :start => @start(edit nodes[id])
+    :send_to(to) => @send(edit nodes[id], to)
+    :go_idle => @go_idle(edit nodes[id])
+    :work(stamp) => @receive(edit nodes, stamp)
+    :control(control) => @deliver(edit nodes, control)
+    :nothing => {}
   }
 
   // A close finish would be rare by chance alone.
-  has_ended = @to_start.is_empty() and @active.is_empty() and @in_transit.is_empty()
-  if rng.below(if has_ended { 15 } else { 150 }) == 0 { @call_off(edit nodes[id]) }
+  if rng.below(if @observer.has_ended() { 15 } else { 150 }) == 0 { @call_off(edit nodes[id]) }
 }
 
-fn Run.check_nodes(self, nodes: [Node]) {
-  expect not (@is_announced and @is_cut_short)
+fn CrashingRun.check_nodes(self, nodes: [Node]) {
+  expect not (@observer.is_announced and @is_cut_short)
   for node in nodes {
-    expect node.is_finished(@job) == @finished.has(node.id)
-    expect node.is_called_off(@job) == @stopped.has(node.id)
-    if @has_learned(node.id) { expect node.outstanding().all(view => view.job != @job) }
+    expect node.is_finished(@observer.job) == @observer.finished.has(node.id)
+    expect node.is_called_off(@observer.job) == @stopped.has(node.id)
+    if @has_learned(node.id) {
+      expect node.outstanding().all(view => view.job != @observer.job)
+    }
   }
 }
 
 // Delivers what's on its way, and sees that those who should have heard have.
-fn Run.wind_down(edit self, edit nodes: List<Node>, edit rng: random.Rng) {
-  for stamp in @in_transit.keys() { @receive(edit nodes, stamp) }
+fn CrashingRun.wind_down(edit self, edit nodes: List<Node>, edit rng: random.Rng) {
+  for stamp in @observer.in_transit.keys() { @receive(edit nodes, stamp) }
 
   // That's an acknowledgment and two notices for each work message, or four laps of the ring.
-  for _ in 0..@undelivered.size + 3 * @work.size + 4 * nodes.size {
-    @deliver_any(edit nodes, edit rng)
+  for _ in 0..@observer.undelivered.size + 3 * @observer.work.size + 4 * nodes.size {
+    if rng.choice(@observer.undelivered) is some(control) { @deliver(edit nodes, control) }
   }
 
-  expect @undelivered.is_empty()
+  expect @observer.undelivered.is_empty()
   @check_nodes(nodes)
   if @stopped.is_empty() { return }
   for id in 0..nodes.size {
-    must_hear = @job.starts_at(id) or @turned_away.has(id)
+    must_hear = @observer.job.starts_at(id) or @turned_away.has(id)
     if must_hear and not @down.has(id) { expect @has_learned(id) }
   }
 
-  for stamp in @work {
+  for stamp in @observer.work {
     if @down.has(stamp.from) or @down.has(stamp.to) { continue }
     for (id, peer) in [(stamp.from, stamp.to), (stamp.to, stamp.from)] {
       if @stopped.has(id) and not @restarted.has(id) { expect @has_learned(peer) }
@@ -219,10 +206,10 @@ test "a job that's called off stops wherever it should, and never looks done" (
   size: ClusterSize,
 ) {
   var rng = random.new(seed), nodes = cluster(size)
-  var runs: List<Run> = [
-    Run(Job.from_node("a", 0), size),
-    Run(Job.from_node("b", size - 1), size),
-    Run(Job.everywhere("a", size), size),
+  var runs: List<CrashingRun> = [
+    CrashingRun(Job.from_node("a", 0), size),
+    CrashingRun(Job.from_node("b", size - 1), size),
+    CrashingRun(Job.everywhere("a", size), size),
   ]
 
   for _ in 0..rng.below(400) {
@@ -232,7 +219,7 @@ test "a job that's called off stops wherever it should, and never looks done" (
       0 => for edit run in runs { run.down.add(id) }
       1 => restart_node(edit nodes[id], edit runs, edit rng)
       // A restart after a finish would be rare by chance alone.
-      2..=20 if runs.any(run => run.finished.has(id)) =>
+      2..=20 if runs.any(run => run.observer.finished.has(id)) =>
         restart_node(edit nodes[id], edit runs, edit rng)
       else => for edit run in runs { run.step(edit nodes, id, edit rng) }
     }
